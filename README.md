@@ -1,0 +1,3 @@
+# Canoes at the Wrong Lake
+
+Replaces the availability check in an older Python rental book with an itinerary for each boat.

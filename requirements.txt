@@ -1,0 +1,1 @@
+# files: legacy/rental_book.py
