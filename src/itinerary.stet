@@ -1,0 +1,98 @@
+// One canoe's summer. An Itinerary can only grow by a leg that the canoe is there to start.
+import ./route { Landing, Route, Stop }
+
+// A trip or a trailer run, with its position in the timetable.
+pub data Leg { job: Size, route: Route }
+
+// A canoe finishes the leg that it's on when damage is reported, and is mended where it lands.
+pub data Repair { reported: Moment, ready: Moment }
+
+pub type Place = at(Landing) | under_way(Leg)
+
+pub type Itinerary {
+  pub readonly home: Landing,
+  pub readonly repairs: List<Repair>,
+  pub readonly legs: List<Leg>,
+}
+  // The first leg starts at home, and each of the others where the one before it ended.
+  claim if @legs.size > 0 { @legs[0].route.from.landing == @home }
+  claim every i in 1..@legs.size { @legs[i].route.from.landing == @legs[i - 1].route.to.landing }
+
+  // No leg starts before an earlier one has ended.
+  claim every j in 0..@legs.size {
+    every i in 0..j { @legs[i].route.to.time <= @legs[j].route.from.time }
+  }
+
+  // No leg starts while the canoe is waiting for repair.
+  claim every leg in @legs {
+    every repair in @repairs { not (repair.reported <= leg.route.from.time < repair.ready) }
+  }
+
+pub fn Itinerary.new(home: Landing, take repairs: List<Repair> = []) -> Itinerary {
+  Itinerary { home, repairs, legs: [] }
+}
+
+// Where the last leg leaves the canoe.
+pub fn Itinerary.last_landing(self) -> Landing { @legs.last()?.route.to.landing else @home }
+
+pub fn Itinerary.last_arrival(self) -> Moment? { @legs.last()?.route.to.time }
+
+pub fn Itinerary.repair_at(self, time: Moment) -> Repair? {
+  @repairs.first_where(repair => repair.reported <= time < repair.ready)
+}
+
+pub fn Itinerary.can_start(self, start: Stop) -> Bool {
+  @last_landing() == start.landing
+    and (@last_arrival() else start.time) <= start.time
+    and @repair_at(start.time) is none
+}
+
+// Adds the leg if the canoe is there to start it, and says whether it was.
+pub fn Itinerary.add(edit self, leg: Leg) -> Bool {
+  claim result == (old self).can_start(leg.route.from)
+  claim @legs == if result { old @legs + [leg] } else { old @legs }
+  claim @home == old @home, @repairs == old @repairs
+
+  if not @can_start(leg.route.from) { return false }
+  @legs.push(leg)
+  true
+}
+
+// Where and when the canoe is next free, if no damage is reported after `now`.
+pub fn Itinerary.next_free(self, now: Moment) -> Stop {
+  mended = @repair_at(now)?.ready else now
+  Stop { landing: @last_landing(), time: max(@last_arrival() else now, mended) }
+}
+
+// How many legs have begun by this time.
+fn Itinerary.legs_begun(self, time: Moment) -> Size {
+  @legs.find_where(leg => leg.route.from.time > time) else @legs.size
+}
+
+pub fn Itinerary.place(self, time: Moment) -> Place {
+  // The canoe is on each leg that's under way, so there can't be two, and on no other.
+  claim every leg in @legs { leg.route.is_under_way(time) == (result == :under_way(leg)) }
+
+  // Between two legs, it's at the landing that the second starts from.
+  claim every i, leg in @legs {
+    if time < leg.route.from.time and (i == 0 or @legs[i - 1].route.to.time <= time) {
+      result == :at(leg.route.from.landing)
+    }
+  }
+
+  // After them all, it stays where it was left.
+  claim if every leg in @legs { leg.route.to.time <= time } { result == :at(@last_landing()) }
+
+  begun = @legs_begun(time)
+  if begun == 0 { return :at(@home) }
+  latest = @legs[begun - 1]
+  if latest.route.is_under_way(time) { :under_way(latest) } else { :at(latest.route.to.landing) }
+}
+
+pub fn Itinerary.last_leg_ended_by(self, time: Moment) -> Leg? {
+  @legs.last_where(leg => leg.route.to.time <= time)
+}
+
+pub fn Itinerary.first_leg_from(self, time: Moment) -> Leg? {
+  @legs.first_where(leg => leg.route.from.time >= time)
+}
