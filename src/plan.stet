@@ -1,0 +1,120 @@
+// Which canoes go on which jobs. `send` is the only way to put one on a job, so whatever code
+// chooses the loads, it can't promise a canoe that isn't there, or overload a trailer.
+import ./itinerary { Itinerary, Leg, Repair }
+import ./route { Landing, Stop }
+import ./timetable { Timetable, Trailer }
+
+// What's known of a canoe, apart from its jobs.
+pub data Canoe { home: Landing, repairs: List<Repair> = [] }
+
+pub spec fn goes_on(canoe: Itinerary, job: Int) -> Bool {
+  any leg in canoe.legs { leg.job == job }
+}
+
+pub type Plan {
+  pub readonly timetable: Timetable,
+  pub readonly itineraries: List<Itinerary>,
+  pub readonly loads: List<Size>,
+}
+  claim @loads.size == @timetable.jobs.size
+
+  // A job's load is the number of canoes whose itineraries have it, and they all fit.
+  claim every job, load in @loads { load == @itineraries.count(canoe => goes_on(canoe, job)) }
+  claim every job, load in @loads { load <= @timetable.jobs[job].room() }
+
+  // A leg leaves and arrives when and where its job does.
+  claim every canoe in @itineraries {
+    every leg in canoe.legs {
+      leg.job < @timetable.jobs.size and leg.route == @timetable.jobs[leg.job].route
+    }
+  }
+
+// Every canoe stays at home.
+pub fn Plan.new(take timetable: Timetable, canoes: [Canoe]) -> Plan {
+  claim result.timetable == old timetable and result.itineraries.size == canoes.size
+
+  loads = List.filled(timetable.jobs.size, Size(0))
+  Plan { timetable, itineraries: canoes.map(canoe => Itinerary(canoe.home, canoe.repairs)), loads }
+}
+
+// Adds the job to the canoe's itinerary, if it's there in time and there's room for it.
+pub fn Plan.send(edit self, canoe: Size, job: Size) -> Bool {
+  require canoe < @itineraries.size, job < @loads.size
+  claim @timetable == old @timetable, @itineraries.size == old @itineraries.size
+
+  if @loads[job] == @timetable.jobs[job].room() { return false }
+  if not @itineraries[canoe].add(Leg { job, route: @timetable.jobs[job].route }) { return false }
+  @loads[job] += 1
+  true
+}
+
+// Brings a job up to this load, or as near as the canoes at its landing allow. Those that have
+// waited longest go first, which leaves the most slack for a late return.
+pub fn Plan.fill(edit self, job: Size, load: Size) {
+  claim @timetable == old @timetable, @itineraries.size == old @itineraries.size
+
+  start = @timetable.jobs[job].route.from
+  while @loads[job] < load {
+    canoe = @longest_waiting(start) else return
+    if not @send(canoe, job) { return }
+  }
+}
+
+fn Plan.longest_waiting(self, start: Stop) -> Size? {
+  var best: (Size, Moment)? = none
+  for canoe, itinerary in @itineraries {
+    if not itinerary.can_start(start) { continue }
+    arrival = itinerary.last_arrival() else return canoe
+    if best is not some((_, earliest)) or arrival < earliest { best = (canoe, arrival) }
+  }
+
+  best?.0
+}
+
+pub fn Plan.canoes_on(self, job: Size) -> List<Size> {
+  var canoes = List<Size>()
+  for canoe, itinerary in @itineraries {
+    if itinerary.legs.any(leg => leg.job == job) { canoes.push(canoe) }
+  }
+
+  canoes
+}
+
+// How many of a booking's canoes it would have to go without.
+pub fn Plan.shortfall(self, job: Size) -> Int {
+  require job < @loads.size
+
+  max(@timetable.jobs[job].need() - @loads[job], 0)
+}
+
+spec fn is_running(plan: Plan, job: Int, trailer: Trailer, time: Moment) -> Bool {
+  plan.timetable.jobs.get(job) is some(run)
+    and run.purpose == :run(trailer)
+    and run.route.is_under_way(time)
+}
+
+spec fn rides(plan: Plan, canoe: Itinerary, trailer: Trailer, time: Moment) -> Bool {
+  any leg in canoe.legs { is_running(plan, leg.job, trailer, time) }
+}
+
+// Counting over all of its runs, a trailer never has more canoes on it than it holds.
+pub proof fn no_trailer_is_overloaded(plan: Plan, trailer: Trailer, time: Moment) {
+  claim plan.itineraries.count(canoe => rides(plan, canoe, trailer, time)) <= trailer.capacity
+
+  // If any canoe is on the trailer, all of them are on the same run as that one.
+  rider = plan.itineraries.first_where(canoe => rides(plan, canoe, trailer, time)) else return
+  leg = rider.legs.first_where(leg => is_running(plan, leg.job, trailer, time)) else return
+  prove every canoe in plan.itineraries {
+    every other in canoe.legs {
+      if is_running(plan, other.job, trailer, time) { other.job == leg.job }
+    }
+  } by {
+    prove plan.loads[other.job] > 0 and plan.loads[leg.job] > 0
+  }
+
+  count_same(
+    plan.itineraries,
+    canoe => rides(plan, canoe, trailer, time),
+    canoe => goes_on(canoe, leg.job),
+  )
+}
