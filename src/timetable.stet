@@ -23,6 +23,9 @@ pub fn Job.need(self) -> Int {
   if @purpose is :trip(_) { @room() } else { 0 }
 }
 
+// A job can still be changed in the minute that it leaves.
+pub fn Job.has_left(self, now: Moment) -> Bool { @route.from.time < now }
+
 // Whether one trailer couldn't make both runs.
 fn clash(first: Job, second: Job) -> Bool {
   first.purpose is :run(_)

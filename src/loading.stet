@@ -1,0 +1,124 @@
+// Chooses how many canoes go on each job that hasn't left yet.
+//
+// From the time that they're next free, canoes are all alike, so this is a flow problem. A node is
+// a spell at a landing. Canoes flow from one to another by waiting, by trailer or with a party,
+// and all end at one node that stands for the end of the season.
+import ./flow { Arc, Flow }
+import ./plan { Plan }
+import ./route { Landing, Stop }
+
+const season_end = 0
+
+// A trip's cost doesn't decide who's served. It makes a search try the trailers before it takes a
+// canoe from a later booking, which would then need a search of its own.
+const trip_cost: i32 = -100
+const haul_cost: i32 = 1
+
+type Move = canoe_is_free | arrives(Size) | departs(Size)
+data Event { stop: Stop, move: Move }
+
+// In a spell, every arrival comes before every departure, so any of its canoes can take any job.
+data Spell { node: Size, canoes: Int = 0, has_departure: Bool = false }
+
+// `job_arcs` has an entry for each job that hasn't left, in order of departure.
+type Network {
+  arcs: List<Arc>,
+  job_arcs: Map<Size, Size>,
+  spells: Map<Landing, Spell>,
+  node_count: Size,
+}
+
+fn coming_events(plan: Plan, now: Moment) -> List<Event> {
+  var events =
+    plan.itineraries.map(canoe => Event { stop: canoe.next_free(now), move: :canoe_is_free })
+  for index, job in plan.timetable.jobs {
+    if job.is_canceled or job.has_left(now) { continue }
+    events.push(Event { stop: job.route.from, move: :departs(index) })
+    events.push(Event { stop: job.route.to, move: :arrives(index) })
+  }
+
+  events.sort_by(event => (event.stop.time, event.move is :departs(_)))
+  events
+}
+
+fn waiting_arc(spell: Spell, to: Size) -> Arc {
+  Arc { from: spell.node, to, capacity: Int.max_value(), cost: 0, flow: spell.canoes }
+}
+
+// Starts a new spell at the event's landing, unless the event fits in the current one.
+fn Network.make_spell_for(edit self, event: Event) {
+  current = @spells.get(event.stop.landing)
+  if current is some(spell) {
+    if event.move is :departs(_) or not spell.has_departure { return }
+    @arcs.push(waiting_arc(spell, @node_count))
+  }
+
+  @spells[event.stop.landing] = Spell { node: @node_count, canoes: current?.canoes else 0 }
+  @node_count += 1
+}
+
+// The flow starts as close to the earlier loads as it can, since a change leaves most of them be.
+fn Network.new(plan: Plan, now: Moment, earlier_loads: [Size]) -> Network {
+  var network = Network { arcs: [], job_arcs: Map(), spells: Map(), node_count: season_end + 1 }
+  for event in coming_events(plan, now) {
+    network.make_spell_for(event)
+    edit spell = network.spells[event.stop.landing]
+    match event.move {
+      :canoe_is_free => spell.canoes += 1
+      :departs(index) => {
+        job = plan.timetable.jobs[index]
+        load = min(earlier_loads.get(index) else 0, spell.canoes)
+        cost = if job.purpose is :trip(_) { trip_cost } else { haul_cost }
+        spell.canoes -= load
+        spell.has_departure = true
+        network.job_arcs[index] = network.arcs.size
+
+        // Its arrival will say where it ends.
+        network.arcs.push(Arc {
+          from: spell.node,
+          to: season_end,
+          capacity: job.room(),
+          cost,
+          flow: load,
+        })
+      }
+      :arrives(index) => {
+        edit arc = network.arcs[network.job_arcs[index]]
+        arc.to = spell.node
+        spell.canoes += arc.flow
+      }
+    }
+  }
+
+  for _, spell in network.spells { network.arcs.push(waiting_arc(spell, season_end)) }
+
+  network
+}
+
+// Adds the jobs that haven't left to a plan that has those that have. `earlier_loads` are from
+// before the latest change, and lack an entry for a job that it added.
+pub fn load_coming_jobs(edit plan: Plan, now: Moment, earlier_loads: [Size]) {
+  claim plan.timetable == old plan.timetable
+
+  Network { arcs, job_arcs, node_count, .. } = Network(plan, now, earlier_loads)
+  var flow = Flow(node_count, arcs)
+
+  // In the order that they booked, parties keep the canoes they had, and a new one asks for all of
+  // its own. Only then do those that were short get more, so that mending one flag raises no other.
+  for index, job in plan.timetable.jobs {
+    arc = job_arcs.get(index) else continue
+    flow.hold(arc, min(earlier_loads.get(index) else job.need(), job.need()))
+  }
+
+  for index, job in plan.timetable.jobs {
+    if job_arcs.get(index) is some(arc) { flow.hold(arc, job.need()) }
+  }
+
+  flow.minimize_cost()
+  for index, arc in job_arcs {
+    plan.fill(index, flow.arcs[arc].flow)
+    if plan.loads[index] != flow.arcs[arc].flow {
+      panic("the flow only moves canoes that are there")
+    }
+  }
+}
