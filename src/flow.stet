@@ -41,6 +41,7 @@ fn Flow.push_round(edit self, cycle: [u32], limit: Int = Int.max_value()) {
 
 // Finds a cycle that adds to this arc. It avoids dear edges, to leave less for `minimize_cost`.
 fn Flow.cycle_through(edit self, arc: Size) -> List<u32>? {
+  // allow(slow-guard): the list has one item.
   @search.start([graph.Step { to: @arcs[arc].to, cost: 0 }])
   while @search.next() is some((node, _)) {
     if node == @arcs[arc].from { return (try @search.paths.path(node)).edges + [u32(2 * arc)] }
