@@ -1,8 +1,9 @@
 // What each kind of change does to the plan. What has left by `now` stands, and the rest is planned
 // again, so `now` mustn't go back from one change to the next.
+import ./itinerary { Repair }
 import ./loading
 import ./plan { Canoe, Plan, goes_on }
-import ./route { Route }
+import ./route { Route, Stop }
 import ./timetable { Count, Timetable, Trailer }
 
 // A booking whose shortfall has changed. If no canoes are missing, an earlier flag is cleared.
@@ -47,6 +48,23 @@ fn canoes_of(plan: Plan) -> List<Canoe> {
   plan.itineraries.map(canoe => Canoe { home: canoe.home, repairs: canoe.repairs })
 }
 
+// A late return may be reported after the next party was due to leave with its canoes. That party
+// gets any others that have lain at its landing since.
+fn hand_out_spares(edit plan: Plan, now: Moment, earlier_loads: [Size]) {
+  claim plan.timetable == old plan.timetable
+
+  var trips = List<Size>()
+  for index, load in earlier_loads {
+    job = plan.timetable.jobs[index]
+    if job.purpose is :trip(_) and job.has_left(now) and plan.loads[index] < load {
+      trips.push(index)
+    }
+  }
+
+  trips.sort_by(trip => plan.timetable.jobs[trip].route.from.time)
+  for trip in trips { plan.fill(trip, earlier_loads[trip]) }
+}
+
 fn replanned(plan: Plan, now: Moment, take timetable: Timetable, canoes: [Canoe]) -> Plan {
   claim result.timetable == old timetable
 
@@ -55,10 +73,12 @@ fn replanned(plan: Plan, now: Moment, take timetable: Timetable, canoes: [Canoe]
     for leg in itinerary.legs {
       invariant next.timetable == old timetable
 
+      // This drops a leg that a changed return has kept the canoe from starting.
       if next.timetable.jobs[leg.job].has_left(now) { _ = next.send(canoe, leg.job) }
     }
   }
 
+  hand_out_spares(edit next, now, plan.loads)
   loading.load_coming_jobs(edit next, now, plan.loads)
   next
 }
@@ -116,4 +136,37 @@ pub fn cancel(edit plan: Plan, now: Moment, job: Size) -> List<Flag> {
   var timetable = plan.timetable
   timetable.cancel(job)
   adopt(edit plan, replanned(plan, now, timetable, canoes_of(plan)))
+}
+
+// A party that has left will be back, or came back, at another time or landing than was expected.
+pub fn change_return(edit plan: Plan, now: Moment, trip: Size, to: Stop) -> List<Flag> {
+  require trip < plan.loads.size and plan.timetable.jobs[trip].purpose is :trip(_)
+  claim plan.timetable.jobs[trip].route.to == to
+  claim flags_every_loss(result, old plan, plan)
+
+  // No booking gets out of being flagged by being dropped, canceled or made smaller.
+  claim plan.timetable.jobs.size == old plan.timetable.jobs.size
+  claim every index, job in old plan.timetable.jobs {
+    index == trip or plan.timetable.jobs[index] == job
+  }
+
+  var timetable = plan.timetable
+  timetable.change_return(trip, to)
+  adopt(edit plan, replanned(plan, now, timetable, canoes_of(plan)))
+}
+
+// Takes a canoe out of service until it's ready. If it's already out, this changes that time.
+pub fn repair(edit plan: Plan, now: Moment, canoe: Size, ready: Moment) -> List<Flag> {
+  require canoe < plan.itineraries.size and now <= ready
+  claim flags_every_loss(result, old plan, plan)
+
+  var canoes = canoes_of(plan)
+  edit repairs = canoes[canoe].repairs
+  if repairs.find_where(earlier => now < earlier.ready) is some(unfinished) {
+    repairs[unfinished].ready = ready
+  } else {
+    repairs.push(Repair { reported: now, ready })
+  }
+
+  adopt(edit plan, replanned(plan, now, plan.timetable, canoes))
 }

@@ -1,4 +1,4 @@
-import ./helpers { baker, brule, hour, route, sawbill }
+import ./helpers { baker, brule, hour, route, sawbill, stop }
 
 fn rack() -> Trailer { Trailer { name: "Rack", capacity: 2 } }
 
@@ -44,4 +44,48 @@ test "canceling a one-way trip flags the party that was waiting for its canoes" 
     == [Flag { job: 1, missing: 1 }]
   expect book(edit plan, hour(0), "Dahl", 1, route(sawbill, 2, brule, 6))
     == :accepted([Flag { job: 1, missing: 0 }])
+}
+
+test "a late return flags each booking down the line, at whatever landing" {
+  var plan = at_sawbill(1)
+  promise(edit plan, "Olson", 1, route(sawbill, 1, sawbill, 5))
+  promise(edit plan, "Berg", 1, route(sawbill, 6, brule, 9))
+  promise(edit plan, "Dahl", 1, route(brule, 10, baker, 12))
+  expect change_return(edit plan, hour(4), 0, stop(sawbill, 6)) == []
+  expect change_return(edit plan, hour(4), 0, stop(sawbill, 7))
+    == [Flag { job: 1, missing: 1 }, Flag { job: 2, missing: 1 }]
+  expect change_return(edit plan, hour(5), 0, stop(brule, 7)) == [Flag { job: 2, missing: 0 }]
+}
+
+test "a late return that misses its trailer takes the next, if there is one" {
+  var plan = at_sawbill(1)
+  promise(edit plan, "Olson", 1, route(sawbill, 1, brule, 5))
+  _ = add_run(edit plan, hour(0), "first", rack(), route(brule, 5, sawbill, 6))
+  _ = add_run(edit plan, hour(0), "last", rack(), route(brule, 8, sawbill, 9))
+  promise(edit plan, "Berg", 1, route(sawbill, 10, sawbill, 12))
+  expect change_return(edit plan, hour(4), 0, stop(brule, 8)) == [] and plan.loads == [1, 0, 1, 1]
+  expect change_return(edit plan, hour(7), 0, stop(brule, 9)) == [Flag { job: 3, missing: 1 }]
+}
+
+test "a return that's reported after the next party was due to leave" {
+  var plan = at_sawbill(2)
+  promise(edit plan, "Olson", 1, route(sawbill, 1, sawbill, 5))
+  promise(edit plan, "Lund", 1, route(sawbill, 1, sawbill, 6))
+  promise(edit plan, "Berg", 1, route(sawbill, 7, brule, 20))
+  expect plan.canoes_on(2) == [0]
+
+  // Lund's canoe was there to stand in, until that turns out to be late too.
+  expect change_return(edit plan, hour(8), 0, stop(sawbill, 9)) == [] and plan.canoes_on(2) == [1]
+  expect change_return(edit plan, hour(8), 1, stop(sawbill, 9)) == [Flag { job: 2, missing: 1 }]
+  expect plan.itineraries.all(canoe => canoe.place(hour(30)) == :at(sawbill))
+}
+
+test "a repair flags the party that booked last, until the canoe is mended early" {
+  var plan = at_sawbill(2)
+  promise(edit plan, "Olson", 1, route(sawbill, 6, sawbill, 9))
+  promise(edit plan, "Berg", 1, route(sawbill, 5, sawbill, 9))
+  expect repair(edit plan, hour(1), 1, hour(8)) == [Flag { job: 1, missing: 1 }]
+  expect plan.canoes_on(0) == [0]
+  expect repair(edit plan, hour(3), 1, hour(6)) == [Flag { job: 1, missing: 0 }]
+  expect plan.itineraries[1].repairs == [Repair { reported: hour(1), ready: hour(6) }]
 }
