@@ -1,0 +1,181 @@
+// Reads a season file: the outfit, and then its changes in the order that they came in. README.md
+// gives the format. Whether a line is a mistake doesn't depend on which bookings get accepted.
+import time
+import ./route { Landing, Route, Stop }
+import ./timetable { Count, Trailer }
+
+pub data Boat { name: Text, home: Landing }
+pub data Request { party: Text, canoes: Count, route: Route }
+
+pub type Change =
+  | book(Request)
+  | run(name: Text, trailer: Trailer, route: Route)
+  | cancel(name: Text)
+  | change_return(party: Text, to: Stop)
+  | repair(canoe: Size, ready: Moment)
+
+pub data Entry { line: Int, now: Moment, text: Text, change: Change }
+pub data Season { landings: List<Text> = [], boats: List<Boat> = [], entries: List<Entry> = [] }
+
+pub data Mistake { line: Int, message: Text }
+
+table Keyword   | word: Str | form: Str {
+  landing       | "landing" | "NAME CANOE..."
+  trailer       | "trailer" | "NAME CAPACITY"
+  on            | "on"      | "DATE TIME"
+  book          | "book"    | "NAME CANOES LANDING DATE TIME to LANDING DATE TIME"
+  run           | "run"     | "NAME TRAILER LANDING DATE TIME to LANDING DATE TIME"
+  cancel        | "cancel"  | "NAME"
+  change_return | "return"  | "NAME LANDING DATE TIME"
+  repair        | "repair"  | "CANOE until DATE TIME"
+}
+
+// What later lines need to know about a booking or a run.
+data Named { start: Moment, is_trip: Bool, is_canceled: Bool = false }
+
+type Reader {
+  season: Season = Season {},
+  trailers: List<Trailer> = [],
+  jobs: Map<Text, Named> = Map(),
+  clock: Moment? = none,
+  line: Int = 0,
+}
+
+fn Reader.mistake(self, message: Str) -> Mistake { Mistake { line: @line, message } }
+
+fn Reader.count(self, word: Str) -> Count {
+  number = word.to_int() else fail @mistake("{word} isn't a number of canoes")
+  Count.of(number) else fail @mistake("there has to be at least 1 canoe")
+}
+
+fn Reader.moment(self, date_word: Str, time_word: Str) -> Moment {
+  // Python's calendar has no year 0.
+  if time.Date.parse(date_word) is some(date) and date.year > 0 {
+    if time_word.size == 5 and time.TimeOfDay.parse(time_word) is some(clock) {
+      return date.at(clock)
+    }
+  }
+
+  fail @mistake("{date_word} {time_word} isn't a date and time like 2027-06-05 08:30")
+}
+
+fn Reader.stop(self, name: Str, date: Str, clock: Str) -> Stop {
+  landing = @season.landings.find_where(each => each == name)
+    else fail @mistake("there's no landing named {name}")
+  Stop { landing, time: @moment(date, clock) }
+}
+
+fn Reader.now(self) -> Moment {
+  @clock else fail @mistake("a change needs an `on` line above it")
+}
+
+fn Reader.expect_new(self, name: Str, is_taken: Bool) {
+  if is_taken { fail @mistake("the name {name} is already used") }
+}
+
+fn Reader.add_landing(edit self, name: Str, canoes: [Str]) {
+  @expect_new(name, @season.landings.any(each => each == name))
+  for canoe in canoes {
+    @expect_new(canoe, @season.boats.any(boat => boat.name == canoe))
+    @season.boats.push(Boat { name: canoe, home: @season.landings.size })
+  }
+
+  @season.landings.push(name)
+}
+
+fn Reader.add_job(edit self, name: Str, is_trip: Bool, from: Stop, to: Stop) -> Route {
+  @expect_new(name, @jobs.has(name))
+  if from.time < @now() { fail @mistake("{name} would leave in the past") }
+  if to.time <= from.time { fail @mistake("{name} has to end after it starts") }
+  @jobs[name] = Named { start: from.time, is_trip }
+  Route { from, to }
+}
+
+fn Reader.job(self, name: Str) -> Named {
+  job = @jobs.get(name) else fail @mistake("there's no booking or run named {name}")
+  if job.is_canceled { fail @mistake("{name} was canceled") }
+  job
+}
+
+// Returns none if the words don't fit the keyword's form.
+fn Reader.change(edit self, keyword: Keyword, words: [Str]) -> Change? {
+  match (keyword, words) {
+    (:book, [party, canoes, from, day, hour, "to", to, last_day, last_hour]) => {
+      route = @add_job(party, true, @stop(from, day, hour), @stop(to, last_day, last_hour))
+      :book(Request { party, canoes: @count(canoes), route })
+    }
+    (:run, [name, trailer_name, from, day, hour, "to", to, last_day, last_hour]) => {
+      route = @add_job(name, false, @stop(from, day, hour), @stop(to, last_day, last_hour))
+      trailer = @trailers.first_where(each => each.name == trailer_name)
+        else fail @mistake("there's no trailer named {trailer_name}")
+      :run(name, trailer, route)
+    }
+    (:cancel, [name]) => {
+      if @job(name).start < @now() { fail @mistake("{name} has already left") }
+      @jobs[name].is_canceled = true
+      :cancel(name)
+    }
+    (:change_return, [party, landing, day, hour]) => {
+      trip = @job(party)
+      to = @stop(landing, day, hour)
+      if not trip.is_trip { fail @mistake("{party} is a trailer run, and not a booking") }
+      if trip.start >= @now() { fail @mistake("{party} hasn't left yet") }
+      if to.time <= trip.start { fail @mistake("{party} has to end after it starts") }
+      :change_return(party, to)
+    }
+    (:repair, [name, "until", day, hour]) => {
+      canoe = @season.boats.find_where(boat => boat.name == name)
+        else fail @mistake("there's no canoe named {name}")
+      ready = @moment(day, hour)
+      if ready < @now() { fail @mistake("the repair would end in the past") }
+      :repair(canoe, ready)
+    }
+    else => none
+  }
+}
+
+fn Reader.read(edit self, words: [Str]) {
+  text = words.join(" ")
+  if text.chars.any(char => char.is_unsafe_to_print()) {
+    fail @mistake("there's a control character")
+  }
+
+  keyword = Keyword.all.first_where(each => each.word == words[0])
+    else fail @mistake("a line starts with one of: {Keyword.all.map(each => each.word).join(", ")}")
+  if keyword is :landing | :trailer and @clock is not none {
+    fail @mistake("landings and trailers come before the first `on` line")
+  }
+
+  match (keyword, words[1..]) {
+    (:landing, [name, ..]) => @add_landing(name, words[2..])
+    (:trailer, [name, capacity]) => {
+      @expect_new(name, @trailers.any(trailer => trailer.name == name))
+      @trailers.push(Trailer { name, capacity: @count(capacity) })
+    }
+    (:on, [day, hour]) => {
+      now = @moment(day, hour)
+      if now < (@clock else now) {
+        fail @mistake("this is earlier than the `on` line before it")
+      }
+
+      @clock = now
+    }
+    else => {
+      change =
+        @change(keyword, words[1..]) else fail @mistake("expected `{keyword.word} {keyword.form}`")
+      @season.entries.push(Entry { line: @line, now: @now(), text, change })
+    }
+  }
+}
+
+pub fn parse(file: [u8]) -> Season {
+  var reader = Reader {}
+  for bytes in (file.strip_prefix("\u{feff}") else file).split('\n') {
+    reader.line += 1
+    line = bytes.cut('#').0.utf8() else fail reader.mistake("this isn't UTF-8 text")
+    words = line.words().list()
+    if not words.is_empty() { reader.read(words) }
+  }
+
+  reader.season
+}

@@ -1,0 +1,88 @@
+const opening = """
+  landing Sawbill K1 K2  # the base
+  landing Brule
+  trailer Rack 4
+
+  on 2027-06-01 09:00
+  book Olson 2 Sawbill 2027-06-05 08:00 to Brule 2027-06-08 16:00
+  run fetch Rack Brule 2027-06-09 07:00 to Sawbill 2027-06-09 09:00
+  book Berg 1 Brule 2027-06-20 08:00 to Brule 2027-06-21 16:00
+  cancel Berg
+  on 2027-06-06 12:00
+  """
+
+fn at(text: Str) -> Moment { time.parse("{text}:00Z") else panic("that's a time") }
+
+test "every kind of line is read" {
+  season =
+    parse("{opening}\nreturn  Olson Sawbill 2027-06-09 10:30\nrepair K2 until 2027-06-12 08:00")
+  expect season.landings == ["Sawbill", "Brule"]
+  expect season.boats == [Boat { name: "K1", home: 0 }, Boat { name: "K2", home: 0 }]
+  expect season.entries.map(entry => entry.line) == [6, 7, 8, 9, 11, 12]
+
+  from = Stop { landing: 0, time: at("2027-06-05T08:00") }
+  route = Route { from, to: Stop { landing: 1, time: at("2027-06-08T16:00") } }
+  expect season.entries[0].change == :book(Request { party: "Olson", canoes: 2, route })
+  expect season.entries[1].change is :run("fetch", Trailer { name: "Rack", capacity: 4 }, _)
+  expect season.entries[3].change == :cancel("Berg")
+  expect season.entries[4] == Entry {
+    line: 11,
+    now: at("2027-06-06T12:00"),
+    text: "return Olson Sawbill 2027-06-09 10:30",
+    change: :change_return("Olson", Stop { landing: 0, time: at("2027-06-09T10:30") }),
+  }
+
+  expect season.entries[5].change == :repair(1, at("2027-06-12T08:00"))
+}
+
+test "a file from Windows, or an empty one, is read" {
+  expect parse("\u{feff}{opening.replace("\n", "\r\n")}") == parse(opening)
+  expect parse("") == Season {}
+}
+
+fn mistake_in(file: [u8]) -> Text {
+  _ = parse(file) catch e { return "{e.line}: {e.message}" }
+  "none"
+}
+
+test mistake_in {
+  "landing A\nlanding A"       => "2: the name A is already used"
+  "landing A K1\nlanding B K1" => "2: the name K1 is already used"
+  "trailer T 1\ntrailer T 2"   => "2: the name T is already used"
+  "trailer T 0"                => "1: there has to be at least 1 canoe"
+  "trailer T many"             => "1: many isn't a number of canoes"
+  "landing"                    => "1: expected `landing NAME CANOE...`"
+  "landing A K1\nrepair K1 until 2027-06-01 09:00" => "2: a change needs an `on` line above it"
+  "landing \u{1b}[2J"          => "1: there's a control character"
+  [0xff]                       => "1: this isn't UTF-8 text"
+}
+
+fn added(line: Str) -> Text { mistake_in("{opening}\n{line}").trim_prefix("11: ") }
+
+test added {
+  "paddle"                              => "a line starts with one of: landing, trailer, on, book, run, cancel, return, repair"
+  "landing Baker"                       => "landings and trailers come before the first `on` line"
+  "on 2027-06-06 11:59"                 => "this is earlier than the `on` line before it"
+  "on 2027-06-31 12:00"                 => "2027-06-31 12:00 isn't a date and time like 2027-06-05 08:30"
+  "on 2027-06-30 24:00"                 => "2027-06-30 24:00 isn't a date and time like 2027-06-05 08:30"
+  "on 0000-06-30 12:00"                 => "0000-06-30 12:00 isn't a date and time like 2027-06-05 08:30"
+  "book Dahl 1 Brule 2027-06-06 12:00 to Brule 2027-06-06 12:01" => "none"
+  "book Dahl 1 Brule 2027-06-06 11:59 to Brule 2027-06-07 12:00" => "Dahl would leave in the past"
+  "book Dahl 1 Brule 2027-06-07 12:00 to Brule 2027-06-07 12:00" => "Dahl has to end after it starts"
+  "book Dahl 1 Baker 2027-06-07 12:00 to Brule 2027-06-08 12:00" => "there's no landing named Baker"
+  "book Berg 1 Brule 2027-06-07 12:00 to Brule 2027-06-08 12:00" => "the name Berg is already used"
+  "run up Van Brule 2027-06-07 12:00 to Brule 2027-06-08 12:00" => "there's no trailer named Van"
+  "cancel Olson"                        => "Olson has already left"
+  "cancel Berg"                         => "Berg was canceled"
+  "cancel Dahl"                         => "there's no booking or run named Dahl"
+  "return fetch Brule 2027-06-10 12:00" => "fetch is a trailer run, and not a booking"
+  "return Olson Brule 2027-06-05 08:00" => "Olson has to end after it starts"
+  "return Olson 2027-06-10 12:00"       => "expected `return NAME LANDING DATE TIME`"
+  "repair K9 until 2027-06-10 12:00"    => "there's no canoe named K9"
+  "repair K1 until 2027-06-06 11:00"    => "the repair would end in the past"
+}
+
+test "a party can't return before it has left" {
+  early = opening.replace("on 2027-06-06 12:00", "return Olson Brule 2027-06-09 12:00")
+  expect mistake_in(early) == "10: Olson hasn't left yet"
+}
