@@ -30,6 +30,9 @@ class Book:
     def record(self, booking: Booking) -> None:
         self.book.record(convert(booking, rental_book.Booking))
 
+    def has(self, party: str) -> bool:
+        return party in self.book.bookings
+
     def cancel(self, party: str) -> None:
         self.book.cancel(party)
 

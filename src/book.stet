@@ -24,6 +24,7 @@ pub port Books {
   // Records the booking without looking at the count.
   Book.record(edit self, booking: Booking)
 
+  Book.has(self, party: Str) readonly -> Bool
   Book.cancel(edit self, party: Str)
   Book.change_return(edit self, party: Str, take_out: Str, end: Moment)
   Book.repair(edit self, canoe: Str, start: Moment, end: Moment)
