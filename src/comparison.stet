@@ -1,0 +1,117 @@
+// The report of where the old book and the itineraries disagree, and of the flags that were raised.
+import ./replay { Event, Finding, Outcome, Sighting }
+import ./route { Stop }
+import ./season { Season }
+import ./timetable { Job }
+import ./wording { when }
+
+// A canoe that's lying at the right landing can still be spoken for, so that's said too.
+fn whereabouts(season: Season, jobs: [Job], seen: Sighting, wanted_at: Stop) -> Text {
+  var parts = List<Text>()
+  match seen.place {
+    :under_way(leg) => {
+      carrier = match jobs[leg.job].purpose {
+        :trip(_) => "out with {jobs[leg.job].name}"
+        :run(trailer) => "on {trailer.name} for run {jobs[leg.job].name}"
+      }
+
+      parts.push("{carrier}, due at {wording.stop(season, leg.route.to)}")
+    }
+    :at(landing) => {
+      parts.push("at {season.landings[landing]}")
+      if seen.came_by is some(leg) {
+        parts.push("brought by {title(jobs[leg.job])} on {when(leg.route.to.time)}")
+      }
+
+      if landing == wanted_at.landing and seen.repair is none and seen.next is some(leg) {
+        parts.push("needed for {title(jobs[leg.job])} on {when(leg.route.from.time)}")
+      }
+    }
+  }
+
+  if seen.repair is some(repair) { parts.push("in repair until {when(repair.ready)}") }
+  parts.join(", ")
+}
+
+fn title(job: Job) -> Text {
+  if job.purpose is :run(_) { "run {job.name}" } else { job.name }
+}
+
+fn wanted_at(jobs: [Job], event: Event) -> Stop {
+  match event {
+    :only_old(request, _, _) | :only_new(request, _) => request.route.from
+    :flag(flag) => jobs[flag.job].route.from
+  }
+}
+
+fn headline(season: Season, jobs: [Job], event: Event) -> Text {
+  landing = season.landings[wanted_at(jobs, event).landing]
+  match event {
+    :only_old(request, counted, possible) => "ONLY THE OLD BOOK accepts {request.party}. "
+      + "It counts {counted} free at {landing}, but {possible} can be promised."
+    :only_new(request, counted) => "ONLY THE ITINERARIES accept {request.party}. "
+      + "The old book counts {counted} free at {landing}, but {request.canoes} can be promised."
+    :flag(flag) if flag.missing == 0 => "CLEARED: {jobs[flag.job].name} is no longer short."
+    :flag(flag) => "FLAGGED: {jobs[flag.job].name} is short {flag.missing} of "
+      + "{wording.canoes(jobs[flag.job].need())} at {landing}."
+  }
+}
+
+// Canoes with the same story share a line.
+fn describe(season: Season, jobs: [Job], finding: Finding) -> Text {
+  start = wanted_at(jobs, finding.event)
+  var groups = Map<Text, List<Size>>()
+  for seen in finding.sightings {
+    groups.get_or_insert(whereabouts(season, jobs, seen, start), []).push(seen.canoe)
+  }
+
+  var text = "  {headline(season, jobs, finding.event)}\n"
+  if not groups.is_empty() { text += "  On {when(start.time)}:\n" }
+  for story, canoes in groups {
+    text += "    {wording.canoe_names(season, canoes)}: {story}\n"
+  }
+
+  text
+}
+
+fn summary(outcome: Outcome) -> Text {
+  var only_old = List<Text>(), only_new = List<Text>(), short = List<Text>()
+  for finding in outcome.findings {
+    match finding.event {
+      :only_old(request, _, _) => only_old.push(request.party)
+      :only_new(request, _) => only_new.push(request.party)
+      :flag(_) => {}
+    }
+  }
+
+  for index, job in outcome.plan.timetable.jobs {
+    if outcome.plan.shortfall(index) > 0 { short.push(job.name) }
+  }
+
+  """
+    Both accept: {outcome.both_accept}
+    Both refuse: {outcome.both_refuse}
+    Only the old book accepts: {roll_call(only_old)}
+    Only the itineraries accept: {roll_call(only_new)}
+    Still flagged: {roll_call(short)}
+
+    """
+}
+
+fn roll_call(parties: [Text]) -> Text {
+  if parties.is_empty() { "0" } else { "{parties.size} ({parties.join(", ")})" }
+}
+
+pub fn report(season: Season, outcome: Outcome) -> Text {
+  var text = ""
+  for findings in outcome.findings.chunks_by(finding => finding.entry.line) {
+    text += "line {findings[0].entry.line}: {findings[0].entry.text}\n"
+    for finding in findings {
+      text += describe(season, outcome.plan.timetable.jobs, finding)
+    }
+
+    text += "\n"
+  }
+
+  text + summary(outcome)
+}

@@ -1,0 +1,82 @@
+// These tests run the real main, and the real Python book, on a fake disk.
+import system { FakeDisk, FakeEnv, FakeLog, FakeStdout }
+
+const week_file: [u8] = embed "../samples/week.txt"
+
+with Env = FakeEnv.new(),
+  Fs, Disk = FakeDisk.new(),
+  Log = FakeLog.new(),
+  Stdout, Console = FakeStdout.new()
+
+// Runs a command on the sample week with more lines after it.
+fn exit_code(command: Str, more: [Str] = []) -> u8 {
+  Fs.files["season"] = concat([week_file, more.join("\n")])
+  Env.arguments = [command, "season"]
+  main()
+}
+
+test "compare shows each kind of disagreement, and a late return's flag" {
+  expect exit_code("compare") == 0
+  expect Stdout.out == """
+    line 9: book Dahl 1 Sawbill 2027-06-10 08:00 to Sawbill 2027-06-10 18:00
+      ONLY THE OLD BOOK accepts Dahl. It counts 1 free at Sawbill, but 0 can be promised.
+      On 2027-06-10 08:00:
+        K1 K2: out with Berg, due at Sawbill 2027-06-11 16:00
+        K3: at Brule, brought by Olson on 2027-06-07 16:00
+
+    line 10: book Lund 1 Brule 2027-06-10 09:00 to Brule 2027-06-12 12:00
+      ONLY THE ITINERARIES accept Lund. The old book counts 0 free at Brule, but 1 can be promised.
+      On 2027-06-10 09:00:
+        K3: at Brule, brought by Olson on 2027-06-07 16:00
+
+    line 13: return Olson Brule 2027-06-08 12:00
+      FLAGGED: Berg is short 2 of 2 canoes at Sawbill.
+      On 2027-06-09 08:00:
+        K1 K2: at Brule, brought by Olson on 2027-06-08 12:00
+
+    Both accept: 2
+    Both refuse: 0
+    Only the old book accepts: 1 (Dahl)
+    Only the itineraries accept: 1 (Lund)
+    Still flagged: 1 (Berg)
+
+    """
+}
+
+test "compare shows canoes on a trailer, in repair or spoken for, and a flag that's cleared" {
+  more = [
+    "run extra Rack Brule 2027-06-08 13:00 to Sawbill 2027-06-08 14:30",
+    "repair K3 until 2027-06-09 12:00",
+    "return Olson Brule 2027-06-07 17:00",
+    "cancel fetch",
+    "book Aho 1 Sawbill 2027-06-08 14:00 to Sawbill 2027-06-08 18:00",
+  ]
+  expect exit_code("compare", more) == 0
+  expect Stdout.out.contains("14:30\n  CLEARED: Berg is no longer short.\n\n")
+  expect Stdout.out.contains("K1 K2: on Rack for run extra, due at Sawbill 2027-06-08 14:30\n")
+  expect Stdout.out.contains("Olson on 2027-06-07 17:00, in repair until 2027-06-09 12:00\n")
+  expect Stdout.out.ends_with("Still flagged: 0\n")
+}
+
+test "compare says who a canoe at the right landing is needed for" {
+  more = [
+    "return Olson Brule 2027-06-07 17:00",
+    "book Aho 1 Sawbill 2027-06-08 09:00 to Brule 2027-06-08 18:00",
+  ]
+  expect exit_code("compare", more) == 0
+  expect Stdout.out.contains(
+    "K1 K2: at Sawbill, brought by run fetch on 2027-06-08 08:30, needed for Berg on 2027-06-09 08:00\n"
+  )
+}
+
+test "a mistake in the file gives its line, and no report" {
+  expect exit_code("compare", ["run late Rack Brule 2027-06-08 08:00 to Sawbill 2027-06-08 10:00"])
+    == 1
+  expect Log.lines == ["canoes: line 14: Rack can't make both late and fetch"] and Stdout.out == ""
+}
+
+test "a missing file or an unknown command exits with 2" {
+  expect exit_code("paddle") == 2
+  Env.arguments = ["compare", "missing"]
+  expect main() == 2
+}
