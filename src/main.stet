@@ -5,6 +5,7 @@ import cli
 import io
 import system
 import ./comparison
+import ./listings
 import ./replay
 import ./season
 
@@ -12,14 +13,26 @@ import ./season
 data Options { command: Command }
 
 type Command =
-  | compare(file: cli.File)  // show the bookings that only one side accepts, and the flags
+  | compare(file: cli.File)      // show the bookings that only one side accepts, and the flags
+  | itineraries(file: cli.File)  // list each canoe's trips, trailer rides and repairs
+  | trailers(file: cli.File)     // list the canoes that each trailer run picks up
+  | bookings(file: cli.File)     // list the accepted bookings and their canoes
 
 Options is cli.Cli { command as "COMMAND" }
 
 fn report(command: Command) -> Text {
-  :compare(file) = command
-  changes = season.parse(io.read(file.path()))
-  comparison.report(changes, replay.replay(changes))
+  file = match command {
+    :compare(named) | :itineraries(named) | :trailers(named) | :bookings(named) => named
+  }
+
+  summer = season.parse(io.read(file.path()))
+  outcome = replay.replay(summer)
+  match command {
+    :compare(_) => comparison.report(summer, outcome)
+    :itineraries(_) => listings.itineraries(summer, outcome.plan)
+    :trailers(_) => listings.trailer_runs(summer, outcome.plan)
+    :bookings(_) => listings.bookings(summer, outcome)
+  }
 }
 
 fn main() -> u8 {
