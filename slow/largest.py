@@ -1,0 +1,14 @@
+#!/usr/bin/env python3
+"""Audits a summer at a very large outfitter. Set PROGRAM to the built program's full path."""
+import os
+import sys
+import tempfile
+
+sys.dont_write_bytecode = True
+sys.path.insert(0, os.path.join(os.path.dirname(os.path.abspath(__file__)), "..", "test"))
+from audit import audit
+from summers import summer
+
+with tempfile.TemporaryDirectory() as folder:
+    os.chdir(folder)
+    audit(summer(1, landings=12, canoes=300, trailers=4, bookings=3000))

@@ -1,0 +1,60 @@
+"""Makes up a summer of changes, for the scripts in this folder."""
+import random
+from datetime import datetime, timedelta
+
+OPENING = datetime(2027, 5, 24)
+DAYS = 105
+
+
+def when(moment):
+    return moment.strftime("%Y-%m-%d %H:%M")
+
+
+def summer(seed, landings, canoes, trailers, bookings):
+    """Returns the lines of a season file. Most bookings are made in the spring."""
+    rng = random.Random(seed)
+    places = [f"Lake{n}" for n in range(landings)]
+    boats = [f"K{n}" for n in range(canoes)]
+    lines = [f"landing {place} {' '.join(boats[n::landings])}" for n, place in enumerate(places)]
+    spring = OPENING - timedelta(days=100)
+    changes = []
+
+    def hours(low, high):
+        return timedelta(hours=rng.randint(low, high))
+
+    for trailer in range(trailers):
+        lines.append(f"trailer T{trailer} {rng.randint(4, 10)}")
+        for day in range(DAYS):
+            far = rng.choice(places[1:])
+            for leg, (here, there) in enumerate([(places[0], far), (far, places[0])]):
+                name = f"T{trailer}-{day}-{leg}"
+                start = OPENING + timedelta(days=day, hours=6 + 2 * leg)
+                end = start + timedelta(minutes=90)
+                changes.append((spring, f"run {name} T{trailer} {here} {when(start)} to {there} {when(end)}"))
+                if rng.random() < 0.02:
+                    changes.append((start - hours(0, 48), f"cancel {name}"))
+
+    for party in range(bookings):
+        name = f"P{party}"
+        day = OPENING + timedelta(days=rng.randrange(DAYS))
+        start = day + hours(7, 12)
+        end = day + timedelta(days=rng.randint(0, 6)) + hours(13, 19)
+        put_in = rng.choice(places)
+        take_out = rng.choice(places) if rng.random() < 0.4 else put_in
+        made = spring + hours(1, 2300) if rng.random() < 0.7 else start - hours(0, 200)
+        route = f"{put_in} {when(start)} to {take_out} {when(end)}"
+        changes.append((made, f"book {name} {rng.randint(1, 4)} {route}"))
+        luck = rng.random()
+        if luck < 0.08:
+            changes.append((max(made, start - hours(0, 400)), f"cancel {name}"))
+        elif luck < 0.2:
+            landing = rng.choice(places) if rng.random() < 0.2 else take_out
+            changes.append((end + hours(0, 20), f"return {name} {landing} {when(end + hours(1, 60))}"))
+
+    for _ in range(canoes // 2):
+        reported = OPENING + hours(0, 24 * DAYS)
+        changes.append((reported, f"repair {rng.choice(boats)} until {when(reported + hours(2, 200))}"))
+
+    for moment, line in sorted(changes, key=lambda change: change[0]):
+        lines += [f"on {when(moment)}", line]
+    return lines
