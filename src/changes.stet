@@ -2,7 +2,7 @@
 // again, so `now` mustn't go back from one change to the next.
 import ./itinerary { Repair }
 import ./loading
-import ./plan { Canoe, Plan, goes_on }
+import ./plan { Canoe, Plan, goes_on, has_same_canoes, is_for }
 import ./route { Route, Stop }
 import ./timetable { Count, Timetable, Trailer }
 
@@ -51,7 +51,7 @@ fn canoes_of(plan: Plan) -> List<Canoe> {
 // A late return may be reported after the next party was due to leave with its canoes. That party
 // gets any others that have lain at its landing since.
 fn hand_out_spares(edit plan: Plan, now: Moment, earlier_loads: [Size]) {
-  claim plan.timetable == old plan.timetable
+  claim plan.timetable == old plan.timetable, has_same_canoes(plan, old plan)
 
   var trips = List<Size>()
   for index, load in earlier_loads {
@@ -66,7 +66,7 @@ fn hand_out_spares(edit plan: Plan, now: Moment, earlier_loads: [Size]) {
 }
 
 fn replanned(plan: Plan, now: Moment, take timetable: Timetable, canoes: [Canoe]) -> Plan {
-  claim result.timetable == old timetable
+  claim result.timetable == old timetable, is_for(result, canoes)
 
   var next = Plan(timetable, canoes)
   for canoe, itinerary in plan.itineraries {
@@ -93,6 +93,7 @@ pub fn book(edit plan: Plan, now: Moment, party: Str, canoes: Count, route: Rout
   }
 
   claim if result is :refused(_) { plan == old plan }
+  claim has_same_canoes(plan, old plan)
 
   // Nobody else loses a canoe.
   claim every job, earlier in old plan.timetable.jobs {
@@ -122,6 +123,7 @@ pub fn add_run(
   route: Route,
 ) -> List<Flag> {
   require now <= route.from.time
+  claim has_same_canoes(plan, old plan)
 
   var timetable = plan.timetable
   timetable.add_run(name, trailer, route)
@@ -131,7 +133,7 @@ pub fn add_run(
 // Cancels a booking or a run. Either may have been taking canoes to where another party starts.
 pub fn cancel(edit plan: Plan, now: Moment, job: Size) -> List<Flag> {
   require job < plan.loads.size and not plan.timetable.jobs[job].has_left(now)
-  claim flags_every_loss(result, old plan, plan)
+  claim flags_every_loss(result, old plan, plan), has_same_canoes(plan, old plan)
 
   var timetable = plan.timetable
   timetable.cancel(job)
@@ -142,7 +144,7 @@ pub fn cancel(edit plan: Plan, now: Moment, job: Size) -> List<Flag> {
 pub fn change_return(edit plan: Plan, now: Moment, trip: Size, to: Stop) -> List<Flag> {
   require trip < plan.loads.size and plan.timetable.jobs[trip].purpose is :trip(_)
   claim plan.timetable.jobs[trip].route.to == to
-  claim flags_every_loss(result, old plan, plan)
+  claim flags_every_loss(result, old plan, plan), has_same_canoes(plan, old plan)
 
   // No booking gets out of being flagged by being dropped, canceled or made smaller.
   claim plan.timetable.jobs.size == old plan.timetable.jobs.size
@@ -160,9 +162,12 @@ pub fn repair(edit plan: Plan, now: Moment, canoe: Size, ready: Moment) -> List<
   require canoe < plan.itineraries.size and now <= ready
   claim flags_every_loss(result, old plan, plan)
 
+  // The canoe starts nothing from now until it's ready.
+  claim every leg in plan.itineraries[canoe].legs { not (now <= leg.route.from.time < ready) }
+
   var canoes = canoes_of(plan)
   edit repairs = canoes[canoe].repairs
-  if repairs.find_where(earlier => now < earlier.ready) is some(unfinished) {
+  if repairs.find_where(earlier => earlier.reported <= now < earlier.ready) is some(unfinished) {
     repairs[unfinished].ready = ready
   } else {
     repairs.push(Repair { reported: now, ready })

@@ -29,9 +29,22 @@ pub type Plan {
     }
   }
 
+// Whether the plan is for just these canoes, from these homes and with these repairs.
+pub spec fn is_for(plan: Plan, canoes: [Canoe]) -> Bool {
+  plan.itineraries.size == canoes.size and every index, canoe in canoes {
+    plan.itineraries[index].home == canoe.home and plan.itineraries[index].repairs == canoe.repairs
+  }
+}
+
+pub spec fn has_same_canoes(plan: Plan, other: Plan) -> Bool {
+  plan.itineraries.size == other.itineraries.size and every index, canoe in other.itineraries {
+    plan.itineraries[index].home == canoe.home and plan.itineraries[index].repairs == canoe.repairs
+  }
+}
+
 // Every canoe stays at home.
 pub fn Plan.new(take timetable: Timetable, canoes: [Canoe]) -> Plan {
-  claim result.timetable == old timetable and result.itineraries.size == canoes.size
+  claim result.timetable == old timetable and is_for(result, canoes)
 
   loads = List.filled(timetable.jobs.size, Size(0))
   Plan { timetable, itineraries: canoes.map(canoe => Itinerary(canoe.home, canoe.repairs)), loads }
@@ -40,7 +53,7 @@ pub fn Plan.new(take timetable: Timetable, canoes: [Canoe]) -> Plan {
 // Adds the job to the canoe's itinerary, if it's there in time and there's room for it.
 pub fn Plan.send(edit self, canoe: Size, job: Size) -> Bool {
   require canoe < @itineraries.size, job < @loads.size
-  claim @timetable == old @timetable, @itineraries.size == old @itineraries.size
+  claim @timetable == old @timetable, has_same_canoes(self, old self)
 
   if @loads[job] == @timetable.jobs[job].room() { return false }
   if not @itineraries[canoe].add(Leg { job, route: @timetable.jobs[job].route }) { return false }
@@ -51,7 +64,7 @@ pub fn Plan.send(edit self, canoe: Size, job: Size) -> Bool {
 // Brings a job up to this load, or as near as the canoes at its landing allow. Those that have
 // waited longest go first, which leaves the most slack for a late return.
 pub fn Plan.fill(edit self, job: Size, load: Size) {
-  claim @timetable == old @timetable, @itineraries.size == old @itineraries.size
+  claim @timetable == old @timetable, has_same_canoes(self, old self)
 
   start = @timetable.jobs[job].route.from
   while @loads[job] < load {
