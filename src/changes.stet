@@ -31,7 +31,9 @@ spec fn flags_every_loss(flags: [Flag], before: Plan, after: Plan) -> Bool {
 
 // Puts the new plan in place of the old one, and returns the flags that this raises or clears.
 fn adopt(edit plan: Plan, take next: Plan) -> List<Flag> {
+  require next.loads.size >= plan.loads.size
   claim plan == old next
+  claim flags_every_loss(result, old plan, old next)
 
   var flags = List<Flag>()
   for job in 0..plan.loads.size {
