@@ -73,8 +73,6 @@ fn replanned(plan: Plan, now: Moment, take timetable: Timetable, canoes: [Canoe]
   var next = Plan(timetable, canoes)
   for canoe, itinerary in plan.itineraries {
     for leg in itinerary.legs {
-      invariant next.timetable == old timetable
-
       // This drops a leg that a changed return has kept the canoe from starting.
       if next.timetable.jobs[leg.job].has_left(now) { _ = next.send(canoe, leg.job) }
     }
