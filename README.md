@@ -43,7 +43,7 @@ Landings and trailers come first, and then the changes in the order that they ca
 - Every boat is in exactly one place. Each leg of its itinerary starts where the one before it ended, or at its home, and not before it has got there.
 - When a booking is accepted, as many canoes as it asks for have that trip in their itineraries. A refusal changes nothing in the plan.
 - No trailer ever has more canoes on it than it holds.
-- A late return, a repair or a cancellation raises a flag, with the number missing, for every booking that it leaves with fewer canoes.
+- A late return, a repair or a cancellation raises a flag, with the number missing, for every other booking that it leaves with fewer canoes.
 - No canoe starts a leg while it's waiting for repair.
 
 That a new booking costs no other party a canoe is checked on every call, and the command panics if it would.

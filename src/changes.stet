@@ -29,6 +29,14 @@ spec fn flags_every_loss(flags: [Flag], before: Plan, after: Plan) -> Bool {
   }
 }
 
+// No other booking gets out of being flagged by being dropped, canceled or made smaller.
+spec fn only_changes(changed: Int, before: Plan, after: Plan) -> Bool {
+  after.timetable.jobs.size == before.timetable.jobs.size
+    and every index, job in before.timetable.jobs {
+      index == changed or after.timetable.jobs[index] == job
+    }
+}
+
 // Puts the new plan in place of the old one, and returns the flags that this raises or clears.
 fn adopt(edit plan: Plan, take next: Plan) -> List<Flag> {
   require next.loads.size >= plan.loads.size
@@ -134,6 +142,7 @@ pub fn add_run(
 pub fn cancel(edit plan: Plan, now: Moment, job: Size) -> List<Flag> {
   require job < plan.loads.size and not plan.timetable.jobs[job].has_left(now)
   claim flags_every_loss(result, old plan, plan), has_same_canoes(plan, old plan)
+  claim only_changes(job, old plan, plan)
 
   var timetable = plan.timetable
   timetable.cancel(job)
@@ -145,12 +154,7 @@ pub fn change_return(edit plan: Plan, now: Moment, trip: Size, to: Stop) -> List
   require trip < plan.loads.size and plan.timetable.jobs[trip].purpose is :trip(_)
   claim plan.timetable.jobs[trip].route.to == to
   claim flags_every_loss(result, old plan, plan), has_same_canoes(plan, old plan)
-
-  // No booking gets out of being flagged by being dropped, canceled or made smaller.
-  claim plan.timetable.jobs.size == old plan.timetable.jobs.size
-  claim every index, job in old plan.timetable.jobs {
-    index == trip or plan.timetable.jobs[index] == job
-  }
+  claim only_changes(trip, old plan, plan)
 
   var timetable = plan.timetable
   timetable.change_return(trip, to)
@@ -160,7 +164,12 @@ pub fn change_return(edit plan: Plan, now: Moment, trip: Size, to: Stop) -> List
 // Takes a canoe out of service until it's ready. If it's already out, this changes that time.
 pub fn repair(edit plan: Plan, now: Moment, canoe: Size, ready: Moment) -> List<Flag> {
   require canoe < plan.itineraries.size and now <= ready
-  claim flags_every_loss(result, old plan, plan)
+  claim flags_every_loss(result, old plan, plan), plan.timetable == old plan.timetable
+  claim plan.itineraries.size == old plan.itineraries.size
+  claim every index, before in old plan.itineraries {
+    plan.itineraries[index].home == before.home
+      and (index == canoe or plan.itineraries[index].repairs == before.repairs)
+  }
 
   // The canoe starts nothing from now until it's ready.
   claim every leg in plan.itineraries[canoe].legs { not (now <= leg.route.from.time < ready) }
