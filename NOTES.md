@@ -1,13 +1,7 @@
 # Notes
 
 ## Open questions
-SPEC.md is a short brief, so each of these was decided without the owner.
-
-- **What does the old book believe about one-way trips?** Here, that the canoes are back where they started the morning after. It has no page for trailers, so runs go only to the itineraries.
-- **Who plans the trailer runs?** The outfitter does. The command chooses what each run carries, but never adds a run, and takes its driving times on trust.
-- **When there aren't enough canoes after a late return, who goes without?** The party that booked last.
-- **Does a party that's short of canoes still go?** It's projected to leave with those that it has, and later bookings may count on their arriving. If it stays home, cancel it, which flags those bookings.
-- **How long does a canoe need between trips?** No time. One that lands at 10:00 can leave at 10:00, so allow for washing and loading in the times that you enter.
+None.
 
 ## Rules that must always hold
 1. A canoe is promised only if it can be at the landing in time.
@@ -22,13 +16,18 @@ SPEC.md is a short brief, so each of these was decided without the owner.
 - Times are the outfitter's wall clock, with no time zones or clock changes.
 - Any canoe will do for any booking. Which ones a party gets can change with any line of the file, until it leaves.
 - Trips and runs are taken to keep to their times until a `return` says otherwise. Something can still be booked or canceled in the minute that it leaves.
+- A canoe needs no time between trips. One that lands at 10:00 can leave at 10:00, so allow for washing and loading in the times that you enter.
 - A booking is all or nothing. It may rely on trailer runs, and on other parties' one-way trips.
+- The outfitter plans the trailer runs. The command chooses what each run carries, but never adds a run, and takes its driving times on trust.
 - A trailer hauls only canoes that accepted bookings need, with the fewest canoe rides in all. It doesn't take the rest home.
 - A trailer's runs can't overlap, and it needs some time to get to another landing. A run that breaks this is a mistake in the file.
+- When there aren't enough canoes after a late return, the party that booked last goes without.
+- A party that's short of canoes is projected to leave with those that it has, and later bookings may count on their arriving. If it stays home, cancel it, which flags those bookings.
 - A flagged booking stays in the book. It gets canoes back when that costs no other party one, up to the time that it leaves, and each change in its shortfall is reported.
 - A party brings all of its canoes back together. For one that never showed up, enter a `return` to its put-in just after it was due to leave.
 - A `return` can be entered after the fact. A trailer that has left since went without those canoes. A party that has left since gets any spares that have lain at its landing, or is flagged.
 - A damaged canoe finishes the leg that it's on, and is mended where it lands. Another `repair` before it's ready changes that time. The old book takes it off the count at its home.
+- The old book believes that a one-way trip's canoes are back where they started the morning after. It has no page for trailers, so runs go only to the itineraries.
 - Each side goes on from its own answers, so one disagreement can cause later ones. A change to a booking goes only to a side that accepted it.
 - For a booking that only the old book accepts, the report shows the canoes whose home is its put-in, and any others that would be lying there. For one that only the itineraries accept, it shows the canoes that it gets. For a flag, it shows those that the party was going to get and now won't. Each is as the plan stood after that line.
 - A booking's or a run's name can't be used again, even after it's refused or canceled.
