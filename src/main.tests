@@ -126,3 +126,124 @@ test "bookings lists what the Python book kept, and marks a party that's short" 
 
     """
 }
+
+// What a command prints for this season file.
+fn output(command: Str, lines: [Str]) -> Text {
+  Fs.files["season"] = concat([lines.join("\n")])
+  Env.arguments = [command, "season"]
+  Stdout.out.clear()
+  expect main() == 0
+  Stdout.out.utf8_lossy()
+}
+
+// Olson has the only two canoes, and phones to say noon. Berg leaves at 08:00.
+const olson_is_late = """
+  landing Sawbill K1 K2
+  on 2027-06-01 09:00
+  book Olson 2 Sawbill 2027-06-02 08:00 to Sawbill 2027-06-03 16:00
+  book Berg 2 Sawbill 2027-06-04 08:00 to Sawbill 2027-06-08 12:00
+  on 2027-06-03 18:00
+  return Olson Sawbill 2027-06-04 12:00
+  """
+
+const berg_is_flagged = """
+  line 6: return Olson Sawbill 2027-06-04 12:00
+    FLAGGED: Berg is short 2 of 2 canoes at Sawbill.
+    On 2027-06-04 08:00:
+      K1 K2: out with Olson, due at Sawbill 2027-06-04 12:00
+
+  """
+
+const after_the_rush = "on 2027-06-04 09:00"
+const olson_was_in_time = "return Olson Sawbill 2027-06-04 07:00"
+
+test "a party gets the canoes that came in time, whenever that's entered" {
+  lines: List<Str> = [
+    olson_is_late,
+    each("on 2027-06-04 07:00", after_the_rush),
+    olson_was_in_time,
+    "book Dahl 2 Sawbill 2027-06-05 08:00 to Sawbill 2027-06-05 18:00",
+  ]
+  expect output("compare", lines) == """
+    {berg_is_flagged}
+    line 8: return Olson Sawbill 2027-06-04 07:00
+      CLEARED: Berg is no longer short.
+
+    Both accept: 2
+    Both refuse: 1
+    Only the old book accepts: 0
+    Only the itineraries accept: 0
+    Still flagged: 0
+
+    """
+  expect output("bookings", lines) == """
+    Olson  Sawbill 2027-06-02 08:00  to Sawbill 2027-06-04 07:00  2 of 2  K1 K2
+    Berg   Sawbill 2027-06-04 08:00  to Sawbill 2027-06-08 12:00  2 of 2  K1 K2
+
+    """
+}
+
+test "a party doesn't get canoes that came a minute after it left" {
+  lines: List<Str> = [olson_is_late, after_the_rush, "return Olson Sawbill 2027-06-04 08:01"]
+  expect output("compare", lines) == """
+    {berg_is_flagged}
+    Both accept: 2
+    Both refuse: 0
+    Only the old book accepts: 0
+    Only the itineraries accept: 0
+    Still flagged: 1 (Berg)
+
+    """
+}
+
+test "a party that has left doesn't get a canoe that has been promised to another" {
+  dahl = "book Dahl 1 Sawbill 2027-06-05 08:00 to Sawbill 2027-06-05 18:00"
+  expect output("compare", [olson_is_late, dahl, after_the_rush, olson_was_in_time]) == """
+    {berg_is_flagged}
+    line 7: {dahl}
+      ONLY THE ITINERARIES accept Dahl. The old book counts 0 free at Sawbill, but 1 can be promised.
+      On 2027-06-05 08:00:
+        K1: at Sawbill, brought by Olson on 2027-06-04 12:00
+
+    line 9: return Olson Sawbill 2027-06-04 07:00
+      FLAGGED: Berg is short 1 of 2 canoes at Sawbill.
+
+    Both accept: 2
+    Both refuse: 0
+    Only the old book accepts: 0
+    Only the itineraries accept: 1 (Dahl)
+    Still flagged: 1 (Berg)
+
+    """
+}
+
+test "a party that has left doesn't get a canoe that was waiting for repair" {
+  repair = "repair K1 until 2027-06-04 10:00"
+  expect output("bookings", [olson_is_late, repair, after_the_rush, olson_was_in_time]) == """
+    Olson  Sawbill 2027-06-02 08:00  to Sawbill 2027-06-04 07:00  2 of 2           K1 K2
+    Berg   Sawbill 2027-06-04 08:00  to Sawbill 2027-06-08 12:00  1 of 2, FLAGGED  K2
+
+    """
+}
+
+test "a canoe that came in time goes on from one party that has left to the next" {
+  season = """
+    landing Sawbill K1
+    landing Brule
+    on 2027-06-01 09:00
+    book Olson 1 Sawbill 2027-06-02 08:00 to Sawbill 2027-06-03 16:00
+    book Berg 1 Sawbill 2027-06-04 08:00 to Brule 2027-06-04 13:00
+    book Lund 1 Brule 2027-06-04 14:00 to Brule 2027-06-06 12:00
+    on 2027-06-03 18:00
+    return Olson Brule 2027-06-04 18:00
+    on 2027-06-04 19:00
+    return Olson Sawbill 2027-06-04 08:00
+    """
+  expect output("itineraries", [season]) == """
+    K1 starts at Sawbill and ends at Brule
+      Sawbill 2027-06-02 08:00  to Sawbill 2027-06-04 08:00  with Olson
+      Sawbill 2027-06-04 08:00  to Brule 2027-06-04 13:00    with Berg
+      Brule 2027-06-04 14:00    to Brule 2027-06-06 12:00    with Lund
+
+    """
+}
