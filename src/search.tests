@@ -3,7 +3,6 @@
 import random
 import ./changes { Flag }
 import ./helpers { hour, route, stop }
-import ./itinerary { Itinerary }
 import ./plan { Canoe, Plan }
 import ./route as routes { Route, Stop }
 import ./timetable { Timetable, Trailer }
@@ -13,7 +12,11 @@ const max_jobs = 10
 
 // The test's own record of what it has asked for. A canceled job has no room.
 data Job { is_trip: Bool, room: Int, route: Route }
-data World { now: Int = 0, jobs: List<Job> = [], mended_at: List<Int> }
+data Boat { home: Size, hours_in_repair: Set<Moment> = Set(), mended_at: Int = 0 }
+data World { now: Int = 0, jobs: List<Job> = [], boats: List<Boat> }
+
+// For each canoe, the jobs that have left with it.
+type Past = List<List<Int>>
 
 // Every list of coming jobs that one canoe could go on.
 fn journeys(world: World, from: Stop) -> List<List<Int>> {
@@ -26,23 +29,34 @@ fn journeys(world: World, from: Stop) -> List<List<Int>> {
   found
 }
 
-fn past_legs(world: World, canoe: Itinerary) -> List<Int> {
-  canoe.legs.filter(leg => leg.route.from.time < hour(world.now)).map(leg => Int(leg.job))
+fn past_of(world: World, plan: Plan) -> Past {
+  plan.itineraries.map(
+    canoe => canoe.legs
+      .filter(leg => leg.route.from.time < hour(world.now))
+      .map(leg => Int(leg.job))
+  )
+}
+
+fn end_of(world: World, canoe: Size, jobs: [Int]) -> Stop {
+  if jobs.last() is some(job) {
+    world.jobs[job].route.to
+  } else {
+    stop(world.boats[canoe].home, -1)
+  }
 }
 
 // Every list of loads that could follow from what has already left.
-fn possible_loads(world: World, plan: Plan) -> List<List<Int>> {
+fn possible_loads(world: World, past: Past) -> List<List<Int>> {
   var found: List<List<Int>> = [List.filled(world.jobs.size, 0)]
-  for canoe, itinerary in plan.itineraries {
-    past = past_legs(world, itinerary)
-    end = if past.last() is some(job) { world.jobs[job].route.to } else { stop(itinerary.home, 0) }
-    free = Stop { ..end, time: max(end.time, hour(max(world.now, world.mended_at[canoe]))) }
+  for canoe, jobs in past {
+    end = end_of(world, canoe, jobs)
+    free = Stop { ..end, time: max(end.time, hour(max(world.now, world.boats[canoe].mended_at))) }
 
     var extended = Set<List<Int>>()
     for journey in journeys(world, free) {
       for loads in found {
         var more = copy loads
-        for job in past + journey { more[job] += 1 }
+        for job in jobs + journey { more[job] += 1 }
         if journey.all(job => more[job] <= world.jobs[job].room) { _ = extended.add(more) }
       }
     }
@@ -70,8 +84,8 @@ fn merit(world: World, had: [Int], loads: [Int]) -> List<Int> {
 
 fn loads_of(plan: Plan) -> List<Int> { plan.loads.map(load => Int(load)) }
 
-fn best_loads(world: World, had: [Int], plan: Plan) -> List<Int> {
-  possible_loads(world, plan).max_by(loads => merit(world, had, loads))
+fn best_loads(world: World, had: [Int], past: Past) -> List<Int> {
+  possible_loads(world, past).max_by(loads => merit(world, had, loads))
     else panic("all can stay put")
 }
 
@@ -83,7 +97,7 @@ fn random_route(edit rng: random.Rng, now: Int) -> Route {
 fn book(edit world: World, edit plan: Plan, edit rng: random.Rng) -> List<Flag> {
   job = Job { is_trip: true, room: 1 + rng.below(2), route: random_route(edit rng, world.now) }
   world.jobs.push(job)
-  possible = best_loads(world, loads_of(plan), plan)[world.jobs.size - 1]
+  possible = best_loads(world, loads_of(plan), past_of(world, plan))[world.jobs.size - 1]
   answer = changes.book(edit plan, hour(world.now), "party", job.room, job.route)
   if possible < job.room {
     expect answer == :refused(possible)
@@ -114,21 +128,29 @@ fn upset(edit world: World, edit plan: Plan, edit rng: random.Rng) -> List<Flag>
 
   if not job.is_trip { return [] }
   to = Stop { landing: rng.below(landings), time: job.route.from.time + 1h * (1 + rng.below(8)) }
-  job.route = Route { from: job.route.from, to }
-  changes.change_return(edit plan, hour(world.now), index, to)
+  come_back(edit world, edit plan, index, to)
+}
+
+fn come_back(edit world: World, edit plan: Plan, trip: Size, to: Stop) -> List<Flag> {
+  world.jobs[trip].route = Route { from: world.jobs[trip].route.from, to }
+  changes.change_return(edit plan, hour(world.now), trip, to)
 }
 
 fn repair(edit world: World, edit plan: Plan, edit rng: random.Rng) -> List<Flag> {
-  canoe = rng.below(world.mended_at.size)
-  world.mended_at[canoe] = world.now + rng.below(6)
-  changes.repair(edit plan, hour(world.now), canoe, hour(world.mended_at[canoe]))
+  canoe = rng.below(world.boats.size)
+  edit boat = world.boats[canoe]
+  boat.mended_at = world.now + rng.below(6)
+  boat.hours_in_repair.retain(time => time < hour(world.now))
+  for hours in world.now..boat.mended_at { _ = boat.hours_in_repair.add(hour(hours)) }
+  changes.repair(edit plan, hour(world.now), canoe, hour(boat.mended_at))
 }
 
 fn expect_best_plan(world: World, before: Plan, plan: Plan, flags: [Flag]) {
   had = loads_of(before)
   loads = loads_of(plan)
-  expect possible_loads(world, plan).has(loads)
-  expect merit(world, had, loads) == merit(world, had, best_loads(world, had, plan))
+  past = past_of(world, plan)
+  expect possible_loads(world, past).has(loads)
+  expect merit(world, had, loads) == merit(world, had, best_loads(world, had, past))
 
   var expected = List<Flag>()
   for index, load in had {
@@ -136,40 +158,208 @@ fn expect_best_plan(world: World, before: Plan, plan: Plan, flags: [Flag]) {
     if job.is_trip and job.room > 0 and loads[index] != load {
       expected.push(Flag { job: index, missing: job.room - loads[index] })
     }
-
-    // Nothing is put on a job after it has left.
-    if job.route.from.time < hour(world.now) { expect loads[index] <= load }
   }
 
   expect flags == expected
 }
 
+// What was believed before a return.
+data Belief { world: World, past: Past, had: List<Int> }
+
+fn load_on(past: Past, job: Int) -> Int { past.count(jobs => jobs.has(job)) }
+
+// The parties that have left, in the order that they're served.
+fn parties_gone(world: World) -> List<Int> {
+  List
+    .filled_by(world.jobs.size, index => Int(index))
+    .filter(job => world.jobs[job].is_trip and world.jobs[job].route.from.time < hour(world.now))
+    .sorted_by(job => (world.jobs[job].route.from.time, job))
+}
+
+fn could_go(world: World, past: Past, canoe: Size, job: Int) -> Bool {
+  (end, start) = (end_of(world, canoe, past[canoe]), world.jobs[job].route.from)
+  end.landing == start.landing
+    and end.time <= start.time
+    and not world.boats[canoe].hours_in_repair.has(start.time)
+    and load_on(past, job) < world.jobs[job].room
+}
+
+// Whether the canoe was thought to be lying there, or to have been brought there by the same job.
+fn was_expected(belief: Belief, past: Past, canoe: Size, job: Int) -> Bool {
+  jobs = belief.world.jobs
+  start = jobs[job].route.from
+  begun = belief.past[canoe].filter(earlier => jobs[earlier].route.from.time <= start.time)
+  var ends: List<Stop> = [end_of(belief.world, canoe, begun)]
+  if past[canoe].last() is some(last) and begun.has(last) { ends.push(jobs[last].route.to) }
+  ends.any(end => end.landing == start.landing and end.time <= start.time)
+}
+
+// A party that has lost canoes takes any that were lying there, starting with the longest waiting.
+fn with_spares(world: World, had: [Int], take past: Past) -> Past {
+  for party in parties_gone(world) {
+    canoes = List.filled_by(past.size, canoe => canoe)
+    for canoe in canoes.sorted_by(each => end_of(world, each, past[each]).time) {
+      if load_on(past, party) < had[party] and could_go(world, past, canoe, party) {
+        past[canoe].push(party)
+      }
+    }
+  }
+
+  past
+}
+
+// The past that a return would leave if no canoe were given back.
+fn plain_past(world: World, belief: Belief) -> Past {
+  var past: Past = List.filled(belief.past.size, [])
+  for canoe, jobs in belief.past {
+    for job in jobs {
+      if could_go(world, past, canoe, job) { past[canoe].push(job) }
+    }
+  }
+
+  with_spares(world, belief.had, past)
+}
+
+fn may_get(world: World, belief: Belief, past: Past, canoe: Size, party: Int) -> Bool {
+  could_go(world, past, canoe, party)
+    and (load_on(past, party) < belief.had[party] or not was_expected(belief, past, canoe, party))
+}
+
+// Every past in which the canoe goes with this party, and perhaps on with others.
+fn pasts_with(
+  world: World,
+  belief: Belief,
+  take past: Past,
+  canoe: Size,
+  party: Int,
+) -> List<Past> {
+  if not may_get(world, belief, past, canoe, party) { return [] }
+  past[canoe].push(party)
+  parties_gone(world).flat_map(next => pasts_with(world, belief, past, canoe, next)) + [past]
+}
+
+// Whether a party goes without a canoe that it had, and that it would have kept with `others`.
+fn costs_a_party(world: World, had: [Int], loads: [Int], others: [Int]) -> Bool {
+  List
+    .filled_by(had.size, job => job)
+    .any(job => world.jobs[job].is_trip and loads[job] < min(had[job], others[job]))
+}
+
+fn expect_true_past(world: World, belief: Belief, plan: Plan) {
+  (had, loads) = (belief.had, loads_of(plan))
+  (plain, past) = (plain_past(world, belief), past_of(world, plan))
+  parties = parties_gone(world)
+  expect not costs_a_party(world, had, loads, best_loads(world, had, plain))
+
+  for canoe, jobs in past {
+    // A canoe keeps its past, and only joins parties. Unless it's a spare, it wasn't expected.
+    expect jobs.first_items(plain[canoe].size) == plain[canoe]
+    for size in plain[canoe].size..=jobs.size {
+      var shorter = copy past
+      shorter[canoe].truncate(size)
+      var passed_over = copy parties
+      if jobs.get(size) is some(party) {
+        expect parties.has(party) and could_go(world, shorter, canoe, party)
+        expect load_on(plain, party) < had[party] or not was_expected(belief, shorter, canoe, party)
+        passed_over.truncate(parties.find(party) else panic("it's a party"))
+      }
+
+      // It isn't left lying, or given to a later party, when one could have had it at no cost.
+      for other in passed_over.flat_map(party => pasts_with(world, belief, shorter, canoe, party)) {
+        expect costs_a_party(
+          world,
+          had,
+          best_loads(world, had, with_spares(world, had, other)),
+          loads,
+        )
+      }
+    }
+  }
+}
+
+type Step = book | add_run | upset | repair | come_back(trip: Size, to: Stop)
+
+fn take_step(edit world: World, edit plan: Plan, edit rng: random.Rng, step: Step) {
+  before = copy plan
+  belief = Belief { world, past: past_of(world, plan), had: loads_of(plan) }
+  flags = match step {
+    :book => book(edit world, edit plan, edit rng)
+    :add_run => add_run(edit world, edit plan, edit rng)
+    :upset => upset(edit world, edit plan, edit rng)
+    :repair => repair(edit world, edit plan, edit rng)
+    :come_back(trip, to) => come_back(edit world, edit plan, trip, to)
+  }
+
+  expect_best_plan(world, before, plan, flags)
+
+  // Only a changed return rewrites the past.
+  if world.jobs[..belief.had.size].map(job => job.route)
+      == belief.world.jobs.map(job => job.route) {
+    expect past_of(world, plan) == belief.past
+  } else {
+    expect_true_past(world, belief, plan)
+  }
+}
+
+fn random_step(world: World, edit rng: random.Rng) -> Step {
+  has_room = world.jobs.size < max_jobs
+  match rng.below(10) {
+    0..=4 if has_room => :book
+    5 | 6 if has_room => :add_run
+    7 | 8 if world.jobs.size > 0 => :upset
+    else => :repair
+  }
+}
+
+fn opening(homes: [Size]) -> (World, Plan) {
+  world = World { boats: homes.map(home => Boat { home }) }
+  (world, Plan(Timetable(), homes.map(home => Canoe { home })))
+}
+
 fn run_season(edit rng: random.Rng) {
-  canoes = List.filled_by(1 + rng.below(4), _ => Canoe { home: rng.below(landings) })
-  var plan = Plan(Timetable(), canoes), world = World { mended_at: List.filled(canoes.size, 0) }
+  var (world, plan) = opening(List.filled_by(1 + rng.below(4), _ => Size(rng.below(landings))))
   for _ in 0..30 {
     if rng.below(3) == 0 { world.now += 1 }
-    before = copy plan
-    old_routes = world.jobs.map(job => job.route)
-    has_room = world.jobs.size < max_jobs
-    flags = match rng.below(10) {
-      0..=4 if has_room => book(edit world, edit plan, edit rng)
-      5 | 6 if has_room => add_run(edit world, edit plan, edit rng)
-      7 | 8 if world.jobs.size > 0 => upset(edit world, edit plan, edit rng)
-      else => repair(edit world, edit plan, edit rng)
-    }
-
-    expect_best_plan(world, before, plan, flags)
-
-    // Only a changed return rewrites the past.
-    if world.jobs[..old_routes.size].map(job => job.route) == old_routes {
-      expect plan.itineraries.map(canoe => past_legs(world, canoe))
-        == before.itineraries.map(canoe => past_legs(world, canoe))
-    }
+    step = random_step(world, edit rng)
+    take_step(edit world, edit plan, edit rng, step)
   }
 }
 
 test "every plan is the best that a full search can find" (seed: u64) {
   var rng = random.new(seed)
   for _ in 0..5 { run_season(edit rng) }
+}
+
+// Olson has most of the canoes. Others book them, hear that they're late and leave without them,
+// and then it turns out that they came early.
+fn run_false_alarm(edit rng: random.Rng) {
+  olson = Job { is_trip: true, room: 1 + rng.below(3), route: route(0, 0, 0, 1) }
+  others = List.filled_by(rng.below(2), _ => Size(rng.below(landings)))
+  var (world, plan) = opening(List.filled(olson.room, Size(0)) + others)
+  world.jobs.push(olson)
+  expect changes.book(edit plan, hour(0), "Olson", olson.room, olson.route) == :accepted([])
+
+  world.now = 1
+  for _ in 0..30 {
+    if world.jobs.size == max_jobs - 2 { break }
+    take_step(edit world, edit plan, edit rng, if rng.below(20) == 0 { :add_run } else { :book })
+  }
+
+  late = stop(rng.below(landings), 5 + rng.below(8))
+  take_step(edit world, edit plan, edit rng, :come_back(0, late))
+  for _ in 0..3 + rng.below(8) {
+    world.now += 1
+    step = random_step(world, edit rng)
+    take_step(edit world, edit plan, edit rng, step)
+  }
+
+  for _ in 0..3 {
+    early = stop(rng.below(landings), 1 + rng.below(4))
+    take_step(edit world, edit plan, edit rng, :come_back(0, early))
+  }
+}
+
+test "canoes that came in time go to the parties that have left, at no cost to others" (seed: u64) {
+  var rng = random.new(seed)
+  for _ in 0..5 { run_false_alarm(edit rng) }
 }
