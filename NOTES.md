@@ -11,6 +11,7 @@ None.
 5. A new booking never costs another party a canoe, and is only refused if there's no way to serve it.
 6. A canoe that's waiting for repair doesn't go out.
 7. Every booking that only one of the two accepts is reported, and no other is.
+8. Giving canoes back to a flagged party costs no other party one.
 
 ## Other rules
 - Times are the outfitter's wall clock, with no time zones or clock changes.
@@ -23,9 +24,14 @@ None.
 - A trailer's runs can't overlap, and it needs some time to get to another landing. A run that breaks this is a mistake in the file.
 - When there aren't enough canoes after a late return, the party that booked last goes without.
 - A party that's short of canoes is projected to leave with those that it has, and later bookings may count on their arriving. If it stays home, cancel it, which flags those bookings.
-- A flagged booking stays in the book. It gets canoes back when that costs no other party one, up to the time that it leaves, and each change in its shortfall is reported.
+- A flagged booking stays in the book. It gets canoes back when that costs no other party one, and each change in its shortfall is reported. Once it has left, only a `return` can give it any.
 - A party brings all of its canoes back together. For one that never showed up, enter a `return` to its put-in just after it was due to leave.
-- A `return` can be entered after the fact. A trailer that has left since went without those canoes. A party that has left since gets any spares that have lain at its landing, or is flagged.
+- A `return` can be entered after the fact. A trailer that has left since went without any canoes that missed it, and takes nothing more. A party that has left since and loses canoes gets any spares that have lain at its landing, or is flagged.
+- A `return` may put canoes at a landing sooner than they were expected there, or where they weren't expected at all. A party that has left that landing short gets them, up to what it booked, if all of this is true:
+  - They weren't expected there by the minute that it left, and now they were there by that minute. Canoes that were due there by then count as expected, even if they were to have gone on again.
+  - They weren't waiting for repair at that minute, and have gone on nothing else since.
+  - It costs no other party a canoe that it had and would otherwise keep. A flagged party that hasn't left yet gets what's left over.
+- Such parties are served in the order that they left, and on a tie, in the order that they booked. A canoe can go on from one to the next, and that counts in judging the cost. Each party gets the canoes that had waited longest, among those that cost nobody one.
 - A damaged canoe finishes the leg that it's on, and is mended where it lands. Another `repair` before it's ready changes that time. The old book takes it off the count at its home.
 - The old book believes that a one-way trip's canoes are back where they started the morning after. It has no page for trailers, so runs go only to the itineraries.
 - Each side goes on from its own answers, so one disagreement can cause later ones. A change to a booking goes only to a side that accepted it.

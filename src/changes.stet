@@ -1,5 +1,6 @@
-// What each kind of change does to the plan. What has left by `now` stands, and the rest is planned
-// again, so `now` mustn't go back from one change to the next.
+// What each kind of change does to the plan. What has left by `now` stands, unless a return
+// corrects it, and the rest is planned again. So `now` mustn't go back from one change to the next.
+import ./hindsight
 import ./itinerary { Repair }
 import ./loading
 import ./plan { Canoe, Plan, goes_on, has_same_canoes, is_for }
@@ -58,35 +59,25 @@ fn canoes_of(plan: Plan) -> List<Canoe> {
   plan.itineraries.map(canoe => Canoe { home: canoe.home, repairs: canoe.repairs })
 }
 
-// A late return may be reported after the next party was due to leave with its canoes. That party
-// gets any others that have lain at its landing since.
-fn hand_out_spares(edit plan: Plan, now: Moment, earlier_loads: [Size]) {
-  claim plan.timetable == old plan.timetable, has_same_canoes(plan, old plan)
+// A plan with only the jobs that have left.
+fn past_of(plan: Plan, now: Moment, take timetable: Timetable, canoes: [Canoe]) -> Plan {
+  claim result.timetable == old timetable, is_for(result, canoes)
 
-  var trips = List<Size>()
-  for index, load in earlier_loads {
-    job = plan.timetable.jobs[index]
-    if job.purpose is :trip(_) and job.has_left(now) and plan.loads[index] < load {
-      trips.push(index)
+  var past = Plan(timetable, canoes)
+  for canoe, itinerary in plan.itineraries {
+    for leg in itinerary.legs {
+      // This drops a leg that a changed return has kept the canoe from starting.
+      if past.timetable.jobs[leg.job].has_left(now) { _ = past.send(canoe, leg.job) }
     }
   }
 
-  trips.sort_by(trip => plan.timetable.jobs[trip].route.from.time)
-  for trip in trips { plan.fill(trip, earlier_loads[trip]) }
+  past
 }
 
 fn replanned(plan: Plan, now: Moment, take timetable: Timetable, canoes: [Canoe]) -> Plan {
   claim result.timetable == old timetable, is_for(result, canoes)
 
-  var next = Plan(timetable, canoes)
-  for canoe, itinerary in plan.itineraries {
-    for leg in itinerary.legs {
-      // This drops a leg that a changed return has kept the canoe from starting.
-      if next.timetable.jobs[leg.job].has_left(now) { _ = next.send(canoe, leg.job) }
-    }
-  }
-
-  hand_out_spares(edit next, now, plan.loads)
+  var next = past_of(plan, now, timetable, canoes)
   loading.load_coming_jobs(edit next, now, plan.loads)
   next
 }
@@ -158,7 +149,9 @@ pub fn change_return(edit plan: Plan, now: Moment, trip: Size, to: Stop) -> List
 
   var timetable = plan.timetable
   timetable.change_return(trip, to)
-  adopt(edit plan, replanned(plan, now, timetable, canoes_of(plan)))
+  var past = past_of(plan, now, timetable, canoes_of(plan))
+  hindsight.hand_out_spares(edit past, now, plan)
+  adopt(edit plan, hindsight.give_back(past, now, plan))
 }
 
 // Takes a canoe out of service until it's ready. If it's already out, this changes that time.
