@@ -36,7 +36,7 @@ Landings and trailers come first, and then the changes in the order that they ca
 | `book NAME CANOES LANDING DATE TIME to LANDING DATE TIME` | A party asks for that many canoes |
 | `run NAME TRAILER LANDING DATE TIME to LANDING DATE TIME` | A trailer run. The command chooses its load |
 | `cancel NAME` | A booking or a run that hasn't left is called off |
-| `return NAME LANDING DATE TIME` | A party that has left comes back late, early or at another landing |
+| `return NAME LANDING DATE TIME` | A party that has left comes back late, early or at another landing. If it's entered afterward, parties that left short get the canoes that turn out to have come in time |
 | `repair CANOE until DATE TIME` | A canoe is out of service from now |
 
 ## What's proved
@@ -44,10 +44,11 @@ Landings and trailers come first, and then the changes in the order that they ca
 - When a booking is accepted, as many canoes as it asks for have that trip in their itineraries. A refusal changes nothing in the plan.
 - No trailer ever has more canoes on it than it holds.
 - A late return, a repair or a cancellation raises a flag, with the number missing, for every other booking that it leaves with fewer canoes.
+- Giving canoes back to a party that has already left takes none from another party that had it, and that the planner would otherwise have let keep it.
 - No canoe starts a leg while it's waiting for repair.
 
 That a new booking costs no other party a canoe is checked on every call, and the command panics if it would.
 
 ## What's only tested
-- That a booking is refused or flagged only when it has to be, that trailers haul as little as they can, and that nothing is put on a trip or a run that has already left. Random small seasons are compared with a search of every possible plan (`src/search.tests`).
+- That a booking is refused or flagged only when it has to be, that trailers haul as little as they can, and that mending the flag of a party that hasn't left costs nobody a canoe. Also that nothing joins a run that has left, and that a party that has left gets just the canoes that a `return` shows were there for it. Random small seasons are compared with a search of every possible plan (`src/search.tests`).
 - The Python book, reading the file, finding the disagreements, and printing the reports, flags included. `test/audit.py` checks the built program's reports against its own recount of made-up summers, and `slow/largest.py` does that for 3,000 bookings.

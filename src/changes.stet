@@ -3,7 +3,7 @@
 import ./hindsight
 import ./itinerary { Repair }
 import ./loading
-import ./plan { Canoe, Plan, goes_on, has_same_canoes, is_for }
+import ./plan { Canoe, Plan, canoes_for, has_same_canoes, is_for }
 import ./route { Route, Stop }
 import ./timetable { Count, Timetable, Trailer }
 
@@ -12,10 +12,6 @@ pub data Flag { job: Size, missing: Int }
 
 // A refusal says how many of the canoes could have been there.
 pub type Answer = accepted(List<Flag>) | refused(possible: Size)
-
-spec fn canoes_for(plan: Plan, job: Int) -> Int {
-  plan.itineraries.count(canoe => goes_on(canoe, job))
-}
 
 // Whether there's a flag, with the right number, for every booking that lost a canoe that it wants.
 spec fn flags_every_loss(flags: [Flag], before: Plan, after: Plan) -> Bool {

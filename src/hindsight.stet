@@ -4,7 +4,7 @@
 // before the change.
 import ./itinerary { Itinerary, Leg, Place, Repair }
 import ./loading
-import ./plan { Plan, has_same_canoes }
+import ./plan { Plan, canoes_for, has_same_canoes }
 import ./route { Stop }
 
 // The parties that left short of canoes, in the order that they left, and then that they booked.
@@ -39,7 +39,17 @@ fn Draft.new(take past: Plan, now: Moment, before: Plan) -> Draft {
 }
 
 // Whether `next` leaves each party the canoes that it had before the change and keeps in `plan`.
+spec fn keeps_promises(before: Plan, plan: Plan, next: Plan) -> Bool {
+  every job, booking in before.timetable.jobs {
+    if booking.purpose is :trip(_) {
+      canoes_for(next, job) >= min(canoes_for(before, job), canoes_for(plan, job))
+    }
+  }
+}
+
 fn costs_nobody(before: Plan, plan: Plan, next: Plan) -> Bool {
+  claim result == keeps_promises(before, plan, next)
+
   for index, job in before.timetable.jobs {
     kept = min(before.loads[index], plan.loads[index])
     if job.purpose is :trip(_) and next.loads[index] < kept { return false }
@@ -111,7 +121,9 @@ fn Search.may_have(self, trip: Size, canoe: Size, so_far: Itinerary) -> Bool {
 }
 
 spec fn Search.is_sound(self, next: Draft) -> Bool {
-  next.plan.timetable == @plain.timetable and has_same_canoes(next.plan, @plain)
+  next.plan.timetable == @plain.timetable
+    and has_same_canoes(next.plan, @plain)
+    and keeps_promises(@before, @draft.plan, next.plan)
 }
 
 // The draft with another past for this canoe, unless that costs someone a canoe.
@@ -134,7 +146,7 @@ fn Search.redrafted(self, canoe: Size, changed: Itinerary) -> Draft? {
 // it tries going on with the others, since one of them may have brought it to where it's needed.
 fn Search.send(edit self, canoe: Size, so_far: Itinerary, trips: [Size]) -> Draft? {
   claim if result is some(found) { @is_sound(found) }
-  claim @plain == old @plain
+  claim @plain == old @plain, @before == old @before, @draft == old @draft
 
   trip = trips[0]
   if not @may_have(trip, canoe, so_far) or not @tried.add((@kind(canoe), trip)) { return none }
@@ -151,7 +163,7 @@ fn Search.send(edit self, canoe: Size, so_far: Itinerary, trips: [Size]) -> Draf
 // Gives one more canoe to the first of these parties that can have one, and says which that was.
 fn Search.give_one(edit self, trips: [Size]) -> (Size, Draft)? {
   claim if result is some((_, found)) { @is_sound(found) }
-  claim @plain == old @plain
+  claim @plain == old @plain, @before == old @before, @draft == old @draft
 
   for index, trip in trips {
     if @draft.past.shortfall(trip) == 0 { continue }
@@ -167,6 +179,9 @@ fn Search.give_one(edit self, trips: [Size]) -> (Size, Draft)? {
 // returns the whole plan.
 pub fn give_back(plain: Plan, now: Moment, before: Plan) -> Plan {
   claim result.timetable == plain.timetable, has_same_canoes(result, plain)
+
+  // No party loses a canoe that it would have kept if none had been given back.
+  claim keeps_promises(before, Draft(plain, now, before).plan, result)
 
   trips = left_short(plain, now)
   var draft = Draft(plain, now, before), first = 0

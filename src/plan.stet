@@ -29,6 +29,10 @@ pub type Plan {
     }
   }
 
+pub spec fn canoes_for(plan: Plan, job: Int) -> Int {
+  plan.itineraries.count(canoe => goes_on(canoe, job))
+}
+
 // Whether the plan is for just these canoes, from these homes and with these repairs.
 pub spec fn is_for(plan: Plan, canoes: [Canoe]) -> Bool {
   plan.itineraries.size == canoes.size and every index, canoe in canoes {
