@@ -247,3 +247,38 @@ test "a canoe that came in time goes on from one party that has left to the next
 
     """
 }
+
+test "canceling a booking that a late return flagged leaves that flag as it was" {
+  expect output("compare", [olson_is_late, "cancel Berg"]) == """
+    {berg_is_flagged}
+    Both accept: 2
+    Both refuse: 0
+    Only the old book accepts: 0
+    Only the itineraries accept: 0
+    Still flagged: 0
+
+    """
+}
+
+test "canceling a booking that a repair flagged leaves that flag as it was" {
+  season = """
+    landing Sawbill K1
+    on 2027-06-01 09:00
+    book Berg 1 Sawbill 2027-06-04 08:00 to Sawbill 2027-06-08 12:00
+    repair K1 until 2027-06-05 12:00
+    cancel Berg
+    """
+  expect output("compare", [season]) == """
+    line 4: repair K1 until 2027-06-05 12:00
+      FLAGGED: Berg is short 1 of 1 canoe at Sawbill.
+      On 2027-06-04 08:00:
+        K1: at Sawbill, in repair until 2027-06-05 12:00
+
+    Both accept: 1
+    Both refuse: 0
+    Only the old book accepts: 0
+    Only the itineraries accept: 0
+    Still flagged: 0
+
+    """
+}
