@@ -1,0 +1,70 @@
+import random
+import ./helpers { hour }
+import ./replay as replays
+import ./season as seasons
+
+const changes = 25
+
+// The lines of a valid season file, and the hour at which each job that isn't canceled leaves.
+data Diary { lines: List<Text>, now: Int = 0, runs: Int = 0, leaves_at: Map<Text, Int> = Map() }
+
+fn random_stop(edit rng: random.Rng, hours: Int) -> Text {
+  "Lake{rng.below(2)} {when(hour(hours))}"
+}
+
+fn Diary.random_change(edit self, edit rng: random.Rng) -> Text {
+  start = @now + rng.below(8)
+  route = "{random_stop(edit rng, start)} to {random_stop(edit rng, start + 1 + rng.below(3))}"
+  kind = rng.below(10)
+  if kind < 4 {
+    party = "Party{@lines.size}"
+    @leaves_at[party] = start
+    return "book {party} {1 + rng.below(2)} {route}"
+  }
+
+  if kind == 4 {
+    run = "Run{@lines.size}"
+    @runs += 1
+    @leaves_at[run] = start
+    return "run {run} Rack{@runs} {route}"
+  }
+
+  if kind < 9 and rng.choice(@leaves_at.keys().last_items(4)) is some(name) {
+    left = @leaves_at[name]
+    if left >= @now {
+      @leaves_at.retain((job, _) => job != name)
+      return "cancel {name}"
+    }
+
+    if name.starts_with("Party") {
+      return "return {name} {random_stop(edit rng, left + 1 + rng.below(8))}"
+    }
+  }
+
+  "repair K{rng.below(4)} until {when(hour(start))}"
+}
+
+fn without_totals(lines: [Text]) -> Text {
+  summer = seasons.parse(lines.join("\n"))
+  report(summer, replays.replay(summer)).cut_text("Both accept: ").0
+}
+
+test "what's reported for a line stays the same, whatever valid lines follow it" (seed: u64) {
+  var rng = random.new(seed), earlier = ""
+  var diary = Diary { lines: ["landing Lake0 K0 K1 K2", "landing Lake1 K3"] }
+
+  // Each run has a trailer of its own, so that none clash.
+  for run in 1..=changes { diary.lines.push("trailer Rack{run} 2") }
+  for _ in 0..changes {
+    diary.now += rng.below(2)
+    change = diary.random_change(edit rng)
+    diary.lines.extend(["on {when(hour(diary.now))}", change])
+    printed = without_totals(diary.lines)
+    expect printed.first_bytes(earlier.size) == earlier
+
+    // All that's new is under the new line.
+    added = printed.trim_prefix(earlier)
+    expect added.is_empty() or added.starts_with("line {diary.lines.size}: {change}\n")
+    earlier = printed
+  }
+}
