@@ -12,6 +12,7 @@ None.
 6. A canoe that's waiting for repair doesn't go out.
 7. Every booking that only one of the two accepts is reported, and no other is.
 8. Giving canoes back to a flagged party costs no other party one.
+9. What `compare` reports for a line stays the same, whatever valid lines follow it. Only the totals change.
 
 ## Other rules
 - Times are the outfitter's wall clock, with no time zones or clock changes.

@@ -51,4 +51,5 @@ That a new booking costs no other party a canoe is checked on every call, and th
 
 ## What's only tested
 - That a booking is refused or flagged only when it has to be, that trailers haul as little as they can, and that mending the flag of a party that hasn't left costs nobody a canoe. Also that nothing joins a run that has left, and that a party that has left gets just the canoes that a `return` shows were there for it. Random small seasons are compared with a search of every possible plan (`src/search.tests`).
+- That what `compare` reports for a line stays the same, whatever valid lines follow it. Random seasons are reported again after each line (`src/comparison.tests`).
 - The Python book, reading the file, finding the disagreements, and printing the reports, flags included. `test/audit.py` checks the built program's reports against its own recount of made-up summers, and `slow/largest.py` does that for 3,000 bookings.

@@ -37,35 +37,36 @@ fn title(job: Job) -> Text {
   if job.purpose is :run(_) { "run {job.name}" } else { job.name }
 }
 
-fn wanted_at(jobs: [Job], event: Event) -> Stop {
+fn wanted_at(event: Event) -> Stop {
   match event {
     :only_old(request, _, _) | :only_new(request, _) => request.route.from
-    :flag(flag) => jobs[flag.job].route.from
+    :flag(_, booking) => booking.route.from
   }
 }
 
-fn headline(season: Season, jobs: [Job], event: Event) -> Text {
-  landing = season.landings[wanted_at(jobs, event).landing]
+fn headline(season: Season, event: Event) -> Text {
+  landing = season.landings[wanted_at(event).landing]
   match event {
     :only_old(request, counted, possible) => "ONLY THE OLD BOOK accepts {request.party}. "
       + "It counts {counted} free at {landing}, but {possible} can be promised."
     :only_new(request, counted) => "ONLY THE ITINERARIES accept {request.party}. "
       + "The old book counts {counted} free at {landing}, but {request.canoes} can be promised."
-    :flag(flag) if flag.missing == 0 => "CLEARED: {jobs[flag.job].name} is no longer short."
-    :flag(flag) => "FLAGGED: {jobs[flag.job].name} is short {flag.missing} of "
-      + "{wording.canoes(jobs[flag.job].need())} at {landing}."
+    :flag(flag, booking) if flag.missing == 0 => "CLEARED: {booking.name} is no longer short."
+    :flag(flag, booking) => "FLAGGED: {booking.name} is short {flag.missing} of "
+      + "{wording.canoes(booking.need())} at {landing}."
   }
 }
 
-// Canoes with the same story share a line.
+// Canoes with the same story share a line. `jobs` is from the end of the season, so it's only good
+// for what no later line changes: their names and purposes.
 fn describe(season: Season, jobs: [Job], finding: Finding) -> Text {
-  start = wanted_at(jobs, finding.event)
+  start = wanted_at(finding.event)
   var groups = Map<Text, List<Size>>()
   for seen in finding.sightings {
     groups.get_or_insert(whereabouts(season, jobs, seen, start), []).push(seen.canoe)
   }
 
-  var text = "  {headline(season, jobs, finding.event)}\n"
+  var text = "  {headline(season, finding.event)}\n"
   if not groups.is_empty() { text += "  On {when(start.time)}:\n" }
   for story, canoes in groups {
     text += "    {wording.canoe_names(season, canoes)}: {story}\n"
@@ -80,7 +81,7 @@ fn summary(outcome: Outcome) -> Text {
     match finding.event {
       :only_old(request, _, _) => only_old.push(request.party)
       :only_new(request, _) => only_new.push(request.party)
-      :flag(_) => {}
+      :flag(_, _) => {}
     }
   }
 

@@ -6,16 +6,17 @@ import ./itinerary { Leg, Place, Repair }
 import ./plan { Canoe, Plan }
 import ./route { Stop }
 import ./season { Entry, Mistake, Request, Season }
-import ./timetable { Timetable }
+import ./timetable { Job, Timetable }
 
 // Where a canoe would be when a party wants it, by the plan as it stood at the time of a change.
 pub data Sighting { canoe: Size, place: Place, came_by: Leg?, repair: Repair?, next: Leg? }
 
 // `counted` is what the old book had free, and `possible` how many could really be there.
+// `booking` is as it stood when it was flagged, since a later line may change it.
 pub type Event =
   | only_old(request: Request, counted: Int, possible: Size)
   | only_new(request: Request, counted: Int)
-  | flag(Flag)
+  | flag(Flag, booking: Job)
 
 pub data Finding { entry: Entry, event: Event, sightings: List<Sighting> }
 
@@ -155,7 +156,8 @@ pub fn replay(season: Season) -> Outcome {
   for entry in season.entries {
     before = copy desk.outcome.plan
     for flag in desk.apply(entry) {
-      desk.note(entry, :flag(flag), taken_from(flag.job, before, desk.outcome.plan))
+      booking = desk.outcome.plan.timetable.jobs[flag.job]
+      desk.note(entry, :flag(flag, booking), taken_from(flag.job, before, desk.outcome.plan))
     }
   }
 

@@ -62,7 +62,7 @@ test "a change goes to whichever side has the booking" {
 
 test "a flag shows the canoes that the party was going to get" {
   outcome = after([dahl, "on 2027-06-08 18:00", "return Olson Sawbill 2027-06-08 20:00"])
-  expect outcome.findings[1].event == :flag(Flag { job: 1, missing: 2 })
+  expect outcome.findings[1].event is :flag(Flag { job: 1, missing: 2 }, Job { name: "Dahl", .. })
   expect places(outcome.findings[1]) == [(0, :at(0)), (1, :at(0))]
 }
 
