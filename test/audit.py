@@ -111,6 +111,8 @@ def audit(lines):
     for party, count in re.findall(r"(?:FLAGGED|CLEARED): (\w+) is (?:short (\d+))?", report):
         missing[party] = int(count or 0)
     assert all(len(aboard[party]) + missing[party] == season.room[party] for party in promised)
+    for party, wanted in re.findall(r"FLAGGED: (\w+) is short \d+ of (\d+)", report):
+        assert int(wanted) == season.room[party], party
     assert not any(aboard[party] for party in set(season.parties) - promised)
 
     rows = [line.split() for line in run("bookings").splitlines()]

@@ -50,6 +50,8 @@ def summer(seed, landings, canoes, trailers, bookings):
         elif luck < 0.2:
             landing = rng.choice(places) if rng.random() < 0.2 else take_out
             changes.append((end + hours(0, 20), f"return {name} {landing} {when(end + hours(1, 60))}"))
+            if luck < 0.12:  # It was a false alarm, which is only put right days later.
+                changes.append((end + timedelta(days=3), f"return {name} {take_out} {when(end)}"))
 
     for _ in range(canoes // 2):
         reported = OPENING + hours(0, 24 * DAYS)
