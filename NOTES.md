@@ -1,7 +1,7 @@
 # Notes
 
 ## Open questions
-None.
+- **Should a party that left short get a canoe that a *late* return left lying at its landing?** Say the canoe was due at 05:00 to catch a trailer at 06:00, came at 07:00, and the party left at 08:00. It was expected there by 08:00, so here the party doesn't get it, and it can be promised to someone else. Entered before 08:00, the same line would give it to the party.
 
 ## Rules that must always hold
 1. A canoe is promised only if it can be at the landing in time.
@@ -32,7 +32,7 @@ None.
   - They weren't expected there by the minute that it left, and now they were there by that minute. Canoes that were due there by then count as expected, even if they were to have gone on again.
   - They weren't waiting for repair at that minute, and have gone on nothing else since.
   - It costs no other party a canoe that it had and would otherwise keep. A flagged party that hasn't left yet gets what's left over.
-- Such parties are served in the order that they left, and on a tie, in the order that they booked. A canoe can go on from one to the next, and that counts in judging the cost. Each party gets the canoes that had waited longest, among those that cost nobody one.
+- Such parties are served in the order that they left, and on a tie, in the order that they booked. A canoe can go on from one to the next. The cost is judged for one canoe at a time, and counts on those later parties if they'd bring it to where it's needed. Each party gets the canoes that had waited longest, among those that cost nobody one.
 - A damaged canoe finishes the leg that it's on, and is mended where it lands. Another `repair` before it's ready changes that time. The old book takes it off the count at its home.
 - The old book believes that a one-way trip's canoes are back where they started the morning after. It has no page for trailers, so runs go only to the itineraries.
 - Each side goes on from its own answers, so one disagreement can cause later ones. A change to a booking goes only to a side that accepted it.

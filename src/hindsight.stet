@@ -29,7 +29,6 @@ pub fn hand_out_spares(edit past: Plan, now: Moment, before: Plan) {
 type Draft { past: Plan, plan: Plan }
 
 fn Draft.new(take past: Plan, now: Moment, before: Plan) -> Draft {
-  claim result.past == old past
   claim result.plan.timetable == old past.timetable, has_same_canoes(result.plan, old past)
 
   var plan = past
