@@ -7,7 +7,7 @@ import os
 import re
 import subprocess
 import sys
-from collections import defaultdict
+from collections import defaultdict, namedtuple
 
 sys.dont_write_bytecode = True
 from summers import summer
@@ -29,7 +29,7 @@ class Season:
     def __init__(self, lines):
         self.homes, self.capacities, self.routes, self.room = {}, {}, {}, {}
         self.parties, self.counted, self.canceled = [], set(), set()
-        self.repairs = defaultdict(list)
+        self.repairs, self.free, self.trailers = defaultdict(list), {}, {}
         for keyword, *words in map(str.split, lines):
             name = words[0]
             if keyword == "landing":
@@ -40,10 +40,12 @@ class Season:
                 now = " ".join(words)
             elif keyword == "run":
                 self.routes[name], self.room[name] = route(words[2:]), self.capacities[words[1]]
+                self.trailers[name] = words[1]
             elif keyword == "book":
                 self.routes[name], self.room[name] = route(words[2:]), int(words[1])
                 self.parties.append(name)
-                if self.free_by_count(*self.routes[name]) >= self.room[name]:
+                self.free[name] = self.free_by_count(*self.routes[name])
+                if self.free[name] >= self.room[name]:
                     self.counted.add(name)
             elif keyword == "cancel":
                 self.canceled.add(name)
@@ -92,27 +94,86 @@ def follow_canoes(season):
     return aboard
 
 
+# `number` is the canoes that can be promised, or for a flag, those that are missing.
+Finding = namedtuple("Finding", "line kind party number headline details")
+
+
+def read_report(lines):
+    """Returns the findings and the totals that `compare` prints. No line of it is passed over."""
+    *blocks, totals = run("compare").split("\n\n")
+    findings = []
+    for block in blocks:
+        heading, *rows = block.split("\n")
+        line = int(re.match(r"line (\d+): ", heading)[1])
+        assert heading == f"line {line}: {lines[line - 1]}" and rows, heading
+        assert not findings or findings[-1].line < line, heading
+        for row in rows:
+            if found := re.match(r"  (ONLY THE OLD BOOK|ONLY THE ITINERARIES|FLAGGED:|CLEARED:) (?:accepts? )?(\w+)", row):
+                number = re.search(r"(?:but|is short) (\d+) ", row)
+                kind = {"ONLY THE OLD BOOK": "old", "ONLY THE ITINERARIES": "new"}.get(found[1], "flag")
+                findings.append(Finding(line, kind, found[2], int(number[1]) if number else 0, row, []))
+            else:
+                assert findings[-1].line == line, row
+                findings[-1].details.append(row)
+    return findings, totals
+
+
+def check_headline(season, lines, finding):
+    party, number = finding.party, finding.number
+    landing, wanted, free = season.routes[party][0], season.room[party], season.free[party]
+    if finding.kind != "flag":
+        assert lines[finding.line - 1].startswith(f"book {party} "), finding
+    if finding.kind == "old":
+        assert number < wanted <= free, finding
+        expected = f"ONLY THE OLD BOOK accepts {party}. It counts {free} free at {landing}, but {number} can be promised."
+    elif finding.kind == "new":
+        assert free < wanted, finding
+        expected = f"ONLY THE ITINERARIES accept {party}. The old book counts {free} free at {landing}, but {wanted} can be promised."
+    elif number:
+        expected = f"FLAGGED: {party} is short {number} of {wanted} canoe{'s' * (wanted > 1)} at {landing}."
+    else:
+        expected = f"CLEARED: {party} is no longer short."
+    assert finding.headline == f"  {expected}", (finding, expected)
+
+
+def roll_call(parties):
+    return f"{len(parties)} ({', '.join(parties)})" if parties else "0"
+
+
 def audit(lines):
     with open("season", "w") as file:
         file.write("\n".join(lines))
-    season, report = Season(lines), run("compare")
+    season, (findings, totals) = Season(lines), read_report(lines)
     aboard = follow_canoes(season)
 
-    for name, *words in map(str.split, run("trailers").splitlines()):
-        assert words[8:] == [str(len(aboard[name])), "of", str(season.room[name]), *aboard[name]], name
+    rows = [line.split() for line in run("trailers").splitlines()]
+    assert sorted(row[0] for row in rows) == sorted(season.trailers.keys() - season.canceled)
+    for name, trailer, *words in rows:
+        assert trailer == season.trailers[name] and route(words) == season.routes[name], name
+        assert words[7:] == [str(len(aboard[name])), "of", str(season.room[name]), *aboard[name]], name
 
-    only_old = set(re.findall(r"ONLY THE OLD BOOK accepts (\w+)", report))
-    only_new = set(re.findall(r"ONLY THE ITINERARIES accept (\w+)", report))
-    assert only_old <= season.counted and not only_new & season.counted
-    promised = (season.counted - only_old | only_new) - season.canceled
+    missing = defaultdict(int)
+    for finding in findings:
+        check_headline(season, lines, finding)
+        if finding.kind == "flag":
+            # A flag is news. A new booking or run can only make it better news.
+            change = finding.number - missing[finding.party]
+            assert change < 0 if lines[finding.line - 1].startswith(("book", "run")) else change, finding
+            missing[finding.party] = finding.number
+
+    only_old = [finding.party for finding in findings if finding.kind == "old"]
+    only_new = [finding.party for finding in findings if finding.kind == "new"]
+    promised = (season.counted - set(only_old) | set(only_new)) - season.canceled
+    assert totals.splitlines() == [
+        f"Both accept: {len(season.counted) - len(only_old)}",
+        f"Both refuse: {len(season.parties) - len(season.counted) - len(only_new)}",
+        f"Only the old book accepts: {roll_call(only_old)}",
+        f"Only the itineraries accept: {roll_call(only_new)}",
+        f"Still flagged: {roll_call([party for party in season.parties if party in promised and missing[party]])}",
+    ], totals
 
     # The latest word on each party has to match the canoes that it's getting.
-    missing = defaultdict(int)
-    for party, count in re.findall(r"(?:FLAGGED|CLEARED): (\w+) is (?:short (\d+))?", report):
-        missing[party] = int(count or 0)
     assert all(len(aboard[party]) + missing[party] == season.room[party] for party in promised)
-    for party, wanted in re.findall(r"FLAGGED: (\w+) is short \d+ of (\d+)", report):
-        assert int(wanted) == season.room[party], party
     assert not any(aboard[party] for party in set(season.parties) - promised)
 
     rows = [line.split() for line in run("bookings").splitlines()]
