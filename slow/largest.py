@@ -8,7 +8,10 @@ sys.dont_write_bytecode = True
 sys.path.insert(0, os.path.join(os.path.dirname(os.path.abspath(__file__)), "..", "test"))
 from audit import audit
 from summers import summer
+from whereabouts import look_back
 
 with tempfile.TemporaryDirectory() as folder:
     os.chdir(folder)
-    audit(summer(1, landings=12, canoes=300, trailers=4, bookings=3000))
+    lines = summer(1, landings=12, canoes=300, trailers=4, bookings=3000)
+    audit(lines)
+    look_back(lines, every=60)

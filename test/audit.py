@@ -13,7 +13,9 @@ sys.dont_write_bytecode = True
 from summers import summer
 
 
-def run(command):
+def run(command, lines):
+    with open("season", "w") as file:
+        file.write("\n".join(lines))
     done = subprocess.run([os.environ["PROGRAM"], command, "season"], stdout=subprocess.PIPE, check=True)
     return done.stdout.decode()
 
@@ -52,9 +54,9 @@ class Season:
             elif keyword == "return":
                 self.routes[name][2:] = [words[1], f"{words[2]} {words[3]}"]
             elif keyword == "repair":
-                for earlier in self.repairs[name]:
-                    earlier[1] = min(earlier[1], now)
-                self.repairs[name].append([now, f"{words[2]} {words[3]}"])
+                repairs = self.repairs[name]
+                start = repairs.pop()[0] if repairs and now < repairs[-1][1] else now
+                repairs.append((start, f"{words[2]} {words[3]}"))
 
     def free_by_count(self, landing, start, _, end):
         canoes = [canoe for canoe, home in self.homes.items() if home == landing]
@@ -73,25 +75,38 @@ class Season:
         return len(canoes) - max(map(taken, days))
 
 
-def follow_canoes(season):
-    """Checks each itinerary, and returns the canoes on each job."""
-    aboard, listed = defaultdict(list), []
-    for line in run("itineraries").splitlines():
-        words = line.split()
-        if not line.startswith(" "):
-            canoe, place, time = words[0], season.homes[words[0]], ""
-            listed.append(canoe)
-            continue
-        leg = route(words)
-        assert place == leg[0] and time <= leg[1] < leg[3], line
-        place, time = leg[2:]
-        if words[7:] != ["in", "repair"]:
-            assert leg == season.routes[words[-1]] and words[-1] not in season.canceled, line
-            assert not any(start <= leg[1] < end for start, end in season.repairs[canoe]), line
-            aboard[words[-1]].append(canoe)
-    assert listed == list(season.homes)
+Leg = namedtuple("Leg", "origin start destination end job")
+
+
+def follow_canoes(season, lines):
+    """Checks each itinerary, and returns each canoe's legs and the canoes on each job."""
+    legs, aboard = {}, defaultdict(list)
+    for heading, rows in re.findall(r"(.+)\n((?: .+\n)*)", run("itineraries", lines)):
+        canoe = heading.split()[0]
+        place, time, legs[canoe], mending = season.homes[canoe], "", [], []
+        for words in map(str.split, rows.splitlines()):
+            leg = Leg(*route(words), words[-1])
+            assert place == leg.origin and time <= leg.start < leg.end, (canoe, leg)
+            place, time = leg.destination, leg.end
+            if words[7:] == ["in", "repair"]:
+                assert leg.origin == leg.destination, (canoe, leg)
+                mending.append((leg.start, leg.end))
+                continue
+            assert route(words) == season.routes[leg.job] and leg.job not in season.canceled, (canoe, leg)
+            assert not any(start <= leg.start < end for start, end in season.repairs[canoe]), (canoe, leg)
+            legs[canoe].append(leg)
+            aboard[leg.job].append(canoe)
+        assert heading == f"{canoe} starts at {season.homes[canoe]} and ends at {place}"
+
+        # A repair waits for the canoe to land.
+        repairs = [
+            (max([start] + [leg.end for leg in legs[canoe] if leg.start <= start]), end)
+            for start, end in season.repairs[canoe]
+        ]
+        assert mending == [(start, end) for start, end in repairs if start < end], canoe
+    assert list(legs) == list(season.homes)
     assert all(len(canoes) <= season.room[job] for job, canoes in aboard.items())
-    return aboard
+    return legs, aboard
 
 
 # `number` is the canoes that can be promised, or for a flag, those that are missing.
@@ -100,7 +115,7 @@ Finding = namedtuple("Finding", "line kind party number headline details")
 
 def read_report(lines):
     """Returns the findings and the totals that `compare` prints. No line of it is passed over."""
-    *blocks, totals = run("compare").split("\n\n")
+    *blocks, totals = run("compare", lines).split("\n\n")
     findings = []
     for block in blocks:
         heading, *rows = block.split("\n")
@@ -141,12 +156,10 @@ def roll_call(parties):
 
 
 def audit(lines):
-    with open("season", "w") as file:
-        file.write("\n".join(lines))
     season, (findings, totals) = Season(lines), read_report(lines)
-    aboard = follow_canoes(season)
+    _, aboard = follow_canoes(season, lines)
 
-    rows = [line.split() for line in run("trailers").splitlines()]
+    rows = [line.split() for line in run("trailers", lines).splitlines()]
     assert sorted(row[0] for row in rows) == sorted(season.trailers.keys() - season.canceled)
     for name, trailer, *words in rows:
         assert trailer == season.trailers[name] and route(words) == season.routes[name], name
@@ -176,7 +189,7 @@ def audit(lines):
     assert all(len(aboard[party]) + missing[party] == season.room[party] for party in promised)
     assert not any(aboard[party] for party in set(season.parties) - promised)
 
-    rows = [line.split() for line in run("bookings").splitlines()]
+    rows = [line.split() for line in run("bookings", lines).splitlines()]
     assert sorted(row[0] for row in rows) == sorted(promised)
     for party, *words in rows:
         assert route(words) == season.routes[party], party
