@@ -39,7 +39,7 @@ class Season:
             elif keyword == "trailer":
                 self.capacities[name] = int(words[1])
             elif keyword == "on":
-                now = " ".join(words)
+                now = self.now = " ".join(words)
             elif keyword == "run":
                 self.routes[name], self.room[name] = route(words[2:]), self.capacities[words[1]]
                 self.trailers[name] = words[1]
@@ -73,6 +73,11 @@ class Season:
         # The count only drops on a day when a trip starts, since every repair has begun by now.
         days = {start[:10]} | {first for first, _, _ in trips if start[:10] <= first <= end[:10]}
         return len(canoes) - max(map(taken, days))
+
+    def promised(self, findings):
+        """The parties that the itineraries accepted, going by the report, and that didn't cancel."""
+        disputed = {finding.party for finding in findings if finding.kind != "flag"}
+        return {party for party in self.parties if (party in self.counted) != (party in disputed)} - self.canceled
 
 
 Leg = namedtuple("Leg", "origin start destination end job")
@@ -176,7 +181,7 @@ def audit(lines):
 
     only_old = [finding.party for finding in findings if finding.kind == "old"]
     only_new = [finding.party for finding in findings if finding.kind == "new"]
-    promised = (season.counted - set(only_old) | set(only_new)) - season.canceled
+    promised = season.promised(findings)
     assert totals.splitlines() == [
         f"Both accept: {len(season.counted) - len(only_old)}",
         f"Both refuse: {len(season.parties) - len(season.counted) - len(only_new)}",

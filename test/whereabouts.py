@@ -1,5 +1,5 @@
 #!/usr/bin/env python3
-"""Checks where `compare` says that the needed canoes would be, on made-up summers.
+"""Checks where `compare` says that the needed canoes would be, and how many can be promised.
 
 A finding is about the plan as it stood after its line. So this cuts the file off there, reads the
 audited itineraries for that much of it, and works out for itself what the finding should say.
@@ -8,6 +8,7 @@ import sys
 
 sys.dont_write_bytecode = True
 from audit import Season, follow_canoes, read_report
+from most_canoes import most_canoes
 from summers import summer
 
 
@@ -59,10 +60,25 @@ def expected_stories(season, legs, finding, earlier_lines):
     return {canoe: stories[canoe] for canoe in had if canoe not in has and len(has) < len(had)}
 
 
-def check(lines, finding):
+def could_have_had(season, legs, findings, party):
+    jobs = season.promised(findings) | (season.trailers.keys() - season.canceled)
+    return most_canoes(season, legs, jobs, party)
+
+
+def check_refusal(lines, findings, party):
+    """A party that both sides refuse isn't in the report, so it mustn't be one that could go."""
+    line = next(number for number, text in enumerate(lines, 1) if text.startswith(f"book {party} "))
+    season = Season(lines[:line])
+    legs, _ = follow_canoes(season, lines[:line])
+    assert could_have_had(season, legs, findings, party) < season.room[party], party
+
+
+def check_finding(lines, findings, finding):
     so_far = lines[: finding.line]
     season = Season(so_far)
     legs, _ = follow_canoes(season, so_far)
+    if finding.kind == "old":
+        assert finding.number == could_have_had(season, legs, findings, finding.party), finding
 
     groups = {}
     for canoe, told in expected_stories(season, legs, finding, so_far[:-1]).items():
@@ -73,13 +89,22 @@ def check(lines, finding):
 
 
 def look_back(lines, every=1):
-    """Checks one in `every` of each kind of finding, and returns those. Each takes a run or two."""
+    """Checks one in `every` of each kind of finding, and returns those. Each takes a run or two.
+
+    It also checks some of the bookings that both sides refuse.
+    """
     findings, _ = read_report(lines)
     checked = []
     for kind in "old", "new", "flag":
         checked += [finding for finding in findings if finding.kind == kind][every // 2 :: every]
     for finding in checked:
-        check(lines, finding)
+        check_finding(lines, findings, finding)
+
+    season = Season(lines)
+    accepted = season.counted | {finding.party for finding in findings}
+    refused = [party for party in season.parties if party not in accepted]
+    for party in refused[every // 2 :: 4 * every]:
+        check_refusal(lines, findings, party)
     return checked
 
 
