@@ -5,7 +5,7 @@ import ./itinerary { Repair }
 import ./loading
 import ./plan { Canoe, Plan, canoes_for, has_same_canoes, is_for }
 import ./route { Route, Stop }
-import ./timetable { Count, Timetable, Trailer }
+import ./timetable { Count, Job, Timetable, Trailer, clash }
 
 // A booking whose shortfall has changed. If no canoes are missing, an earlier flag is cleared.
 pub data Flag { job: Size, missing: Int }
@@ -32,6 +32,11 @@ spec fn only_changes(changed: Int, before: Plan, after: Plan) -> Bool {
     and every index, job in before.timetable.jobs {
       index == changed or after.timetable.jobs[index] == job
     }
+}
+
+// The job is added at the end, and the others stay as they were.
+spec fn adds(job: Job, before: Plan, after: Plan) -> Bool {
+  after.timetable.jobs == before.timetable.jobs + [job]
 }
 
 // Puts the new plan in place of the old one, and returns the flags that this raises or clears.
@@ -84,7 +89,8 @@ pub fn book(edit plan: Plan, now: Moment, party: Str, canoes: Count, route: Rout
 
   // Each canoe that's promised has this very trip in its itinerary.
   claim if result is :accepted(_) {
-    canoes_for(plan, booking) == canoes and plan.timetable.jobs[booking].route == route
+    adds(Job { name: party, purpose: :trip(canoes), route }, old plan, plan)
+      and canoes_for(plan, booking) == canoes
   }
 
   claim if result is :refused(_) { plan == old plan }
@@ -118,7 +124,12 @@ pub fn add_run(
   route: Route,
 ) -> List<Flag> {
   require now <= route.from.time
+  spec run = Job { name, purpose: :run(trailer), route }
+  claim if succeeds { adds(run, old plan, plan) } else { plan == old plan }
   claim has_same_canoes(plan, old plan)
+
+  // It's refused just when the trailer has another run that it couldn't also make.
+  claim fails == any other in old plan.timetable.jobs { clash(other, run) }
 
   var timetable = plan.timetable
   timetable.add_run(name, trailer, route)
@@ -130,6 +141,8 @@ pub fn cancel(edit plan: Plan, now: Moment, job: Size) -> List<Flag> {
   require job < plan.loads.size and not plan.timetable.jobs[job].has_left(now)
   claim flags_every_loss(result, old plan, plan), has_same_canoes(plan, old plan)
   claim only_changes(job, old plan, plan)
+  claim plan.timetable.jobs[job] == Job { ..old plan.timetable.jobs[job], is_canceled: true }
+  claim canoes_for(plan, job) == 0
 
   var timetable = plan.timetable
   timetable.cancel(job)
@@ -139,7 +152,10 @@ pub fn cancel(edit plan: Plan, now: Moment, job: Size) -> List<Flag> {
 // A party that has left will be back, or came back, at another time or landing than was expected.
 pub fn change_return(edit plan: Plan, now: Moment, trip: Size, to: Stop) -> List<Flag> {
   require trip < plan.loads.size and plan.timetable.jobs[trip].purpose is :trip(_)
-  claim plan.timetable.jobs[trip].route.to == to
+  spec booked = (old plan).timetable.jobs[trip]
+
+  // Only the end of the trip changes.
+  claim plan.timetable.jobs[trip] == Job { ..booked, route: Route { from: booked.route.from, to } }
   claim flags_every_loss(result, old plan, plan), has_same_canoes(plan, old plan)
   claim only_changes(trip, old plan, plan)
 

@@ -27,7 +27,7 @@ pub fn Job.need(self) -> Int {
 pub fn Job.has_left(self, now: Moment) -> Bool { @route.from.time < now }
 
 // Whether one trailer couldn't make both runs.
-fn clash(first: Job, second: Job) -> Bool {
+pub fn clash(first: Job, second: Job) -> Bool {
   first.purpose is :run(_)
     and first.purpose == second.purpose
     and not (first.is_canceled or second.is_canceled)
