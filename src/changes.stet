@@ -1,9 +1,9 @@
 // What each kind of change does to the plan. What has left by `now` stands, unless a return
 // corrects it, and the rest is planned again. So `now` mustn't go back from one change to the next.
 import ./hindsight
-import ./itinerary { Repair }
+import ./itinerary { Itinerary, Repair }
 import ./loading
-import ./plan { Canoe, Plan, canoes_for, has_same_canoes, is_for }
+import ./plan { Canoe, Plan, canoes_for, goes_on, has_no_more, has_same_canoes, is_for }
 import ./route { Route, Stop }
 import ./timetable { Count, Job, Timetable, Trailer, clash }
 
@@ -39,6 +39,35 @@ spec fn adds(job: Job, before: Plan, after: Plan) -> Bool {
   after.timetable.jobs == before.timetable.jobs + [job]
 }
 
+// Whether each canoe still goes on every job that left with it before this time.
+spec fn keeps_past(time: Moment, before: Plan, after: Plan) -> Bool {
+  after.itineraries.size == before.itineraries.size and every index, canoe in before.itineraries {
+    every leg in canoe.legs {
+      if leg.route.from.time < time { goes_on(after.itineraries[index], leg.job) }
+    }
+  }
+}
+
+// Whether the timetable and the canoes only differ from the plan's in what happens from this time.
+spec fn agrees_until(time: Moment, plan: Plan, timetable: Timetable, canoes: [Canoe]) -> Bool {
+  timetable.jobs.size >= plan.timetable.jobs.size
+    and canoes.size == plan.itineraries.size
+    and every index, job in plan.timetable.jobs {
+      if job.route.from.time < time {
+        timetable.jobs[index].room() == job.room()
+          and timetable.jobs[index].route.from == job.route.from
+          and (timetable.jobs[index].route.to == job.route.to or time <= job.route.to.time)
+      }
+    }
+    and every index, canoe in plan.itineraries {
+      canoes[index].home == canoe.home and every leg in canoe.legs {
+        every repair in canoes[index].repairs {
+          not (repair.reported <= leg.route.from.time < min(repair.ready, time))
+        }
+      }
+    }
+}
+
 // Puts the new plan in place of the old one, and returns the flags that this raises or clears.
 fn adopt(edit plan: Plan, take next: Plan) -> List<Flag> {
   require next.loads.size >= plan.loads.size
@@ -60,13 +89,58 @@ fn canoes_of(plan: Plan) -> List<Canoe> {
   plan.itineraries.map(canoe => Canoe { home: canoe.home, repairs: canoe.repairs })
 }
 
-// A plan with only the jobs that have left.
-fn past_of(plan: Plan, now: Moment, take timetable: Timetable, canoes: [Canoe]) -> Plan {
+spec fn is_redone(time: Moment, first: Itinerary, again: Itinerary) -> Bool {
+  every leg in again.legs { goes_on(first, leg.job) } and every leg in first.legs {
+    if leg.route.from.time < time { goes_on(again, leg.job) }
+  }
+}
+
+// A plan with only the jobs that have left. The change doesn't reach back before `settled`.
+fn past_of(
+  plan: Plan,
+  now: Moment,
+  take timetable: Timetable,
+  canoes: [Canoe],
+  settled: ProofOnly<Moment>,
+) -> Plan {
+  proved require settled <= now and agrees_until(settled, plan, timetable, canoes)
   claim result.timetable == old timetable, is_for(result, canoes)
+  claim keeps_past(settled, plan, result)
 
   var past = Plan(timetable, canoes)
   for canoe, itinerary in plan.itineraries {
-    for leg in itinerary.legs {
+    invariant past.timetable == old timetable and is_for(past, canoes)
+    invariant every later in canoe..canoes.size { past.itineraries[later].legs.is_empty() }
+    invariant every done in 0..canoe {
+      is_redone(settled, plan.itineraries[done], past.itineraries[done])
+    }
+
+    for count, leg in itinerary.legs {
+      invariant past.timetable == old timetable and is_for(past, canoes)
+      invariant every later in canoe + 1..canoes.size { past.itineraries[later].legs.is_empty() }
+      invariant every done in 0..canoe {
+        is_redone(settled, plan.itineraries[done], past.itineraries[done])
+      }
+
+      invariant every sent in past.itineraries[canoe].legs { goes_on(itinerary, sent.job) }
+      invariant every index in 0..count {
+        if itinerary.legs[index].route.from.time < settled {
+          index < past.itineraries[canoe].legs.size
+            and past.itineraries[canoe].legs[index].job == itinerary.legs[index].job
+        }
+      }
+
+      invariant past.itineraries[canoe].legs.size <= count
+
+      prove if leg.route.from.time < settled {
+        past.loads[leg.job] < past.timetable.jobs[leg.job].room()
+          and past.itineraries[canoe].can_start(leg.route.from)
+      } by {
+        prove past.itineraries[canoe].legs.size == count
+        prove not goes_on(past.itineraries[canoe], leg.job)
+        has_no_more(past.itineraries, plan.itineraries, leg.job)
+      }
+
       // This drops a leg that a changed return has kept the canoe from starting.
       if past.timetable.jobs[leg.job].has_left(now) { _ = past.send(canoe, leg.job) }
     }
@@ -76,9 +150,11 @@ fn past_of(plan: Plan, now: Moment, take timetable: Timetable, canoes: [Canoe]) 
 }
 
 fn replanned(plan: Plan, now: Moment, take timetable: Timetable, canoes: [Canoe]) -> Plan {
+  proved require agrees_until(now, plan, timetable, canoes)
   claim result.timetable == old timetable, is_for(result, canoes)
+  claim keeps_past(now, plan, result)
 
-  var next = past_of(plan, now, timetable, canoes)
+  var next = past_of(plan, now, timetable, canoes, proof_only(now))
   loading.load_coming_jobs(edit next, now, plan.loads)
   next
 }
@@ -94,7 +170,7 @@ pub fn book(edit plan: Plan, now: Moment, party: Str, canoes: Count, route: Rout
   }
 
   claim if result is :refused(_) { plan == old plan }
-  claim has_same_canoes(plan, old plan)
+  claim has_same_canoes(plan, old plan), keeps_past(now, old plan, plan)
 
   // Nobody else loses a canoe.
   claim every job, earlier in old plan.timetable.jobs {
@@ -126,7 +202,7 @@ pub fn add_run(
   require now <= route.from.time
   spec run = Job { name, purpose: :run(trailer), route }
   claim if succeeds { adds(run, old plan, plan) } else { plan == old plan }
-  claim has_same_canoes(plan, old plan)
+  claim has_same_canoes(plan, old plan), keeps_past(now, old plan, plan)
 
   // It's refused just when the trailer has another run that it couldn't also make.
   claim fails == any other in old plan.timetable.jobs { clash(other, run) }
@@ -140,7 +216,7 @@ pub fn add_run(
 pub fn cancel(edit plan: Plan, now: Moment, job: Size) -> List<Flag> {
   require job < plan.loads.size and not plan.timetable.jobs[job].has_left(now)
   claim flags_every_loss(result, old plan, plan), has_same_canoes(plan, old plan)
-  claim only_changes(job, old plan, plan)
+  claim only_changes(job, old plan, plan), keeps_past(now, old plan, plan)
   claim plan.timetable.jobs[job] == Job { ..old plan.timetable.jobs[job], is_canceled: true }
   claim canoes_for(plan, job) == 0
 
@@ -159,9 +235,18 @@ pub fn change_return(edit plan: Plan, now: Moment, trip: Size, to: Stop) -> List
   claim flags_every_loss(result, old plan, plan), has_same_canoes(plan, old plan)
   claim only_changes(trip, old plan, plan)
 
+  // The party keeps the very canoes that it left with, as does each job that left before it was
+  // due.
+  claim every index, canoe in old plan.itineraries {
+    if booked.has_left(now) and goes_on(canoe, trip) { goes_on(plan.itineraries[index], trip) }
+  }
+
+  claim keeps_past(min(now, booked.route.to.time), old plan, plan)
+
   var timetable = plan.timetable
   timetable.change_return(trip, to)
-  var past = past_of(plan, now, timetable, canoes_of(plan))
+  var past =
+    past_of(plan, now, timetable, canoes_of(plan), proof_only(min(now, booked.route.to.time)))
   hindsight.hand_out_spares(edit past, now, plan)
   adopt(edit plan, hindsight.give_back(past, now, plan))
 }
@@ -170,7 +255,7 @@ pub fn change_return(edit plan: Plan, now: Moment, trip: Size, to: Stop) -> List
 pub fn repair(edit plan: Plan, now: Moment, canoe: Size, ready: Moment) -> List<Flag> {
   require canoe < plan.itineraries.size and now <= ready
   claim flags_every_loss(result, old plan, plan), plan.timetable == old plan.timetable
-  claim plan.itineraries.size == old plan.itineraries.size
+  claim plan.itineraries.size == old plan.itineraries.size, keeps_past(now, old plan, plan)
   claim every index, before in old plan.itineraries {
     plan.itineraries[index].home == before.home
       and (index == canoe or plan.itineraries[index].repairs == before.repairs)

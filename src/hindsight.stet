@@ -4,7 +4,7 @@
 // before the change.
 import ./itinerary { Itinerary, Leg, Place, Repair }
 import ./loading
-import ./plan { Plan, canoes_for, has_same_canoes }
+import ./plan { Plan, builds_on, canoes_for, has_same_canoes }
 import ./route { Stop }
 
 // The parties that left short of canoes, in the order that they left, and then that they booked.
@@ -21,6 +21,7 @@ fn left_short(past: Plan, now: Moment) -> List<Size> {
 // gets any others that have lain at its landing since.
 pub fn hand_out_spares(edit past: Plan, now: Moment, before: Plan) {
   claim past.timetable == old past.timetable, has_same_canoes(past, old past)
+  claim builds_on(past, old past)
 
   for trip in left_short(past, now) { past.fill(trip, before.loads[trip]) }
 }
@@ -30,6 +31,7 @@ type Draft { past: Plan, plan: Plan }
 
 fn Draft.new(take past: Plan, now: Moment, before: Plan) -> Draft {
   claim result.plan.timetable == old past.timetable, has_same_canoes(result.plan, old past)
+  claim builds_on(result.plan, old past)
 
   var plan = past
   hand_out_spares(edit plan, now, before)
@@ -122,6 +124,7 @@ fn Search.may_have(self, trip: Size, canoe: Size, so_far: Itinerary) -> Bool {
 spec fn Search.is_sound(self, next: Draft) -> Bool {
   next.plan.timetable == @plain.timetable
     and has_same_canoes(next.plan, @plain)
+    and builds_on(next.plan, @plain)
     and keeps_promises(@before, @draft.plan, next.plan)
 }
 
@@ -178,6 +181,7 @@ fn Search.give_one(edit self, trips: [Size]) -> (Size, Draft)? {
 // returns the whole plan.
 pub fn give_back(plain: Plan, now: Moment, before: Plan) -> Plan {
   claim result.timetable == plain.timetable, has_same_canoes(result, plain)
+  claim builds_on(result, plain)
 
   // No party loses a canoe that it would have kept if none had been given back.
   claim keeps_promises(before, Draft(plain, now, before).plan, result)

@@ -4,7 +4,7 @@
 // a spell at a landing. Canoes flow from one to another by waiting, by trailer or with a party,
 // and all end at one node that stands for the end of the season.
 import ./flow { Arc, Flow }
-import ./plan { Plan, has_same_canoes }
+import ./plan { Plan, builds_on, has_same_canoes }
 import ./route { Landing, Stop }
 
 const season_end = 0
@@ -99,6 +99,7 @@ fn Network.new(plan: Plan, now: Moment, earlier_loads: [Size]) -> Network {
 // before the latest change, and lack an entry for a job that it added.
 pub fn load_coming_jobs(edit plan: Plan, now: Moment, earlier_loads: [Size]) {
   claim plan.timetable == old plan.timetable, has_same_canoes(plan, old plan)
+  claim builds_on(plan, old plan)
 
   Network { arcs, job_arcs, node_count, .. } = Network(plan, now, earlier_loads)
   var flow = Flow(node_count, arcs)

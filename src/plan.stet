@@ -46,9 +46,35 @@ pub spec fn has_same_canoes(plan: Plan, other: Plan) -> Bool {
   }
 }
 
+// Whether each canoe has the legs that it had, and perhaps more after them.
+pub spec fn builds_on(plan: Plan, other: Plan) -> Bool {
+  plan.itineraries.size == other.itineraries.size and every index, canoe in other.itineraries {
+    canoe.legs.is_prefix_of(plan.itineraries[index].legs)
+  }
+}
+
+// If every canoe that goes on a job in one list does in the other, the other has at least as many.
+pub proof fn has_no_more(fewer: [Itinerary], more: [Itinerary], job: Int) {
+  require fewer.size == more.size
+  require every index, canoe in fewer {
+    if goes_on(canoe, job) { goes_on(more[index], job) }
+  }
+
+  spec gained = more.count(canoe => goes_on(canoe, job)) - fewer.count(canoe => goes_on(canoe, job))
+  claim gained >= 0
+  claim every index, canoe in more {
+    if goes_on(canoe, job) and not goes_on(fewer[index], job) { gained > 0 }
+  }
+
+  if fewer.size > 0 {
+    has_no_more(fewer[..fewer.size - 1], more[..more.size - 1], job)
+  }
+}
+
 // Every canoe stays at home.
 pub fn Plan.new(take timetable: Timetable, canoes: [Canoe]) -> Plan {
   claim result.timetable == old timetable and is_for(result, canoes)
+  claim every canoe in result.itineraries { canoe.legs.is_empty() }
 
   loads = List.filled(timetable.jobs.size, Size(0))
   Plan { timetable, itineraries: canoes.map(canoe => Itinerary(canoe.home, canoe.repairs)), loads }
@@ -57,7 +83,19 @@ pub fn Plan.new(take timetable: Timetable, canoes: [Canoe]) -> Plan {
 // Adds the job to the canoe's itinerary, if it's there in time and there's room for it.
 pub fn Plan.send(edit self, canoe: Size, job: Size) -> Bool {
   require canoe < @itineraries.size, job < @loads.size
-  claim @timetable == old @timetable, has_same_canoes(self, old self)
+  claim @timetable == old @timetable, has_same_canoes(self, old self), builds_on(self, old self)
+  spec wanted = (old self).timetable.jobs[job]
+  claim result
+    == (old @loads[job] < wanted.room()
+      and (old self).itineraries[canoe].can_start(wanted.route.from))
+  claim every index, before in old @itineraries {
+    @itineraries[index].legs
+      == if result and index == canoe {
+        before.legs + [Leg { job, route: wanted.route }]
+      } else {
+        before.legs
+      }
+  }
 
   if @loads[job] == @timetable.jobs[job].room() { return false }
   if not @itineraries[canoe].add(Leg { job, route: @timetable.jobs[job].route }) { return false }
@@ -68,7 +106,7 @@ pub fn Plan.send(edit self, canoe: Size, job: Size) -> Bool {
 // Brings a job up to this load, or as near as the canoes at its landing allow. Those that have
 // waited longest go first, which leaves the most slack for a late return.
 pub fn Plan.fill(edit self, job: Size, load: Size) {
-  claim @timetable == old @timetable, has_same_canoes(self, old self)
+  claim @timetable == old @timetable, has_same_canoes(self, old self), builds_on(self, old self)
 
   start = @timetable.jobs[job].route.from
   while @loads[job] < load {
