@@ -225,6 +225,16 @@ pub fn cancel(edit plan: Plan, now: Moment, job: Size) -> List<Flag> {
   adopt(edit plan, replanned(plan, now, timetable, canoes_of(plan)))
 }
 
+// What has left once a return is taken into account, before any canoe is given back.
+fn corrected_past(plan: Plan, now: Moment, trip: Size, to: Stop) -> Plan {
+  var timetable = plan.timetable
+  timetable.change_return(trip, to)
+  spec settled = min(now, plan.timetable.jobs[trip].route.to.time)
+  var past = past_of(plan, now, timetable, canoes_of(plan), proof_only(settled))
+  hindsight.hand_out_spares(edit past, now, plan)
+  past
+}
+
 // A party that has left will be back, or came back, at another time or landing than was expected.
 pub fn change_return(edit plan: Plan, now: Moment, trip: Size, to: Stop) -> List<Flag> {
   require trip < plan.loads.size and plan.timetable.jobs[trip].purpose is :trip(_)
@@ -243,12 +253,14 @@ pub fn change_return(edit plan: Plan, now: Moment, trip: Size, to: Stop) -> List
 
   claim keeps_past(min(now, booked.route.to.time), old plan, plan)
 
-  var timetable = plan.timetable
-  timetable.change_return(trip, to)
-  var past =
-    past_of(plan, now, timetable, canoes_of(plan), proof_only(min(now, booked.route.to.time)))
-  hindsight.hand_out_spares(edit past, now, plan)
-  adopt(edit plan, hindsight.give_back(past, now, plan))
+  // No party loses a canoe that it would have kept if none had been given back.
+  claim hindsight.keeps_promises(
+    old plan,
+    hindsight.plan_after(corrected_past(old plan, now, trip, to), now, old plan),
+    plan,
+  )
+
+  adopt(edit plan, hindsight.give_back(corrected_past(plan, now, trip, to), now, plan))
 }
 
 // Takes a canoe out of service until it's ready. If it's already out, this changes that time.

@@ -26,21 +26,26 @@ pub fn hand_out_spares(edit past: Plan, now: Moment, before: Plan) {
   for trip in left_short(past, now) { past.fill(trip, before.loads[trip]) }
 }
 
+// The whole plan that follows from a past, if no more canoes are given back.
+pub fn plan_after(past: Plan, now: Moment, before: Plan) -> Plan {
+  claim result.timetable == past.timetable, has_same_canoes(result, past), builds_on(result, past)
+
+  var plan = copy past
+  hand_out_spares(edit plan, now, before)
+  loading.load_coming_jobs(edit plan, now, before.loads)
+  plan
+}
+
 // A past, and the whole plan that follows from it.
 type Draft { past: Plan, plan: Plan }
 
 fn Draft.new(take past: Plan, now: Moment, before: Plan) -> Draft {
-  claim result.plan.timetable == old past.timetable, has_same_canoes(result.plan, old past)
-  claim builds_on(result.plan, old past)
-
-  var plan = past
-  hand_out_spares(edit plan, now, before)
-  loading.load_coming_jobs(edit plan, now, before.loads)
+  plan = plan_after(past, now, before)
   Draft { past, plan }
 }
 
 // Whether `next` leaves each party the canoes that it had before the change and keeps in `plan`.
-spec fn keeps_promises(before: Plan, plan: Plan, next: Plan) -> Bool {
+pub spec fn keeps_promises(before: Plan, plan: Plan, next: Plan) -> Bool {
   every job, booking in before.timetable.jobs {
     if booking.purpose is :trip(_) {
       canoes_for(next, job) >= min(canoes_for(before, job), canoes_for(plan, job))
@@ -184,7 +189,7 @@ pub fn give_back(plain: Plan, now: Moment, before: Plan) -> Plan {
   claim builds_on(result, plain)
 
   // No party loses a canoe that it would have kept if none had been given back.
-  claim keeps_promises(before, Draft(plain, now, before).plan, result)
+  claim keeps_promises(before, plan_after(plain, now, before), result)
 
   trips = left_short(plain, now)
   var draft = Draft(plain, now, before), first = 0
