@@ -3,7 +3,9 @@
 import ./hindsight
 import ./itinerary { Itinerary, Repair }
 import ./loading
-import ./plan { Canoe, Plan, canoes_for, goes_on, has_no_more, has_same_canoes, is_for }
+import ./plan {
+  Canoe, Plan, canoes_for, goes_on, has_no_more, has_same_canoes, is_booking, is_for, missing,
+}
 import ./route { Route, Stop }
 import ./timetable { Count, Job, Timetable, Trailer, clash }
 
@@ -24,6 +26,26 @@ spec fn flags_every_loss(flags: [Flag], before: Plan, after: Plan) -> Bool {
       }
     }
   }
+}
+
+// Whether the flags are just those of the bookings whose number of canoes has changed, up or down.
+pub spec fn flags_each_change(flags: [Flag], before: Plan, after: Plan) -> Bool {
+  every flag in flags { is_news(flag, before, after) }
+    and every job in 0..before.timetable.jobs.size {
+      if has_changed(job, before, after) {
+        any flag in flags { flag.job == job }
+      }
+    }
+}
+
+pub spec fn is_news(flag: Flag, before: Plan, after: Plan) -> Bool {
+  has_changed(flag.job, before, after) and flag.missing == missing(after, flag.job)
+}
+
+pub spec fn has_changed(job: Int, before: Plan, after: Plan) -> Bool {
+  job < before.timetable.jobs.size
+    and is_booking(after, job)
+    and canoes_for(after, job) != canoes_for(before, job)
 }
 
 // No other booking gets out of being flagged by being dropped, canceled or made smaller.
@@ -72,7 +94,7 @@ spec fn agrees_until(time: Moment, plan: Plan, timetable: Timetable, canoes: [Ca
 fn adopt(edit plan: Plan, take next: Plan) -> List<Flag> {
   require next.loads.size >= plan.loads.size
   claim plan == old next
-  claim flags_every_loss(result, old plan, old next)
+  claim flags_every_loss(result, old plan, old next), flags_each_change(result, old plan, old next)
 
   var flags = List<Flag>()
   for job in 0..plan.loads.size {
@@ -169,7 +191,8 @@ pub fn book(edit plan: Plan, now: Moment, party: Str, canoes: Count, route: Rout
       and canoes_for(plan, booking) == canoes
   }
 
-  claim if result is :refused(_) { plan == old plan }
+  claim if result is :accepted(flags) { flags_each_change(flags, old plan, plan) }
+  claim if result is :refused(possible) { plan == old plan and possible < canoes }
   claim has_same_canoes(plan, old plan), keeps_past(now, old plan, plan)
 
   // Nobody else loses a canoe.
@@ -202,6 +225,7 @@ pub fn add_run(
   require now <= route.from.time
   spec run = Job { name, purpose: :run(trailer), route }
   claim if succeeds { adds(run, old plan, plan) } else { plan == old plan }
+  claim if succeeds { flags_each_change(result, old plan, plan) }
   claim has_same_canoes(plan, old plan), keeps_past(now, old plan, plan)
 
   // It's refused just when the trailer has another run that it couldn't also make.
@@ -216,6 +240,7 @@ pub fn add_run(
 pub fn cancel(edit plan: Plan, now: Moment, job: Size) -> List<Flag> {
   require job < plan.loads.size and not plan.timetable.jobs[job].has_left(now)
   claim flags_every_loss(result, old plan, plan), has_same_canoes(plan, old plan)
+  claim flags_each_change(result, old plan, plan)
   claim only_changes(job, old plan, plan), keeps_past(now, old plan, plan)
   claim plan.timetable.jobs[job] == Job { ..old plan.timetable.jobs[job], is_canceled: true }
   claim canoes_for(plan, job) == 0
@@ -243,6 +268,7 @@ pub fn change_return(edit plan: Plan, now: Moment, trip: Size, to: Stop) -> List
   // Only the end of the trip changes.
   claim plan.timetable.jobs[trip] == Job { ..booked, route: Route { from: booked.route.from, to } }
   claim flags_every_loss(result, old plan, plan), has_same_canoes(plan, old plan)
+  claim flags_each_change(result, old plan, plan)
   claim only_changes(trip, old plan, plan)
 
   // The party keeps the very canoes that it left with, as does each job that left before it was
@@ -267,6 +293,7 @@ pub fn change_return(edit plan: Plan, now: Moment, trip: Size, to: Stop) -> List
 pub fn repair(edit plan: Plan, now: Moment, canoe: Size, ready: Moment) -> List<Flag> {
   require canoe < plan.itineraries.size and now <= ready
   claim flags_every_loss(result, old plan, plan), plan.timetable == old plan.timetable
+  claim flags_each_change(result, old plan, plan)
   claim plan.itineraries.size == old plan.itineraries.size, keeps_past(now, old plan, plan)
   claim every index, before in old plan.itineraries {
     plan.itineraries[index].home == before.home

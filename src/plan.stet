@@ -33,6 +33,21 @@ pub spec fn canoes_for(plan: Plan, job: Int) -> Int {
   plan.itineraries.count(canoe => goes_on(canoe, job))
 }
 
+pub spec fn is_booking(plan: Plan, job: Int) -> Bool {
+  plan.timetable.jobs.get(job) is some(found)
+    and found.purpose is :trip(_)
+    and not found.is_canceled
+}
+
+// How many of the canoes that a party asked for aren't going with it.
+pub spec fn missing(plan: Plan, job: Int) -> Int {
+  if is_booking(plan, job) and plan.timetable.jobs[job].purpose is :trip(wanted) {
+    wanted - canoes_for(plan, job)
+  } else {
+    0
+  }
+}
+
 // Whether the plan is for just these canoes, from these homes and with these repairs.
 pub spec fn is_for(plan: Plan, canoes: [Canoe]) -> Bool {
   plan.itineraries.size == canoes.size and every index, canoe in canoes {
@@ -138,6 +153,7 @@ pub fn Plan.canoes_on(self, job: Size) -> List<Size> {
 // How many of a booking's canoes it would have to go without.
 pub fn Plan.shortfall(self, job: Size) -> Int {
   require job < @loads.size
+  claim result == missing(self, job)
 
   max(@timetable.jobs[job].need() - @loads[job], 0)
 }
