@@ -1,7 +1,7 @@
 // What each kind of change does to the plan. What has left by `now` stands, unless a return
 // corrects it, and the rest is planned again. So `now` mustn't go back from one change to the next.
 import ./hindsight
-import ./itinerary { Itinerary, Repair }
+import ./itinerary { Itinerary, Repair, is_in_repair }
 import ./loading
 import ./plan {
   Canoe, Plan, canoes_for, goes_on, has_no_more, has_same_canoes, is_booking, is_for, missing,
@@ -302,6 +302,14 @@ pub fn repair(edit plan: Plan, now: Moment, canoe: Size, ready: Moment) -> List<
 
   // The canoe starts nothing from now until it's ready.
   claim every leg in plan.itineraries[canoe].legs { not (now <= leg.route.from.time < ready) }
+
+  // The repair is on record, so that later changes heed it, and earlier repairs still are.
+  claim every time: Moment {
+    if time < ready {
+      is_in_repair(plan.itineraries[canoe], time)
+        == (now <= time or is_in_repair((old plan).itineraries[canoe], time))
+    }
+  }
 
   var canoes = canoes_of(plan)
   edit repairs = canoes[canoe].repairs

@@ -28,6 +28,10 @@ pub type Itinerary {
     every repair in @repairs { not (repair.reported <= leg.route.from.time < repair.ready) }
   }
 
+pub spec fn is_in_repair(canoe: Itinerary, time: Moment) -> Bool {
+  any repair in canoe.repairs { repair.reported <= time < repair.ready }
+}
+
 pub fn Itinerary.new(home: Landing, take repairs: List<Repair> = []) -> Itinerary {
   Itinerary { home, repairs, legs: [] }
 }
