@@ -1,9 +1,9 @@
 // Feeds a season's changes both to the old book and to the itineraries, and notes where they part.
 // Each goes on from its own answers, as it would if it ran the outfit alone.
 import ./book { Book, Booking }
-import ./changes { Flag }
+import ./changes { Flag, flags_each_change, has_changed, is_news }
 import ./itinerary { Leg, Place, Repair }
-import ./plan { Canoe, Plan }
+import ./plan { Canoe, Plan, missing }
 import ./route { Stop }
 import ./season { Entry, Mistake, Request, Season }
 import ./timetable { Job, Timetable }
@@ -20,12 +20,37 @@ pub type Event =
 
 pub data Finding { entry: Entry, event: Event, sightings: List<Sighting> }
 
+// `history` has the plan before each entry, and then the plan after the last.
 pub data Outcome {
   plan: Plan,
+  history: ProofOnly<List<Plan>>,
   bookings: List<Booking> = [],
   findings: List<Finding> = [],
   both_accept: Int = 0,
   both_refuse: Int = 0,
+}
+
+// Whether each booking whose number of canoes this entry changed has a flag under it, which says
+// how many it now lacks.
+pub spec fn reports_each_change(
+  findings: [Finding],
+  entry: Entry,
+  before: Plan,
+  after: Plan,
+) -> Bool {
+  every job in 0..before.timetable.jobs.size {
+    if has_changed(job, before, after) {
+      any finding in findings { is_flag(finding, entry, job, after) }
+    }
+  }
+}
+
+pub spec fn is_flag(finding: Finding, entry: Entry, job: Int, after: Plan) -> Bool {
+  finding.entry == entry
+    and finding.event is :flag(flag, booking)
+    and flag.job == job
+    and flag.missing == missing(after, job)
+    and after.timetable.jobs.get(job) == booking
 }
 
 // `old_book` decides by its own count. `kept_book` is the same module with its availability check
@@ -75,6 +100,10 @@ fn Desk.note(edit self, entry: Entry, take event: Event, take sightings: List<Si
 }
 
 fn Desk.book(edit self, entry: Entry, request: Request) -> List<Flag> {
+  claim flags_each_change(result, old @outcome.plan, @outcome.plan)
+  claim (old @outcome.findings).is_prefix_of(@outcome.findings)
+  claim @outcome.history == old @outcome.history
+
   (from, to) = (request.route.from, request.route.to)
   booking = Booking {
     party: request.party,
@@ -113,6 +142,10 @@ fn Desk.book(edit self, entry: Entry, request: Request) -> List<Flag> {
 
 // A change to a booking only goes to a side that accepted the booking.
 fn Desk.apply(edit self, entry: Entry) -> List<Flag> {
+  claim if succeeds { flags_each_change(result, old @outcome.plan, @outcome.plan) }
+  claim (old @outcome.findings).is_prefix_of(@outcome.findings)
+  claim @outcome.history == old @outcome.history
+
   match entry.change {
     :book(request) => @book(entry, request)
     :run(name, trailer, route) => {
@@ -143,22 +176,65 @@ fn Desk.apply(edit self, entry: Entry) -> List<Flag> {
   }
 }
 
+fn Desk.enter(edit self, entry: Entry) {
+  claim if succeeds {
+    reports_each_change(@outcome.findings, entry, old @outcome.plan, @outcome.plan)
+      and @outcome.history == old @outcome.history + [@outcome.plan]
+  }
+
+  // What was found for the earlier lines stays as it was.
+  claim (old @outcome.findings).is_prefix_of(@outcome.findings)
+
+  before = copy @outcome.plan
+  flags = @apply(entry)
+  for count, flag in flags {
+    invariant every noted in flags[..count] {
+      any finding in @outcome.findings { is_flag(finding, entry, noted.job, @outcome.plan) }
+    }
+
+    booking = @outcome.plan.timetable.jobs[flag.job]
+    @note(entry, :flag(flag, booking), taken_from(flag.job, before, @outcome.plan))
+  }
+
+  @outcome.history = proof_only(@outcome.history + [@outcome.plan])
+}
+
 pub fn replay(season: Season) -> Outcome {
+  claim if succeeds {
+    result.history.size == season.entries.size + 1
+      and result.history[season.entries.size] == result.plan
+      and every index, entry in season.entries {
+        reports_each_change(
+          result.findings,
+          entry,
+          result.history[index],
+          result.history[index + 1],
+        )
+      }
+  }
+
   homes = season.boats.map(boat => (boat.name, season.landings[boat.home]))
   plan = Plan(Timetable(), season.boats.map(boat => Canoe { home: boat.home }))
   var desk = Desk {
     season,
     old_book: Book.open(homes),
     kept_book: Book.open(homes),
-    outcome: Outcome { plan },
+    outcome: Outcome { plan, history: proof_only([plan]) },
   }
 
-  for entry in season.entries {
-    before = copy desk.outcome.plan
-    for flag in desk.apply(entry) {
-      booking = desk.outcome.plan.timetable.jobs[flag.job]
-      desk.note(entry, :flag(flag, booking), taken_from(flag.job, before, desk.outcome.plan))
+  for count, entry in season.entries {
+    invariant desk.outcome.history.size == count + 1
+      and desk.outcome.history[count] == desk.outcome.plan
+    invariant every index, done in season.entries[..count] {
+      reports_each_change(
+        desk.outcome.findings,
+        done,
+        desk.outcome.history[index],
+        desk.outcome.history[index + 1],
+      )
     }
+
+    desk.enter(entry)
   }
 
   Outcome { ..desk.outcome, bookings: desk.kept_book.bookings() }
