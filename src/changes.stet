@@ -57,8 +57,24 @@ spec fn only_changes(changed: Int, before: Plan, after: Plan) -> Bool {
 }
 
 // The job is added at the end, and the others stay as they were.
-spec fn adds(job: Job, before: Plan, after: Plan) -> Bool {
+pub spec fn adds(job: Job, before: Plan, after: Plan) -> Bool {
   after.timetable.jobs == before.timetable.jobs + [job]
+}
+
+// The job is canceled and has no canoes, and the others stay as they were.
+pub spec fn cancels(job: Int, before: Plan, after: Plan) -> Bool {
+  only_changes(job, before, after)
+    and before.timetable.jobs.get(job) is some(planned)
+    and after.timetable.jobs[job] == Job { ..planned, is_canceled: true }
+    and canoes_for(after, job) == 0
+}
+
+// The trip ends at this stop, and the rest of it and the other jobs stay as they were.
+pub spec fn moves_end(trip: Int, to: Stop, before: Plan, after: Plan) -> Bool {
+  only_changes(trip, before, after)
+    and before.timetable.jobs.get(trip) is some(booked)
+    and booked.route.from.time < to.time
+    and after.timetable.jobs[trip] == Job { ..booked, route: Route { from: booked.route.from, to } }
 }
 
 // Whether each canoe still goes on every job that left with it before this time.
@@ -241,9 +257,7 @@ pub fn cancel(edit plan: Plan, now: Moment, job: Size) -> List<Flag> {
   require job < plan.loads.size and not plan.timetable.jobs[job].has_left(now)
   claim flags_every_loss(result, old plan, plan), has_same_canoes(plan, old plan)
   claim flags_each_change(result, old plan, plan)
-  claim only_changes(job, old plan, plan), keeps_past(now, old plan, plan)
-  claim plan.timetable.jobs[job] == Job { ..old plan.timetable.jobs[job], is_canceled: true }
-  claim canoes_for(plan, job) == 0
+  claim cancels(job, old plan, plan), keeps_past(now, old plan, plan)
 
   var timetable = plan.timetable
   timetable.cancel(job)
@@ -264,12 +278,9 @@ fn corrected_past(plan: Plan, now: Moment, trip: Size, to: Stop) -> Plan {
 pub fn change_return(edit plan: Plan, now: Moment, trip: Size, to: Stop) -> List<Flag> {
   require trip < plan.loads.size and plan.timetable.jobs[trip].purpose is :trip(_)
   spec booked = (old plan).timetable.jobs[trip]
-
-  // Only the end of the trip changes.
-  claim plan.timetable.jobs[trip] == Job { ..booked, route: Route { from: booked.route.from, to } }
+  claim moves_end(trip, to, old plan, plan)
   claim flags_every_loss(result, old plan, plan), has_same_canoes(plan, old plan)
   claim flags_each_change(result, old plan, plan)
-  claim only_changes(trip, old plan, plan)
 
   // The party keeps the very canoes that it left with, as does each job that left before it was
   // due.

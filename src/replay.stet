@@ -1,9 +1,9 @@
 // Feeds a season's changes both to the old book and to the itineraries, and notes where they part.
 // Each goes on from its own answers, as it would if it ran the outfit alone.
 import ./book { Book, Booking }
-import ./changes { Flag, flags_each_change, has_changed, is_news }
-import ./itinerary { Leg, Place, Repair }
-import ./plan { Canoe, Plan, missing }
+import ./changes { Flag, adds, cancels, moves_end, flags_each_change, has_changed, is_news }
+import ./itinerary { Leg, Place, Repair, is_in_repair }
+import ./plan { Canoe, Plan, canoes_for, missing }
 import ./route { Stop }
 import ./season { Entry, Mistake, Request, Season }
 import ./timetable { Job, Timetable }
@@ -28,6 +28,44 @@ pub data Outcome {
   findings: List<Finding> = [],
   both_accept: Int = 0,
   both_refuse: Int = 0,
+}
+
+spec fn is_opening(plan: Plan, season: Season) -> Bool {
+  plan.timetable.jobs.is_empty()
+    and plan.itineraries.size == season.boats.size
+    and every index, boat in season.boats {
+      plan.itineraries[index].home == boat.home and plan.itineraries[index].repairs.is_empty()
+    }
+}
+
+// Whether the plan changed as the entry says. A refused booking changes nothing, and nor does a
+// later line about it.
+spec fn carries_out(entry: Entry, before: Plan, after: Plan) -> Bool {
+  jobs = before.timetable.jobs
+  match entry.change {
+    :book(request) => after == before
+      or (adds(
+        Job { name: request.party, purpose: :trip(request.canoes), route: request.route },
+        before,
+        after,
+      ) and canoes_for(after, jobs.size) == request.canoes)
+    :run(name, trailer, route) => adds(Job { name, purpose: :run(trailer), route }, before, after)
+    :cancel(name) => if jobs.find_where(job => job.name == name) is some(job) {
+      cancels(job, before, after)
+    } else {
+      after == before
+    }
+    :change_return(party, to) => if jobs.find_where(job => job.name == party) is some(trip) {
+      moves_end(trip, to, before, after)
+    } else {
+      after == before
+    }
+    :repair(canoe, ready) => after.timetable == before.timetable
+      and canoe < after.itineraries.size
+      and every time: Moment {
+        if entry.now <= time < ready { is_in_repair(after.itineraries[canoe], time) }
+      }
+  }
 }
 
 // Whether each booking whose number of canoes this entry changed has a flag under it, which says
@@ -142,6 +180,7 @@ fn Desk.book(edit self, entry: Entry, request: Request) -> List<Flag> {
 
 // A change to a booking only goes to a side that accepted the booking.
 fn Desk.apply(edit self, entry: Entry) -> List<Flag> {
+  claim if succeeds { carries_out(entry, old @outcome.plan, @outcome.plan) }
   claim if succeeds { flags_each_change(result, old @outcome.plan, @outcome.plan) }
   claim (old @outcome.findings).is_prefix_of(@outcome.findings)
   claim @outcome.history == old @outcome.history
@@ -178,7 +217,8 @@ fn Desk.apply(edit self, entry: Entry) -> List<Flag> {
 
 fn Desk.enter(edit self, entry: Entry) {
   claim if succeeds {
-    reports_each_change(@outcome.findings, entry, old @outcome.plan, @outcome.plan)
+    carries_out(entry, old @outcome.plan, @outcome.plan)
+      and reports_each_change(@outcome.findings, entry, old @outcome.plan, @outcome.plan)
       and @outcome.history == old @outcome.history + [@outcome.plan]
   }
 
@@ -200,6 +240,15 @@ fn Desk.enter(edit self, entry: Entry) {
 }
 
 pub fn replay(season: Season) -> Outcome {
+  // It starts with no jobs and every canoe at home, and makes each change in turn.
+  claim if succeeds {
+    result.history.size == season.entries.size + 1
+      and is_opening(result.history[0], season)
+      and every index, entry in season.entries {
+        carries_out(entry, result.history[index], result.history[index + 1])
+      }
+  }
+
   claim if succeeds {
     result.history.size == season.entries.size + 1
       and result.history[season.entries.size] == result.plan
@@ -225,6 +274,11 @@ pub fn replay(season: Season) -> Outcome {
   for count, entry in season.entries {
     invariant desk.outcome.history.size == count + 1
       and desk.outcome.history[count] == desk.outcome.plan
+    invariant is_opening(desk.outcome.history[0], season)
+    invariant every index, done in season.entries[..count] {
+      carries_out(done, desk.outcome.history[index], desk.outcome.history[index + 1])
+    }
+
     invariant every index, done in season.entries[..count] {
       reports_each_change(
         desk.outcome.findings,
