@@ -91,6 +91,32 @@ pub spec fn is_flag(finding: Finding, entry: Entry, job: Int, after: Plan) -> Bo
     and after.timetable.jobs.get(job) == booking
 }
 
+// Whether these are the findings that a request calls for: one if just one side accepts it, and
+// otherwise none.
+spec fn is_verdict(
+  added: [Finding],
+  entry: Entry,
+  request: Request,
+  old_accepts: Bool,
+  new_accepts: Bool,
+) -> Bool {
+  if old_accepts == new_accepts { return added.is_empty() }
+  added.size == 1 and added[0].entry == entry and match added[0].event {
+    :only_old(asked, _, _) => asked == request and old_accepts
+    :only_new(asked, _) => asked == request and new_accepts
+    :flag(_, _) => false
+  }
+}
+
+// The bookings that one side accepted and the other didn't.
+spec fn disputes(outcome: Outcome) -> [Finding] {
+  outcome.findings.filter(finding => finding.event is not :flag(_, _))
+}
+
+spec fn answered(outcome: Outcome) -> Int {
+  outcome.both_accept + outcome.both_refuse + disputes(outcome).size
+}
+
 // `old_book` decides by its own count. `kept_book` is the same module with its availability check
 // replaced: it records whatever the itineraries accept.
 type Desk { season: read Season, old_book: Book, kept_book: Book, outcome: Outcome }
@@ -138,6 +164,19 @@ fn Desk.note(edit self, entry: Entry, take event: Event, take sightings: List<Si
 }
 
 fn Desk.book(edit self, entry: Entry, request: Request) -> List<Flag> {
+  // The old book is asked once, and the booking is reported just if the plan didn't do the same.
+  claim Book.reserve.calls.size == 1
+  claim every Book.reserve(_, _) returned old_accepts {
+    is_verdict(
+      @outcome.findings[old @outcome.findings.size..],
+      entry,
+      request,
+      old_accepts,
+      @outcome.plan != old @outcome.plan,
+    )
+  }
+
+  claim answered(@outcome) == answered(old @outcome) + 1
   claim flags_each_change(result, old @outcome.plan, @outcome.plan)
   claim (old @outcome.findings).is_prefix_of(@outcome.findings)
   claim @outcome.history == old @outcome.history
@@ -181,6 +220,7 @@ fn Desk.book(edit self, entry: Entry, request: Request) -> List<Flag> {
 // A change to a booking only goes to a side that accepted the booking.
 fn Desk.apply(edit self, entry: Entry) -> List<Flag> {
   claim if succeeds { carries_out(entry, old @outcome.plan, @outcome.plan) }
+  claim answered(@outcome) == answered(old @outcome) + Int(entry.change is :book(_))
   claim if succeeds { flags_each_change(result, old @outcome.plan, @outcome.plan) }
   claim (old @outcome.findings).is_prefix_of(@outcome.findings)
   claim @outcome.history == old @outcome.history
@@ -222,6 +262,8 @@ fn Desk.enter(edit self, entry: Entry) {
       and @outcome.history == old @outcome.history + [@outcome.plan]
   }
 
+  claim answered(@outcome) == answered(old @outcome) + Int(entry.change is :book(_))
+
   // What was found for the earlier lines stays as it was.
   claim (old @outcome.findings).is_prefix_of(@outcome.findings)
 
@@ -262,6 +304,11 @@ pub fn replay(season: Season) -> Outcome {
       }
   }
 
+  // Each booking is reported or counted as agreed on, and only once.
+  claim if succeeds {
+    answered(result) == season.entries.count(entry => entry.change is :book(_))
+  }
+
   homes = season.boats.map(boat => (boat.name, season.landings[boat.home]))
   plan = Plan(Timetable(), season.boats.map(boat => Canoe { home: boat.home }))
   var desk = Desk {
@@ -274,6 +321,8 @@ pub fn replay(season: Season) -> Outcome {
   for count, entry in season.entries {
     invariant desk.outcome.history.size == count + 1
       and desk.outcome.history[count] == desk.outcome.plan
+    invariant answered(desk.outcome)
+      == season.entries[..count].count(done => done.change is :book(_))
     invariant is_opening(desk.outcome.history[0], season)
     invariant every index, done in season.entries[..count] {
       carries_out(done, desk.outcome.history[index], desk.outcome.history[index + 1])
