@@ -60,6 +60,8 @@ fn headline(season: Season, event: Event) -> Text {
 // Canoes with the same story share a line. `jobs` is from the end of the season, so it's only good
 // for what no later line changes: their names and purposes.
 fn describe(season: Season, jobs: [Job], finding: Finding) -> Text {
+  claim result.contains(headline(season, finding.event))
+
   start = wanted_at(finding.event)
   var groups = Map<Text, List<Size>>()
   for seen in finding.sightings {
@@ -104,14 +106,32 @@ fn roll_call(parties: [Text]) -> Text {
 }
 
 pub fn report(season: Season, outcome: Outcome) -> Text {
+  // No finding is left out.
+  claim every finding in outcome.findings { result.contains(headline(season, finding.event)) }
+
   var text = ""
-  for findings in outcome.findings.chunks_by(finding => finding.entry.line) {
+  lines = outcome.findings.chunks_by(finding => finding.entry.line)
+  for line_count, findings in lines {
+    invariant every done in lines[..line_count] {
+      every finding in done { text.contains(headline(season, finding.event)) }
+    }
+
     text += "line {findings[0].entry.line}: {findings[0].entry.text}\n"
-    for finding in findings {
+    for count, finding in findings {
+      invariant every done in lines[..line_count] {
+        every other in done { text.contains(headline(season, other.event)) }
+      }
+
+      invariant every done in findings[..count] { text.contains(headline(season, done.event)) }
+
       text += describe(season, outcome.plan.timetable.jobs, finding)
     }
 
     text += "\n"
+  }
+
+  prove every finding in outcome.findings {
+    any findings in lines { findings.has(finding) }
   }
 
   text + summary(outcome)
