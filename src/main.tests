@@ -81,6 +81,12 @@ test "a missing file or an unknown command exits with 2" {
   expect main() == 2
 }
 
+test "output that's lost exits with 3" {
+  Stdout.lost = true
+  expect exit_code("compare") == 3
+  expect Log.lines is [line] and line.starts_with("canoes: the output is incomplete: ")
+}
+
 // Two of Olson's canoes are coming back damaged, and the run that would miss them is replaced.
 const mishaps: List<Str> = [
   "run extra Rack Brule 2027-06-08 13:00 to Sawbill 2027-06-08 14:30",
@@ -134,6 +140,24 @@ fn output(command: Str, lines: [Str]) -> Text {
   Stdout.out.clear()
   expect main() == 0
   Stdout.out.utf8_lossy()
+}
+
+test "a repair starts at once at a landing, and isn't listed if it's over before the canoe lands" {
+  season = """
+    landing Sawbill K1 K2
+    on 2027-06-01 09:00
+    book Olson 1 Sawbill 2027-06-02 08:00 to Sawbill 2027-06-03 16:00
+    on 2027-06-02 09:00
+    repair K1 until 2027-06-03 16:00
+    repair K2 until 2027-06-03 16:00
+    """
+  expect output("itineraries", [season]) == """
+    K1 starts at Sawbill and ends at Sawbill
+      Sawbill 2027-06-02 08:00  to Sawbill 2027-06-03 16:00  with Olson
+    K2 starts at Sawbill and ends at Sawbill
+      Sawbill 2027-06-02 09:00  to Sawbill 2027-06-03 16:00  in repair
+
+    """
 }
 
 // Olson has the only two canoes, and phones to say noon. Berg leaves at 08:00.
