@@ -38,7 +38,7 @@ pub spec fn flags_each_change(flags: [Flag], before: Plan, after: Plan) -> Bool 
     }
 }
 
-pub spec fn is_news(flag: Flag, before: Plan, after: Plan) -> Bool {
+spec fn is_news(flag: Flag, before: Plan, after: Plan) -> Bool {
   has_changed(flag.job, before, after) and flag.missing == missing(after, flag.job)
 }
 
@@ -127,6 +127,7 @@ fn canoes_of(plan: Plan) -> List<Canoe> {
   plan.itineraries.map(canoe => Canoe { home: canoe.home, repairs: canoe.repairs })
 }
 
+// Whether `again` has only jobs that `first` had, and all of those that left before this time.
 spec fn is_redone(time: Moment, first: Itinerary, again: Itinerary) -> Bool {
   every leg in again.legs { goes_on(first, leg.job) } and every leg in first.legs {
     if leg.route.from.time < time { goes_on(again, leg.job) }
@@ -147,15 +148,14 @@ fn past_of(
 
   var past = Plan(timetable, canoes)
   for canoe, itinerary in plan.itineraries {
-    invariant past.timetable == old timetable and is_for(past, canoes)
     invariant every later in canoe..canoes.size { past.itineraries[later].legs.is_empty() }
+
+    // The canoes are sent one at a time, and those that are done have their settled legs again.
     invariant every done in 0..canoe {
       is_redone(settled, plan.itineraries[done], past.itineraries[done])
     }
 
     for count, leg in itinerary.legs {
-      invariant past.timetable == old timetable and is_for(past, canoes)
-      invariant every later in canoe + 1..canoes.size { past.itineraries[later].legs.is_empty() }
       invariant every done in 0..canoe {
         is_redone(settled, plan.itineraries[done], past.itineraries[done])
       }
@@ -170,6 +170,7 @@ fn past_of(
 
       invariant past.itineraries[canoe].legs.size <= count
 
+      // A settled leg can be sent: the canoe has come the same way, and no other has its place.
       prove if leg.route.from.time < settled {
         past.loads[leg.job] < past.timetable.jobs[leg.job].room()
           and past.itineraries[canoe].can_start(leg.route.from)

@@ -1,7 +1,7 @@
 // Feeds a season's changes both to the old book and to the itineraries, and notes where they part.
 // Each goes on from its own answers, as it would if it ran the outfit alone.
 import ./book { Book, Booking }
-import ./changes { Flag, adds, cancels, moves_end, flags_each_change, has_changed, is_news }
+import ./changes { Flag, adds, cancels, flags_each_change, has_changed, moves_end }
 import ./itinerary { Leg, Place, Repair, is_in_repair }
 import ./plan { Canoe, Plan, canoes_for, missing }
 import ./route { Stop }
@@ -70,12 +70,7 @@ spec fn carries_out(entry: Entry, before: Plan, after: Plan) -> Bool {
 
 // Whether each booking whose number of canoes this entry changed has a flag under it, which says
 // how many it now lacks.
-pub spec fn reports_each_change(
-  findings: [Finding],
-  entry: Entry,
-  before: Plan,
-  after: Plan,
-) -> Bool {
+spec fn reports_each_change(findings: [Finding], entry: Entry, before: Plan, after: Plan) -> Bool {
   every job in 0..before.timetable.jobs.size {
     if has_changed(job, before, after) {
       any finding in findings { is_flag(finding, entry, job, after) }
@@ -83,7 +78,7 @@ pub spec fn reports_each_change(
   }
 }
 
-pub spec fn is_flag(finding: Finding, entry: Entry, job: Int, after: Plan) -> Bool {
+spec fn is_flag(finding: Finding, entry: Entry, job: Int, after: Plan) -> Bool {
   finding.entry == entry
     and finding.event is :flag(flag, booking)
     and flag.job == job
@@ -113,6 +108,7 @@ spec fn disputes(outcome: Outcome) -> [Finding] {
   outcome.findings.filter(finding => finding.event is not :flag(_, _))
 }
 
+// How many bookings are accounted for, in the totals or by a finding.
 spec fn answered(outcome: Outcome) -> Int {
   outcome.both_accept + outcome.both_refuse + disputes(outcome).size
 }
@@ -291,6 +287,7 @@ pub fn replay(season: Season) -> Outcome {
       }
   }
 
+  // The last of those plans is the one that's listed, and no flag is lost on the way.
   claim if succeeds {
     result.history.size == season.entries.size + 1
       and result.history[season.entries.size] == result.plan
@@ -323,7 +320,6 @@ pub fn replay(season: Season) -> Outcome {
       and desk.outcome.history[count] == desk.outcome.plan
     invariant answered(desk.outcome)
       == season.entries[..count].count(done => done.change is :book(_))
-    invariant is_opening(desk.outcome.history[0], season)
     invariant every index, done in season.entries[..count] {
       carries_out(done, desk.outcome.history[index], desk.outcome.history[index + 1])
     }
