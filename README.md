@@ -40,16 +40,34 @@ Landings and trailers come first, and then the changes in the order that they ca
 | `repair CANOE until DATE TIME` | A canoe is out of service from now |
 
 ## What's proved
+Of every plan:
 - Every boat is in exactly one place. Each leg of its itinerary starts where the one before it ended, or at its home, and not before it has got there.
-- When a booking is accepted, as many canoes as it asks for have that trip in their itineraries. A refusal changes nothing in the plan.
 - No trailer ever has more canoes on it than it holds.
-- A late return, a repair or a cancellation raises a flag, with the number missing, for every other booking that it leaves with fewer canoes.
-- Giving canoes back to a party that has already left takes none from another party that had it, and that the planner would otherwise have let keep it.
 - No canoe starts a leg while it's waiting for repair.
 
+Of each change:
+- An accepted booking is added as it was asked for, and as many canoes as it asks for have that trip in their itineraries. A refusal changes nothing in the plan.
+- A run is added as it was given. A canceled booking or run is marked so, and has no canoes. A `return` changes when and where its trip ends, and nothing else about it. A repair is put on record until the canoe is ready.
+- No other booking or run is dropped, canceled, moved or given another size.
+- A party or a run that has left keeps the very canoes that it left with. A `return` can only take canoes from those that left once its party had been due back, so never from that party itself.
+- A flag is raised or cleared, with the number missing, for just those earlier bookings whose number of canoes goes up or down. One that's canceled gets none.
+- After a `return`, giving canoes back to parties that have left costs no party one. Each has at least as many as it had before, or as the planner would have left it if none were given back. This holds because each canoe is checked before it's given, and passed over if it fails.
+
+Of a whole season, once its file has been read:
+- The plan starts with every canoe at home. Each line's change is made in turn, to the booking, run or canoe that it names.
+- Each booking whose number of canoes a line changes has a flag for that line, with the number missing.
+- A booking is reported as a disagreement just when one side accepts it and the other doesn't, and for the right side. Every other booking is counted as agreed on.
+- The text that `compare` builds has the headline of each of those flags and disagreements.
+
+The proofs begin after the file has been read, and take the Python book's answers as they come. They end at that text: they don't say how a headline is worded, or which line it's under. They're about commands that finish, and don't rule out a panic.
+
+## What's checked as it runs
 That a new booking costs no other party a canoe is checked on every call, and the command panics if it would.
 
 ## What's only tested
 - That a booking is refused or flagged only when it has to be, that trailers haul as little as they can, and that mending the flag of a party that hasn't left costs nobody a canoe. Also that nothing joins a run that has left, and that a party that has left gets just the canoes that a `return` shows were there for it. Random small seasons are compared with a search of every possible plan (`src/search.tests`).
 - That what `compare` reports for a line stays the same, whatever valid lines follow it. Random seasons are reported again after each line (`src/comparison.tests`).
-- The Python book, reading the file, finding the disagreements, and printing the reports, flags included. `test/audit.py` checks the built program's reports against its own recount of made-up summers, and `slow/largest.py` does that for 3,000 bookings.
+- Reading the file, the Python book and what it's told, and printing the reports. `test/audit.py` checks the built program's headlines, counts, totals and listings against its own recount of made-up summers. It also checks that no flag is printed without a change.
+- Where a report says that the needed canoes would be, and how many can be promised to a refused party. `test/whereabouts.py` cuts a summer off after each reported line, and works both out from the itineraries as they stood then.
+
+`slow/largest.py` runs that audit on 3,000 bookings, and checks the whereabouts in a sample of its findings.
