@@ -51,7 +51,7 @@ Of each change:
 - No other booking or run is dropped, canceled, moved or given another size.
 - A party or a run that has left keeps the very canoes that it left with. A `return` can only take canoes from those that left once its party had been due back, so never from that party itself.
 - A flag is raised or cleared, with the number missing, for just those earlier bookings whose number of canoes goes up or down. One that's canceled gets none.
-- After a `return`, giving canoes back to parties that have left costs no party one. Each has at least as many as it had before, or as the planner would have left it if none were given back. This holds because each canoe is checked before it's given, and passed over if it fails.
+- After a `return`, giving canoes back to parties that have left costs no party one. Each has at least as many as it had before, or as the planner would have left it if none were given back, whichever is fewer. This holds because each canoe is checked before it's given, and passed over if it fails.
 
 Of a whole season, once its file has been read:
 - The plan starts with every canoe at home. Each line's change is made in turn, to the booking, run or canoe that it names.
