@@ -57,6 +57,11 @@ test mistake_in {
   [0xff]                       => "1: this isn't UTF-8 text"
 }
 
+test "a file whose lines end with CR alone isn't taken for one long line" {
+  file = each("# A summer\rlanding Sawbill K1\r", "landing Sawbill K1\rlanding Brule\r")
+  expect mistake_in(file) == "1: a line has to end with LF or CR LF"
+}
+
 fn added(line: Str) -> Text { mistake_in("{opening}\n{line}").trim_prefix("11: ") }
 
 test added {
