@@ -62,6 +62,27 @@ test "a file whose lines end with CR alone isn't taken for one long line" {
   expect mistake_in(file) == "1: a line has to end with LF or CR LF"
 }
 
+// The canoes and the changes that a file is read as having, without their line numbers.
+fn contents(file: Str) -> (List<Boat>, List<Change>) {
+  season = parse(file)
+  (season.boats, season.entries.map(entry => entry.change))
+}
+
+test "no line is lost or joined to another without a word, however it ends" {
+  // These are all of Unicode's line breaks.
+  ending = each("\n", "\r\n", "\r", "\u{b}", "\u{c}", "\u{85}", "\u{2028}", "\u{2029}")
+  comment = each("", " # a note")
+  lines = opening.lines()
+  above = each(1..lines.size)
+  file = lines[..above].join("\n") + comment + ending + lines[above..].join("\n")
+  found = contents(file) catch mistake {
+    expect mistake.line == above and not ending.ends_with("\n")
+    return
+  }
+
+  expect found == contents(opening)
+}
+
 fn added(line: Str) -> Text { mistake_in("{opening}\n{line}").trim_prefix("11: ") }
 
 test added {
