@@ -1,6 +1,7 @@
 // Reads a season file: the outfit, and then its changes in the order that they came in. README.md
 // gives the format. Whether a line is a mistake doesn't depend on which bookings get accepted.
 import time
+import unicode
 import ./route { Landing, Route, Stop }
 import ./timetable { Count, Trailer }
 
@@ -168,10 +169,19 @@ fn Reader.read(edit self, words: [Str]) {
   }
 }
 
+// Unicode's line breaks, apart from LF. Editors don't agree on which of them start a new line.
+fn is_line_break(char: Char) -> Bool {
+  char is '\r' | '\u{b}' | '\u{c}' | '\u{85}' | '\u{2028}' | '\u{2029}'
+}
+
 pub fn parse(file: [u8]) -> Season {
   var reader = Reader {}
   for bytes in (file.strip_prefix("\u{feff}") else file).split('\n') {
     reader.line += 1
+    if unicode.trim(bytes.utf8_lossy()).chars.any(is_line_break) {
+      fail reader.mistake("a line has to end with LF or CR LF")
+    }
+
     line = bytes.cut('#').0.utf8() else fail reader.mistake("this isn't UTF-8 text")
     words = line.words().list()
     if not words.is_empty() { reader.read(words) }

@@ -46,6 +46,7 @@ fn mistake_in(file: [u8]) -> Text {
 }
 
 test mistake_in {
+  "\u{c}\nlanding A\r\r\n"     => "none"
   "landing A\nlanding A"       => "2: the name A is already used"
   "landing A K1\nlanding B K1" => "2: the name K1 is already used"
   "trailer T 1\ntrailer T 2"   => "2: the name T is already used"
