@@ -84,6 +84,17 @@ test "no line is lost or joined to another without a word, however it ends" {
   expect found == contents(opening)
 }
 
+fn canoes_in(file: Str) -> List<Text> { parse(file).boats.map(boat => boat.name) }
+
+test "a no-break space parts two canoes, and isn't a canoe itself" {
+  expect canoes_in("landing Brule \u{a0}") == []
+  expect canoes_in("landing Sawbill K1\u{a0}K2") == ["K1", "K2"]
+}
+
+test "a zero-width space isn't a canoe" {
+  expect mistake_in("landing Brule \u{200b}") == "1: there's a word that can't be seen"
+}
+
 fn added(line: Str) -> Text { mistake_in("{opening}\n{line}").trim_prefix("11: ") }
 
 test added {
