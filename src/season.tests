@@ -95,6 +95,22 @@ test "a zero-width space isn't a canoe" {
   expect mistake_in("landing Brule \u{200b}") == "1: there's a word that can't be seen"
 }
 
+test "a landing has just the canoes that can be seen, whatever blanks are among them" {
+  for code in 0..=u32(0x10ffff) {
+    blank = Char.of(code) else continue
+    if not (blank.is_space() or unicode.is_default_ignorable(blank)) { continue }
+    gap = if blank.is_space() { "{blank}" } else { " {blank} " }
+    for file in ["landing Sawbill K1{gap}K2", "landing Sawbill K1 K2 {blank}{blank}"] {
+      canoes = canoes_in(file) catch _ {
+        expect unicode.category(blank).label != "Zs"  // An ordinary space of any width is allowed.
+        continue
+      }
+
+      expect canoes == ["K1", "K2"]
+    }
+  }
+}
+
 fn added(line: Str) -> Text { mistake_in("{opening}\n{line}").trim_prefix("11: ") }
 
 test added {
