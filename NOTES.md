@@ -38,3 +38,4 @@
 - Each side goes on from its own answers, so one disagreement can cause later ones. A change to a booking goes only to a side that accepted it.
 - For a booking that only the old book accepts, the report shows the canoes whose home is its put-in, and any others that would be lying there. For one that only the itineraries accept, it shows the canoes that it gets. For a flag, it shows those that the party was going to get and now won't. Each is as the plan stood after that line.
 - A booking's or a run's name can't be used again, even after it's refused or canceled.
+- Any kind of space parts two words, a no-break space included. A word that can't be seen, such as a zero-width space, is a mistake in the file.

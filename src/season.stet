@@ -141,6 +141,10 @@ fn Reader.read(edit self, words: [Str]) {
     fail @mistake("there's a control character")
   }
 
+  if words.any(word => word.chars.all(unicode.is_default_ignorable)) {
+    fail @mistake("there's a word that can't be seen")
+  }
+
   keyword = Keyword.all.first_where(each => each.word == words[0])
     else fail @mistake("a line starts with one of: {Keyword.all.map(each => each.word).join(", ")}")
   if keyword is :landing | :trailer and @clock is not none {
@@ -183,7 +187,7 @@ pub fn parse(file: [u8]) -> Season {
     }
 
     line = bytes.cut('#').0.utf8() else fail reader.mistake("this isn't UTF-8 text")
-    words = line.words().list()
+    words = unicode.words(line)
     if not words.is_empty() { reader.read(words) }
   }
 
