@@ -1,7 +1,13 @@
 #!/usr/bin/env python3
 """Runs the built program on dates thousands of years off, which mustn't take longer than others."""
 import os
+import random
 import subprocess
+import sys
+
+sys.dont_write_bytecode = True
+from audit import audit
+from summers import summer
 
 
 def compare(lines):
@@ -17,3 +23,19 @@ lines = ["landing Sawbill " + " ".join(f"K{n}" for n in range(40)), "on 2027-06-
 lines += [f"repair K{n} until 9999-12-31 00:00" for n in range(1, 40)]
 lines += [f"book {party} 1 Sawbill 2027-06-02 08:00 to Sawbill 2027-06-03 16:00" for party in ("Olson", "Berg")]
 assert compare(lines).startswith("Both accept: 1\nBoth refuse: 1\n")
+
+
+def stretched(lines, keyword, rng):
+    """Moves the end of 20 lines of this kind to a far year."""
+    lines = list(lines)
+    for index in rng.sample([index for index, line in enumerate(lines) if line.startswith(keyword)], 20):
+        start, date, time = lines[index].rsplit(" ", 2)
+        lines[index] = f"{start} {rng.randint(5000, 9999)}{date[4:]} {time}"
+    return lines
+
+
+# Whichever kind of line has the far dates, the answers are quick, and match the audit's recount.
+for seed, keyword in enumerate(["book", "return", "repair"]):
+    lines = stretched(summer(seed, landings=3, canoes=60, trailers=1, bookings=500), keyword, random.Random(seed))
+    compare(lines)
+    audit(lines)
