@@ -5,7 +5,7 @@ its canoes off the count at its put-in from its first day through its last. They
 count the next morning, wherever the trip ended, since somebody usually fetches them.
 """
 
-from collections import Counter
+from collections import Counter, defaultdict
 from dataclasses import dataclass, replace
 from datetime import datetime
 
@@ -30,13 +30,18 @@ class RentalBook:
         """`homes` maps each canoe to the landing that it's counted at."""
         self.homes = dict(homes)
         self.stock = Counter(self.homes.values())
-        self.taken = Counter()  # by (landing, day)
+        self.taken = defaultdict(Counter)  # by landing and day: how many more than the day before
         self.bookings = {}  # by party
         self.repairs = {}  # the latest (start, end) for each canoe
 
     def available(self, landing, start, end):
         """Returns the lowest count on those days, which is negative if one is overbooked."""
-        return self.stock[landing] - max(self.taken[landing, day] for day in days(start, end))
+        wanted, taken = days(start, end), self.taken[landing]
+        count = lowest = self.stock[landing] - sum(taken[day] for day in taken if day <= wanted.start)
+        for day in sorted(day for day in taken if wanted.start < day < wanted.stop):
+            count -= taken[day]
+            lowest = min(lowest, count)
+        return lowest
 
     def reserve(self, booking):
         """Records the booking if the count allows it, and says whether it did."""
@@ -75,5 +80,6 @@ class RentalBook:
         self.repairs[canoe] = (start, end)
 
     def _take(self, landing, start, end, canoes):
-        for day in days(start, end):
-            self.taken[landing, day] += canoes
+        away = days(start, end)
+        self.taken[landing][away.start] += canoes
+        self.taken[landing][away.stop] -= canoes
