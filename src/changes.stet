@@ -78,7 +78,7 @@ pub spec fn moves_end(trip: Int, to: Stop, before: Plan, after: Plan) -> Bool {
 }
 
 // Whether each canoe still goes on every job that left with it before this time.
-spec fn keeps_past(time: Moment, before: Plan, after: Plan) -> Bool {
+pub spec fn keeps_past(time: Moment, before: Plan, after: Plan) -> Bool {
   after.itineraries.size == before.itineraries.size and every index, canoe in before.itineraries {
     every leg in canoe.legs {
       if leg.route.from.time < time { goes_on(after.itineraries[index], leg.job) }

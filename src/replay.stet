@@ -1,7 +1,7 @@
 // Feeds a season's changes both to the old book and to the itineraries, and notes where they part.
 // Each goes on from its own answers, as it would if it ran the outfit alone.
 import ./book { Book, Booking }
-import ./changes { Flag, adds, cancels, flags_each_change, has_changed, moves_end }
+import ./changes { Flag, adds, cancels, flags_each_change, has_changed, keeps_past, moves_end }
 import ./itinerary { Leg, Place, Repair, is_in_repair }
 import ./plan { Canoe, Plan, canoes_for, missing }
 import ./route { Stop }
@@ -65,6 +65,17 @@ spec fn carries_out(entry: Entry, before: Plan, after: Plan) -> Bool {
       and every time: Moment {
         if entry.now <= time < ready { is_in_repair(after.itineraries[canoe], time) }
       }
+  }
+}
+
+// Whether what had left when the entry came in still has its canoes. A return can reach back to
+// when its party was due.
+spec fn leaves_past_alone(entry: Entry, before: Plan, after: Plan) -> Bool {
+  if entry.change is :change_return(party, _)
+      and before.timetable.jobs.find_where(job => job.name == party) is some(trip) {
+    keeps_past(min(entry.now, before.timetable.jobs[trip].route.to.time), before, after)
+  } else {
+    keeps_past(entry.now, before, after)
   }
 }
 
@@ -174,6 +185,7 @@ fn Desk.book(edit self, entry: Entry, request: Request) -> List<Flag> {
 
   claim answered(@outcome) == answered(old @outcome) + 1
   claim flags_each_change(result, old @outcome.plan, @outcome.plan)
+  claim keeps_past(entry.now, old @outcome.plan, @outcome.plan)
   claim (old @outcome.findings).is_prefix_of(@outcome.findings)
   claim @outcome.history == old @outcome.history
 
@@ -216,6 +228,7 @@ fn Desk.book(edit self, entry: Entry, request: Request) -> List<Flag> {
 // A change to a booking only goes to a side that accepted the booking.
 fn Desk.apply(edit self, entry: Entry) -> List<Flag> {
   claim if succeeds { carries_out(entry, old @outcome.plan, @outcome.plan) }
+  claim if succeeds { leaves_past_alone(entry, old @outcome.plan, @outcome.plan) }
   claim answered(@outcome) == answered(old @outcome) + Int(entry.change is :book(_))
   claim if succeeds { flags_each_change(result, old @outcome.plan, @outcome.plan) }
   claim (old @outcome.findings).is_prefix_of(@outcome.findings)
@@ -254,6 +267,7 @@ fn Desk.apply(edit self, entry: Entry) -> List<Flag> {
 fn Desk.enter(edit self, entry: Entry) {
   claim if succeeds {
     carries_out(entry, old @outcome.plan, @outcome.plan)
+      and leaves_past_alone(entry, old @outcome.plan, @outcome.plan)
       and reports_each_change(@outcome.findings, entry, old @outcome.plan, @outcome.plan)
       and @outcome.history == old @outcome.history + [@outcome.plan]
   }
@@ -284,6 +298,7 @@ pub fn replay(season: Season) -> Outcome {
       and is_opening(result.history[0], season)
       and every index, entry in season.entries {
         carries_out(entry, result.history[index], result.history[index + 1])
+          and leaves_past_alone(entry, result.history[index], result.history[index + 1])
       }
   }
 
@@ -322,6 +337,7 @@ pub fn replay(season: Season) -> Outcome {
       == season.entries[..count].count(done => done.change is :book(_))
     invariant every index, done in season.entries[..count] {
       carries_out(done, desk.outcome.history[index], desk.outcome.history[index + 1])
+        and leaves_past_alone(done, desk.outcome.history[index], desk.outcome.history[index + 1])
     }
 
     invariant every index, done in season.entries[..count] {
