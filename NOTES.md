@@ -1,6 +1,11 @@
 # Notes
 
 ## Open questions
+In each of these, a line that's entered after the fact leaves a canoe on the books at a landing, and it can be promised again. If it really went out, that promise is for an empty rack.
+
+- **Should parties that have left trade canoes?** Sawbill has K1 and K2. Berg leaves at 08:00, down for K1, and Dahl at 12:00, down for K2. At 13:00 you enter that K1 only came in at 10:00. Most likely Berg took K2 and Dahl took K1. Here Dahl keeps K2, so it's no spare: Berg is flagged, and K1 is free. Entered before 08:00, the same line flags nobody. Trading would end the rule that a party keeps the very canoes that it left with.
+- **Should a trailer that has left get a spare, as a party does?** It was to take K1 at 06:00, K1 came at 10:00, and K2 lay there all along. Here it went empty, and the party that waits for it is flagged. Nor can a line say that a run that has left was late or never went.
+- **Should a party that has left get its canoes once they stop costing anyone?** Berg's canoes turn out to have come in time, but they've been promised to Dahl since, so Berg stays flagged. Then Dahl cancels. Here the canoes are free, and entering the `return` again changes nothing.
 - **Should a party that left short get a canoe that a *late* return left lying at its landing?** Say the canoe was due at 05:00 to catch a trailer at 06:00, came at 07:00, and the party left at 08:00. It was expected there by 08:00, so here the party doesn't get it, and it can be promised to someone else. Entered before 08:00, the same line would give it to the party.
 
 ## Rules that must always hold
@@ -27,7 +32,7 @@
 - A party that's short of canoes is projected to leave with those that it has, and later bookings may count on their arriving. If it stays home, cancel it, which flags those bookings.
 - A flagged booking stays in the book. It gets canoes back when that costs no other party one, and each change in its shortfall is reported. Once it has left, only a `return` can give it any.
 - A party brings all of its canoes back together. For one that never showed up, enter a `return` to its put-in just after it was due to leave.
-- A `return` can be entered after the fact. A trailer that has left since went without any canoes that missed it, and takes nothing more. A party that has left since and loses canoes gets any spares that have lain at its landing, or is flagged.
+- A `return` can be entered after the fact. A trailer that has left since went without any canoes that missed it, and takes nothing more. A party that has left since and loses canoes gets any spares that were at its landing and have gone on nothing since, or is flagged.
 - A `return` may put canoes at a landing sooner than they were expected there, or where they weren't expected at all. A party that has left that landing short gets them, up to what it booked, if all of this is true:
   - They weren't expected there by the minute that it left, and now they were there by that minute. Canoes that were due there by then count as expected, even if they were to have gone on again.
   - They weren't waiting for repair at that minute, and have gone on nothing else since.

@@ -47,7 +47,7 @@ Of every plan:
 
 Of each change:
 - An accepted booking is added as it was asked for, and as many canoes as it asks for have that trip in their itineraries. A refusal changes nothing in the plan.
-- A run is added as it was given. A canceled booking or run is marked so, and has no canoes. A `return` changes when and where its trip ends, and nothing else about it. A repair is put on record until the canoe is ready.
+- A run is added as it was given. A canceled booking or run is marked so, and has no canoes. A `return` changes when and where its trip ends, and nothing else about it. A repair is put on record until the canoe is ready. That it's back in service then is only tested.
 - No other booking or run is dropped, canceled, moved or given another size.
 - A party or a run that has left keeps the very canoes that it left with. A `return` can only take canoes from those that left once its party had been due back, so never from that party itself.
 - A flag is raised or cleared, with the number missing, for just those earlier bookings whose number of canoes goes up or down. One that's canceled gets none.
@@ -59,15 +59,15 @@ Of a whole season, once its file has been read:
 - A booking is reported as a disagreement just when one side accepts it and the other doesn't, and for the right side. Every other booking is counted as agreed on.
 - The text that `compare` builds has the headline of each of those flags and disagreements.
 
-The proofs begin after the file has been read, and take the Python book's answers as they come. They end at that text: they don't say how a headline is worded, or which line it's under. They're about commands that finish, and don't rule out a panic.
+The proofs begin after the file has been read, and take the Python book's answers as they come. They end at that text: they don't say how a headline is worded, which line it's under, or how often it's printed. They're about commands that finish, and don't rule out a panic.
 
 ## What's checked as it runs
 That a new booking costs no other party a canoe is checked on every call, and the command panics if it would.
 
 ## What's only tested
-- That a booking is refused or flagged only when it has to be, that trailers haul as little as they can, and that mending the flag of a party that hasn't left costs nobody a canoe. Also that nothing joins a run that has left, and that a party that has left gets just the canoes that a `return` shows were there for it. Random small seasons are compared with a search of every possible plan (`src/search.tests`).
+- That a booking that hasn't left is refused or flagged only when it has to be, that trailers haul as little as they can, and that mending the flag of a party that hasn't left costs nobody a canoe. Also that nothing joins a run that has left, and that a party that has left gets just the canoes that a `return` shows were there for it. Random small seasons are compared with a search of every possible plan (`src/search.tests`). A party that has left can be flagged though a canoe was on the rack for it: see the open questions in NOTES.md.
 - That what `compare` reports for a line stays the same, whatever valid lines follow it. Random seasons are reported again after each line (`src/comparison.tests`).
-- Reading the file, the Python book and what it's told, and printing the reports. `test/audit.py` checks the built program's headlines, counts, totals and listings against its own recount of made-up summers. It also checks that no flag is printed without a change.
+- Reading the file, the Python book and what it's told, and printing the reports. `test/audit.py` checks the built program's headlines, counts, totals and listings against its own recount of made-up summers. It also checks that no flag is printed without a change. `test/far_dates.py` does the same with dates thousands of years off, and limits the time.
 - Where a report says that the needed canoes would be, and how many can be promised to a refused party. `test/whereabouts.py` cuts a summer off after each reported line, and works both out from the itineraries as they stood then.
 
 `slow/largest.py` runs that audit on 3,000 bookings, and checks the whereabouts in a sample of its findings.
