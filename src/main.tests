@@ -75,6 +75,15 @@ test "a mistake in the file gives its line, and no report" {
   expect Log.lines == ["canoes: line 14: Rack can't make both late and fetch"] and Stdout.out == ""
 }
 
+test "a # in a canoe's name is a mistake, and not the start of a comment" {
+  Fs.files["season"] =
+    concat(["landing Brule K1 # K#2 was sold\nlanding Sawbill Canoe#1 Canoe#2\n"])
+  Env.arguments = ["itineraries", "season"]
+  expect main() == 1 and Stdout.out == ""
+  expect Log.lines
+    == ["canoes: line 2: a name can't contain `#`, and a comment needs a space before it"]
+}
+
 test "a missing file or an unknown command exits with 2" {
   expect exit_code("paddle") == 2
   Env.arguments = ["compare", "missing"]
