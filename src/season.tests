@@ -111,6 +111,31 @@ test "a landing has just the canoes that can be seen, whatever blanks are among 
   }
 }
 
+test "a # never cuts a landing's word short, and after any space it starts a comment" {
+  space = each(" ", "\t", "\u{a0}", "\u{3000}")
+  words: List<Str> = ["landing", "Sawbill", "K1", "Canoe2", "K3"]
+  whole = each(0..words.size)
+  letters = each(0..=words[whole].size)
+  cut_off = (words[..whole] + [words[whole][..letters]]).join(space)
+  file = "\n{each("", space)}{cut_off}#{each("", "4 K5", " K#5 # sold")}"
+  if 0 < cut_off.size < "landing".size {
+    expect mistake_in(file).starts_with("2: a line starts with one of: ")
+  } else if letters > 0 {
+    expect mistake_in(file).starts_with("2: a name can't contain `#`")
+  } else if whole == 1 {
+    expect mistake_in(file) == "2: expected `landing NAME CANOE...`"
+  } else {
+    expect canoes_in(file).join(" ") == words[min(2, whole)..whole].join(" ")
+  }
+}
+
+test "on any other line, a comment needs no space before it" {
+  lines = "{opening}\nreturn Olson Brule 2027-06-09 10:30\nrepair K2 until 2027-06-12 08:00"
+  noted = lines.lines()
+    .map(line => if line.starts_with("landing") { "{line}" } else { "{line}#landing A#1" })
+  expect parse(noted.join("\n")) == parse(lines)
+}
+
 fn added(line: Str) -> Text { mistake_in("{opening}\n{line}").trim_prefix("11: ") }
 
 test added {
