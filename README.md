@@ -26,7 +26,7 @@ This is part of what `tmp/main compare samples/week.txt` prints:
 It exits with 1 for a mistake in the file, 2 for a wrong command or a file it can't read, and 3 if its output was lost. It saves nothing: each command replays the whole file. That takes about a second for 60 canoes and 600 bookings, and under 20 seconds for 300 canoes and 3,000.
 
 ## The season file
-Landings and trailers come first, and then the changes in the order that they came in. A name is one word, a time is like `2027-06-05 08:30`, and `#` starts a comment. Lines end with LF or CR LF, and any other line break between words is a mistake.
+Landings and trailers come first, and then the changes in the order that they came in. A name is one word, a time is like `2027-06-05 08:30`, and `#` starts a comment. A name can't contain `#`, so on a `landing` line it's a mistake if the first `#` has no space before it. Lines end with LF or CR LF, and any other line break between words is a mistake.
 
 | Line | Meaning |
 |-|-|

@@ -186,8 +186,15 @@ pub fn parse(file: [u8]) -> Season {
       fail reader.mistake("a line has to end with LF or CR LF")
     }
 
-    line = bytes.cut('#').0.utf8() else fail reader.mistake("this isn't UTF-8 text")
+    (content, comment) = bytes.cut('#')
+    line = content.utf8() else fail reader.mistake("this isn't UTF-8 text")
     words = unicode.words(line)
+
+    // A landing takes any number of canoes, so nothing else would show that some were cut off.
+    if words is ["landing", ..] and comment is not none and line.ends_with(words[words.size - 1]) {
+      fail reader.mistake("a name can't contain `#`, and a comment needs a space before it")
+    }
+
     if not words.is_empty() { reader.read(words) }
   }
 
