@@ -7,13 +7,13 @@ import ./plan { Canoe, Plan }
 import ./route as routes { Route, Stop }
 import ./timetable { Timetable, Trailer }
 
-const landings = 3
+const max_landings = 3
 const max_jobs = 10
 
 // The test's own record of what it has asked for. A canceled job has no room.
 data Job { is_trip: Bool, room: Int, route: Route }
 data Boat { home: Size, hours_in_repair: Set<Moment> = Set(), mended_at: Int = 0 }
-data World { now: Int = 0, jobs: List<Job> = [], boats: List<Boat> }
+data World { now: Int = 0, jobs: List<Job> = [], boats: List<Boat>, landings: Size = max_landings }
 
 // For each canoe, the jobs that have left with it.
 type Past = List<List<Int>>
@@ -89,13 +89,13 @@ fn best_loads(world: World, had: [Int], past: Past) -> List<Int> {
     else panic("all can stay put")
 }
 
-fn random_route(edit rng: random.Rng, now: Int) -> Route {
-  start = now + rng.below(8)
-  route(rng.below(landings), start, rng.below(landings), start + 1 + rng.below(3))
+fn random_route(world: World, edit rng: random.Rng) -> Route {
+  start = world.now + rng.below(8)
+  route(rng.below(world.landings), start, rng.below(world.landings), start + 1 + rng.below(3))
 }
 
 fn book(edit world: World, edit plan: Plan, edit rng: random.Rng) -> List<Flag> {
-  job = Job { is_trip: true, room: 1 + rng.below(2), route: random_route(edit rng, world.now) }
+  job = Job { is_trip: true, room: 1 + rng.below(2), route: random_route(world, edit rng) }
   world.jobs.push(job)
   possible = best_loads(world, loads_of(plan), past_of(world, plan))[world.jobs.size - 1]
   answer = changes.book(edit plan, hour(world.now), "party", job.room, job.route)
@@ -111,7 +111,7 @@ fn book(edit world: World, edit plan: Plan, edit rng: random.Rng) -> List<Flag> 
 
 // Each run has a trailer of its own.
 fn add_run(edit world: World, edit plan: Plan, edit rng: random.Rng) -> List<Flag> {
-  job = Job { is_trip: false, room: 1 + rng.below(2), route: random_route(edit rng, world.now) }
+  job = Job { is_trip: false, room: 1 + rng.below(2), route: random_route(world, edit rng) }
   world.jobs.push(job)
   trailer = Trailer { name: "{world.jobs.size}", capacity: job.room }
   changes.add_run(edit plan, hour(world.now), "run", trailer, job.route)
@@ -127,7 +127,11 @@ fn upset(edit world: World, edit plan: Plan, edit rng: random.Rng) -> List<Flag>
   }
 
   if not job.is_trip { return [] }
-  to = Stop { landing: rng.below(landings), time: job.route.from.time + 1h * (1 + rng.below(8)) }
+  to = Stop {
+    landing: rng.below(world.landings),
+    time: job.route.from.time + 1h * (1 + rng.below(8)),
+  }
+
   come_back(edit world, edit plan, index, to)
 }
 
@@ -277,6 +281,30 @@ fn expect_true_past(world: World, belief: Belief, plan: Plan) {
   }
 }
 
+// Whether the canoe was fit to go at this job's start, once the jobs ahead of it had theirs.
+fn was_on_rack(world: World, past: Past, canoe: Size, job: Int) -> Bool {
+  start = world.jobs[job].route.from
+  ahead =
+    past[canoe].filter(other => (world.jobs[other].route.from.time, other) < (start.time, job))
+  end = end_of(world, canoe, ahead)
+  end.landing == start.landing
+    and end.time <= start.time
+    and not world.boats[canoe].hours_in_repair.has(start.time)
+}
+
+// Whichever canoes were traded, nothing that has left loses one and leaves another on the rack, and
+// no trailer that has left gains one.
+fn expect_no_needless_loss(world: World, had: [Int], past: Past) {
+  for index, job in world.jobs {
+    if job.route.from.time >= hour(world.now) { continue }
+    expect job.is_trip or load_on(past, index) <= had[index]
+    if load_on(past, index) >= had[index] { continue }
+    for canoe, jobs in past {
+      expect jobs.has(index) or not was_on_rack(world, past, canoe, index)
+    }
+  }
+}
+
 type Step = book | add_run | upset | repair | come_back(trip: Size, to: Stop)
 
 fn take_step(edit world: World, edit plan: Plan, edit rng: random.Rng, step: Step) {
@@ -297,6 +325,7 @@ fn take_step(edit world: World, edit plan: Plan, edit rng: random.Rng, step: Ste
       == belief.world.jobs.map(job => job.route) {
     expect past_of(world, plan) == belief.past
   } else {
+    expect_no_needless_loss(world, belief.had, past_of(world, plan))
     expect_true_past(world, belief, plan)
   }
 }
@@ -317,7 +346,7 @@ fn opening(homes: [Size]) -> (World, Plan) {
 }
 
 fn run_season(edit rng: random.Rng) {
-  var (world, plan) = opening(List.filled_by(1 + rng.below(4), _ => Size(rng.below(landings))))
+  var (world, plan) = opening(List.filled_by(1 + rng.below(4), _ => Size(rng.below(max_landings))))
   for _ in 0..30 {
     if rng.below(3) == 0 { world.now += 1 }
     step = random_step(world, edit rng)
@@ -334,7 +363,7 @@ test "every plan is the best that a full search can find" (seed: u64) {
 // and then it turns out that they came early.
 fn run_false_alarm(edit rng: random.Rng) {
   olson = Job { is_trip: true, room: 1 + rng.below(3), route: route(0, 0, 0, 1) }
-  others = List.filled_by(rng.below(2), _ => Size(rng.below(landings)))
+  others = List.filled_by(rng.below(2), _ => Size(rng.below(max_landings)))
   var (world, plan) = opening(List.filled(olson.room, Size(0)) + others)
   world.jobs.push(olson)
   expect changes.book(edit plan, hour(0), "Olson", olson.room, olson.route) == :accepted([])
@@ -345,7 +374,7 @@ fn run_false_alarm(edit rng: random.Rng) {
     take_step(edit world, edit plan, edit rng, if rng.below(20) == 0 { :add_run } else { :book })
   }
 
-  late = stop(rng.below(landings), 5 + rng.below(8))
+  late = stop(rng.below(world.landings), 5 + rng.below(8))
   take_step(edit world, edit plan, edit rng, :come_back(0, late))
   for _ in 0..3 + rng.below(8) {
     world.now += 1
@@ -354,7 +383,7 @@ fn run_false_alarm(edit rng: random.Rng) {
   }
 
   for _ in 0..3 {
-    early = stop(rng.below(landings), 1 + rng.below(4))
+    early = stop(rng.below(world.landings), 1 + rng.below(4))
     take_step(edit world, edit plan, edit rng, :come_back(0, early))
   }
 }
@@ -362,4 +391,31 @@ fn run_false_alarm(edit rng: random.Rng) {
 test "canoes that came in time go to the parties that have left, at no cost to others" (seed: u64) {
   var rng = random.new(seed)
   for _ in 0..5 { run_false_alarm(edit rng) }
+}
+
+// A full day is booked at one or two landings, and its returns are entered late.
+fn run_closing_time(edit rng: random.Rng) {
+  var (world, plan) = opening(List.filled(2 + rng.below(3), Size(0)))
+  world.landings = 1 + rng.below(2)
+  for _ in 0..40 {
+    if world.jobs.size == max_jobs { break }
+    take_step(edit world, edit plan, edit rng, if rng.below(8) == 0 { :add_run } else { :book })
+  }
+
+  world.now = rng.below(4)
+  take_step(edit world, edit plan, edit rng, :repair)
+  for _ in 0..8 {
+    world.now += rng.below(4)
+    trip = rng.choice(parties_gone(world).first_items(3)) else continue
+    back = world.jobs[trip].route.from.time + 1h * (1 + rng.below(6))
+    to = Stop { landing: rng.below(world.landings), time: back }
+    take_step(edit world, edit plan, edit rng, :come_back(trip, to))
+  }
+}
+
+test "what has left takes whichever canoes were there, however late a return is entered" (
+  seed: u64,
+) {
+  var rng = random.new(seed)
+  for _ in 0..5 { run_closing_time(edit rng) }
 }
