@@ -36,8 +36,10 @@ Landings and trailers come first, and then the changes in the order that they ca
 | `book NAME CANOES LANDING DATE TIME to LANDING DATE TIME` | A party asks for that many canoes |
 | `run NAME TRAILER LANDING DATE TIME to LANDING DATE TIME` | A trailer run. The command chooses its load |
 | `cancel NAME` | A booking or a run that hasn't left is called off |
-| `return NAME LANDING DATE TIME` | A party that has left comes back late, early or at another landing. If it's entered afterward, parties that left short get the canoes that turn out to have come in time |
+| `return NAME LANDING DATE TIME` | A party that has left comes back late, early or at another landing. If it's entered afterward, the parties and trailers that have left since are served again, in turn, from the canoes that were at their landings. Then parties that left short get the canoes that turn out to have come in time |
 | `repair CANOE until DATE TIME` | A canoe is out of service from now |
+
+**Enter a `return` as soon as a party is overdue,** and enter another when you know more. The file doesn't record which canoes really went out, or that a run was late or never went. So after a late entry, the books are a best guess.
 
 ## What's proved
 Of every plan:
@@ -49,7 +51,7 @@ Of each change:
 - An accepted booking is added as it was asked for, and as many canoes as it asks for have that trip in their itineraries. A refusal changes nothing in the plan.
 - A run is added as it was given. A canceled booking or run is marked so, and has no canoes. A `return` changes when and where its trip ends, and nothing else about it. A repair is put on record until the canoe is ready. That it's back in service then is only tested.
 - No other booking or run is dropped, canceled, moved or given another size.
-- A party or a run that has left keeps the very canoes that it left with. A `return` can only take canoes from those that left once its party had been due back, so never from that party itself.
+- A party or a run that has left keeps the very canoes that it left with. The exception is a `return`, which can trade or take the canoes of those that left once its party had been due back, so never of that party itself.
 - A flag is raised or cleared, with the number missing, for just those earlier bookings whose number of canoes goes up or down. One that's canceled gets none.
 - After a `return`, giving canoes back to parties that have left costs no party one. Each has at least as many as it had before, or as the planner would have left it if none were given back, whichever is fewer. This holds because each canoe is checked before it's given, and passed over if it fails.
 
@@ -65,7 +67,7 @@ The proofs begin after the file has been read, and take the Python book's answer
 That a new booking costs no other party a canoe is checked on every call, and the command panics if it would.
 
 ## What's only tested
-- That a booking that hasn't left is refused or flagged only when it has to be, that trailers haul as little as they can, and that mending the flag of a party that hasn't left costs nobody a canoe. Also that nothing joins a run that has left, and that a party that has left gets just the canoes that a `return` shows were there for it. Random small seasons are compared with a search of every possible plan (`src/search.tests`). A party that has left can be flagged though a canoe was on the rack for it: see the open questions in NOTES.md.
+- That a booking that hasn't left is refused or flagged only when it has to be, that trailers haul as little as they can, and that mending the flag of a party that hasn't left costs nobody a canoe. Also that after a `return`, each party and trailer that has left gets just the canoes that NOTES.md gives it, that none loses one while another was there for it, and that no such trailer gains one. Random small seasons are compared with a search of every possible plan (`src/search.tests`).
 - That what `compare` reports for a line stays the same, whatever valid lines follow it. Random seasons are reported again after each line (`src/comparison.tests`).
 - Reading the file, the Python book and what it's told, and printing the reports. `test/audit.py` checks the built program's headlines, counts, totals and listings against its own recount of made-up summers. It also checks that no flag is printed without a change. `test/far_dates.py` does the same with dates thousands of years off, and limits the time.
 - Where a report says that the needed canoes would be, and how many can be promised to a refused party. `test/whereabouts.py` cuts a summer off after each reported line, and works both out from the itineraries as they stood then.

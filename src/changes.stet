@@ -134,15 +134,9 @@ spec fn is_redone(time: Moment, first: Itinerary, again: Itinerary) -> Bool {
   }
 }
 
-// A plan with only the jobs that have left. The change doesn't reach back before `settled`.
-fn past_of(
-  plan: Plan,
-  now: Moment,
-  take timetable: Timetable,
-  canoes: [Canoe],
-  settled: ProofOnly<Moment>,
-) -> Plan {
-  proved require settled <= now and agrees_until(settled, plan, timetable, canoes)
+// A plan with only the jobs that left before `settled`, which is as far as the change reaches back.
+fn past_of(plan: Plan, settled: Moment, take timetable: Timetable, canoes: [Canoe]) -> Plan {
+  proved require agrees_until(settled, plan, timetable, canoes)
   claim result.timetable == old timetable, is_for(result, canoes)
   claim keeps_past(settled, plan, result)
 
@@ -180,8 +174,7 @@ fn past_of(
         has_no_more(past.itineraries, plan.itineraries, leg.job)
       }
 
-      // This drops a leg that a changed return has kept the canoe from starting.
-      if past.timetable.jobs[leg.job].has_left(now) { _ = past.send(canoe, leg.job) }
+      if past.timetable.jobs[leg.job].has_left(settled) { _ = past.send(canoe, leg.job) }
     }
   }
 
@@ -193,7 +186,7 @@ fn replanned(plan: Plan, now: Moment, take timetable: Timetable, canoes: [Canoe]
   claim result.timetable == old timetable, is_for(result, canoes)
   claim keeps_past(now, plan, result)
 
-  var next = past_of(plan, now, timetable, canoes, proof_only(now))
+  var next = past_of(plan, now, timetable, canoes)
   loading.load_coming_jobs(edit next, now, plan.loads)
   next
 }
@@ -269,9 +262,9 @@ pub fn cancel(edit plan: Plan, now: Moment, job: Size) -> List<Flag> {
 fn corrected_past(plan: Plan, now: Moment, trip: Size, to: Stop) -> Plan {
   var timetable = plan.timetable
   timetable.change_return(trip, to)
-  spec settled = min(now, plan.timetable.jobs[trip].route.to.time)
-  var past = past_of(plan, now, timetable, canoes_of(plan), proof_only(settled))
-  hindsight.hand_out_spares(edit past, now, plan)
+  settled = min(now, plan.timetable.jobs[trip].route.to.time)
+  var past = past_of(plan, settled, timetable, canoes_of(plan))
+  hindsight.serve_again(edit past, now, plan)
   past
 }
 

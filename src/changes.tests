@@ -171,6 +171,15 @@ test "nor does it if the canoe was expected to come and go before then" {
   expect olson_returns(edit plan, 7, stop(sawbill, 5)) == [Flag { job: 1, missing: 1 }]
 }
 
+test "nor does it if the canoe came late, and missed its trailer" {
+  var plan = with_olson(2)
+  _ = add_run(edit plan, hour(0), "out", rack(), route(sawbill, 3, brule, 4))
+  promise(edit plan, "Dahl", 1, route(brule, 20, brule, 21))
+  promise(edit plan, "Berg", 1, route(sawbill, 6, sawbill, 30))
+  expect repair(edit plan, hour(1), 0, hour(40)) == [Flag { job: 3, missing: 1 }]
+  expect olson_returns(edit plan, 7, stop(sawbill, 5)) == [Flag { job: 2, missing: 1 }]
+}
+
 test "nor does it from another party, if the canoe was expected to be lying there" {
   var plan = with_olson(1)
   promise(edit plan, "Berg", 1, route(sawbill, 3, sawbill, 4))
@@ -233,4 +242,58 @@ test "a canoe that stands in for a lost one goes on to a party that left short" 
   expect plan.loads == [2, 0, 1, 0] and plan.canoes_on(2) == [0]
   expect olson_returns(edit plan, 12, stop(sawbill, 2))
     == [Flag { job: 1, missing: 0 }, Flag { job: 3, missing: 0 }]
+}
+
+test "of two that left in the same minute, the one that was entered first takes the last canoe" {
+  var plan = at_sawbill(2)
+  promise(edit plan, "Olson", 1, route(sawbill, 0, sawbill, 2))
+  promise(edit plan, "Lund", 1, route(sawbill, 0, sawbill, 3))
+  _ = add_run(edit plan, hour(0), "out", rack(), route(sawbill, 4, brule, 5))
+  promise(edit plan, "Berg", 1, route(sawbill, 4, sawbill, 20))
+  promise(edit plan, "Dahl", 1, route(brule, 20, brule, 21))
+  expect plan.canoes_on(2) == [0] and plan.canoes_on(3) == [1]
+  expect olson_returns(edit plan, 6, stop(sawbill, 5)) == [Flag { job: 3, missing: 1 }]
+}
+
+test "a trailer that has lost its canoe takes one that's given back, and it goes on from there" {
+  var plan = with_olson(1)
+  promise(edit plan, "Berg", 1, route(sawbill, 3, brule, 4))
+  _ = add_run(edit plan, hour(0), "over", rack(), route(brule, 8, baker, 9))
+  promise(edit plan, "Dahl", 1, route(baker, each(9, 20), baker, 21))
+  _ = olson_returns(edit plan, 1, stop(brule, 7))
+  expect olson_returns(edit plan, 10, stop(sawbill, 2)) == [Flag { job: 1, missing: 0 }]
+  expect plan.loads == [1, 1, 1, 1]
+}
+
+// Had Berg taken the sound canoe to Brule, Lund would have left with it before Aho, at Dahl's cost.
+test "a canoe that's given back can't pass over a party that has lost one" {
+  var plan = with_olson(2)
+  promise(edit plan, "Berg", 1, route(sawbill, 3, brule, 4))
+  _ = olson_returns(edit plan, 1, stop(brule, 7))
+  _ = book(edit plan, hour(1), "Lund", 1, route(brule, 8, baker, 30))
+  _ = book(edit plan, hour(1), "Dahl", 1, route(brule, 20, brule, 21))
+  _ = book(edit plan, hour(1), "Aho", 1, route(brule, 9, brule, 10))
+  _ = add_run(edit plan, hour(1), "out", rack(), route(sawbill, 15, brule, 16))
+  _ = repair(edit plan, hour(1), 0, hour(19))
+  expect plan.loads == [2, 0, 1, 1, 0, 0]
+  expect olson_returns(edit plan, 11, stop(sawbill, 2)) == [Flag { job: 2, missing: 1 }]
+}
+
+// Moen and Aho would have taken the sound canoe to Koski past Lund. Vang takes it straight there.
+test "but it can go round that party by another way" {
+  kawishiwi = 3
+  var plan = with_olson(2)
+  promise(edit plan, "Berg", 2, route(sawbill, 3, brule, 4))
+  promise(edit plan, "Moen", 1, route(brule, 4, baker, 6))
+  promise(edit plan, "Vang", 1, route(brule, 5, kawishiwi, 9))
+  _ = olson_returns(edit plan, 1, stop(baker, 7))
+  _ = book(edit plan, hour(1), "Lund", 1, route(baker, 8, baker, 30))
+  _ = book(edit plan, hour(1), "Aho", 1, route(baker, 9, kawishiwi, 10))
+  _ = book(edit plan, hour(1), "Koski", 1, route(kawishiwi, 10, baker, 11))
+  _ = book(edit plan, hour(1), "Dahl", 1, route(baker, 20, baker, 21))
+  _ = add_run(edit plan, hour(1), "out", rack(), route(sawbill, 15, baker, 16))
+  _ = repair(edit plan, hour(1), 0, hour(19))
+  expect plan.loads == [2, 0, 0, 0, 1, 0, 0, 1, 0]
+  _ = olson_returns(edit plan, 12, stop(sawbill, 2))
+  expect plan.loads == [2, 1, 0, 1, 0, 0, 1, 1, 0]
 }

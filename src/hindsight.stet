@@ -1,4 +1,4 @@
-// What a return that's entered after the fact does for the parties that have already left.
+// What a return that's entered after the fact does for the parties and runs that have already left.
 //
 // A `past` is a plan with only the jobs that have left. `before` is the whole plan as it stood
 // before the change.
@@ -7,23 +7,60 @@ import ./loading
 import ./plan { Plan, builds_on, canoes_for, has_same_canoes }
 import ./route { Stop }
 
-// The parties that left short of canoes, in the order that they left, and then that they booked.
-fn left_short(past: Plan, now: Moment) -> List<Size> {
-  var trips = List<Size>()
+// Those of the jobs that have left that `is_wanted` picks, in the order that they left, and then
+// that they were entered.
+fn in_turn(past: Plan, now: Moment, is_wanted: fn(Size) -> Bool) -> List<Size> {
+  var jobs = List<Size>()
   for index, job in past.timetable.jobs {
-    if job.has_left(now) and past.shortfall(index) > 0 { trips.push(index) }
+    if job.has_left(now) and is_wanted(index) { jobs.push(index) }
   }
 
-  trips.sorted_by(trip => past.timetable.jobs[trip].route.from.time)
+  jobs.sorted_by(job => past.timetable.jobs[job].route.from.time)
 }
 
-// A late return may be reported after the next party was due to leave with its canoes. That party
-// gets any others that have lain at its landing since.
-pub fn hand_out_spares(edit past: Plan, now: Moment, before: Plan) {
+// What a canoe is to a job that's served again. The job takes them in this order.
+type Standing = its_own | spare | down_for_later
+
+fn standing(projected: Itinerary, job: Size, start: Moment, now: Moment) -> Standing {
+  leg = projected.legs.first_where(each => (each.route.from.time, each.job) >= (start, job))
+    else return :spare
+  if leg.job == job {
+    :its_own
+  } else if leg.route.from.time < now {
+    :down_for_later
+  } else {
+    :spare
+  }
+}
+
+// The canoes at a job's start, in the order that it takes them.
+fn rack_for(past: Plan, job: Size, now: Moment, before: Plan) -> List<Size> {
+  start = past.timetable.jobs[job].route.from
+  var rack = List<Size>()
+  for canoe, itinerary in past.itineraries {
+    if itinerary.can_start(start) { rack.push(canoe) }
+  }
+
+  rack.sorted_by(canoe => {
+    rank = Int(standing(before.itineraries[canoe], job, start.time, now))
+    arrival = past.itineraries[canoe].last_arrival()
+
+    // A canoe that has never been out has waited longest.
+    (rank, arrival is not none, arrival else start.time)
+  })
+}
+
+// Brings each job that has left, in turn, up to as many canoes as it had, from whichever were at
+// its landing.
+pub fn serve_again(edit past: Plan, now: Moment, before: Plan) {
   claim past.timetable == old past.timetable, has_same_canoes(past, old past)
   claim builds_on(past, old past)
 
-  for trip in left_short(past, now) { past.fill(trip, before.loads[trip]) }
+  for job in in_turn(past, now, each => past.loads[each] < before.loads[each]) {
+    for canoe in rack_for(past, job, now, before) {
+      if past.loads[job] < before.loads[job] { _ = past.send(canoe, job) }
+    }
+  }
 }
 
 // The whole plan that follows from a past, if no more canoes are given back.
@@ -31,7 +68,7 @@ pub fn plan_after(past: Plan, now: Moment, before: Plan) -> Plan {
   claim result.timetable == past.timetable, has_same_canoes(result, past), builds_on(result, past)
 
   var plan = copy past
-  hand_out_spares(edit plan, now, before)
+  serve_again(edit plan, now, before)
   loading.load_coming_jobs(edit plan, now, before.loads)
   plan
 }
@@ -64,6 +101,24 @@ fn costs_nobody(before: Plan, plan: Plan, next: Plan) -> Bool {
   true
 }
 
+// Whether the canoe was fit to go at this job's start, and didn't go on it or on one ahead of it.
+fn is_left_behind(canoe: Itinerary, job: Size, start: Stop) -> Bool {
+  canoe.repair_at(start.time) is none
+    and (canoe.place(start.time) == :at(start.landing)
+      or canoe.legs.any(leg => leg.route.from == start and leg.job > job))
+}
+
+// Whether a job that has left has lost a canoe, though another was there for it.
+fn has_needless_loss(plan: Plan, now: Moment, before: Plan) -> Bool {
+  for index, job in plan.timetable.jobs {
+    if job.has_left(now) and plan.loads[index] < before.loads[index] {
+      if plan.itineraries.any(canoe => is_left_behind(canoe, index, job.route.from)) { return true }
+    }
+  }
+
+  false
+}
+
 // Whether a canoe that's at this start was already projected to be there by then, either lying
 // there or brought by the same job.
 fn was_expected(canoe: Itinerary, projected: Itinerary, start: Stop) -> Bool {
@@ -72,7 +127,12 @@ fn was_expected(canoe: Itinerary, projected: Itinerary, start: Stop) -> Bool {
     or (due is some(stop) and stop.landing == start.landing and stop.time <= start.time)
 }
 
-// Two canoes of one kind can do the same for any party, so only one of them has to be tried.
+// A party is short of what it booked, and a run of what it had.
+fn is_short(past: Plan, job: Size, before: Plan) -> Bool {
+  past.shortfall(job) > 0 or past.loads[job] < before.loads[job]
+}
+
+// Two canoes of one kind can do the same for any job, so only one of them has to be tried.
 data Kind { legs: List<Leg>, repairs: List<Repair>, projected_at: Place, projected_legs: List<Leg> }
 
 // A search for a better draft that costs nobody a canoe. `plain` is the past with nothing given
@@ -97,16 +157,16 @@ fn Search.kind(self, canoe: Size) -> Kind {
   }
 }
 
-// The canoes that a job had brought to this party's start, each with its itinerary up to then. They
-// include any that the draft gives to a later party. Those that had waited longest come first.
-fn Search.brought_for(self, trip: Size) -> List<(Size, Itinerary)> {
-  start = @plain.timetable.jobs[trip].route.from
+// The canoes that had been brought to this job's start, each with its itinerary up to then. They
+// include any that the draft gives to a later job. Those that had waited longest come first.
+fn Search.brought_for(self, job: Size) -> List<(Size, Itinerary)> {
+  start = @plain.timetable.jobs[job].route.from
   var found = List<(Size, Itinerary)>()
   for canoe, itinerary in @plain.itineraries {
     if itinerary.last_arrival() is not some(arrival) or arrival > start.time { continue }
     var so_far = itinerary
     for leg in @draft.past.itineraries[canoe].legs[itinerary.legs.size..] {
-      if (leg.route.from.time, leg.job) <= (start.time, trip) { _ = so_far.add(leg) }
+      if (leg.route.from.time, leg.job) <= (start.time, job) { _ = so_far.add(leg) }
     }
 
     if so_far.can_start(start) { found.push((canoe, so_far)) }
@@ -115,15 +175,25 @@ fn Search.brought_for(self, trip: Size) -> List<(Size, Itinerary)> {
   found.sorted_by(((_, so_far)) => so_far.last_arrival() else panic("a job brought it"))
 }
 
-// A party can have a canoe that was there for it, as a spare or because it wasn't expected.
-fn Search.may_have(self, trip: Size, canoe: Size, so_far: Itinerary) -> Bool {
-  job = @plain.timetable.jobs[trip]
-  if not so_far.can_start(job.route.from) { return false }
-  others =
-    @draft.past.loads[trip] - @draft.past.itineraries[canoe].legs.count(leg => leg.job == trip)
-  others < @before.loads[trip]
-    or (others < job.need()
-      and not was_expected(so_far, @before.itineraries[canoe], job.route.from))
+fn load_without(plan: Plan, job: Size, canoe: Size) -> Int {
+  plan.loads[job] - plan.itineraries[canoe].legs.count(leg => leg.job == job)
+}
+
+// A job can have a canoe that was there for it in place of one that it lost, and a party also
+// because it wasn't expected.
+fn Search.may_have(self, job: Size, canoe: Size, so_far: Itinerary) -> Bool {
+  start = @plain.timetable.jobs[job].route.from
+  if not so_far.can_start(start) { return false }
+  others = load_without(@draft.past, job, canoe)
+  others < @before.loads[job]
+    or (others < @plain.timetable.jobs[job].need()
+      and not was_expected(so_far, @before.itineraries[canoe], start))
+}
+
+// A job that has lost a canoe, and has no other to take, doesn't leave this one to a later job.
+fn Search.must_have(self, job: Size, canoe: Size, so_far: Itinerary) -> Bool {
+  so_far.can_start(@plain.timetable.jobs[job].route.from)
+    and load_without(@draft.plan, job, canoe) < @before.loads[job]
 }
 
 spec fn Search.is_sound(self, next: Draft) -> Bool {
@@ -133,7 +203,8 @@ spec fn Search.is_sound(self, next: Draft) -> Bool {
     and keeps_promises(@before, @draft.plan, next.plan)
 }
 
-// The draft with another past for this canoe, unless that costs someone a canoe.
+// The draft with another past for this canoe, unless that costs someone a canoe, or passes over a
+// job that has lost one.
 fn Search.redrafted(self, canoe: Size, changed: Itinerary) -> Draft? {
   claim if result is some(found) { @is_sound(found) }
 
@@ -141,41 +212,43 @@ fn Search.redrafted(self, canoe: Size, changed: Itinerary) -> Draft? {
   for index, drafted in @draft.past.itineraries {
     legs = if index == canoe { changed.legs } else { drafted.legs }
     for leg in legs[@plain.itineraries[index].legs.size..] {
-      if not past.send(index, leg.job) { panic("it was there for each party, and each was short") }
+      if not past.send(index, leg.job) { panic("it was there for each job, and each was short") }
     }
   }
 
   next = Draft(past, @now, @before)
+  if has_needless_loss(next.plan, @now, @before) { return none }
   if costs_nobody(@before, @draft.plan, next.plan) { next } else { none }
 }
 
-// Sends the canoe on from `so_far` with the first of these parties. If that costs someone a canoe,
+// Sends the canoe on from `so_far` with the first of these jobs. If that costs someone a canoe,
 // it tries going on with the others, since one of them may have brought it to where it's needed.
-fn Search.send(edit self, canoe: Size, so_far: Itinerary, trips: [Size]) -> Draft? {
+fn Search.send(edit self, canoe: Size, so_far: Itinerary, jobs: [Size]) -> Draft? {
   claim if result is some(found) { @is_sound(found) }
   claim @plain == old @plain, @before == old @before, @draft == old @draft
 
-  trip = trips[0]
-  if not @may_have(trip, canoe, so_far) or not @tried.add((@kind(canoe), trip)) { return none }
+  job = jobs[0]
+  if not @may_have(job, canoe, so_far) or not @tried.add((@kind(canoe), job)) { return none }
   var longer = so_far
-  _ = longer.add(Leg { job: trip, route: @plain.timetable.jobs[trip].route })
+  _ = longer.add(Leg { job: job, route: @plain.timetable.jobs[job].route })
   if @redrafted(canoe, longer) is some(found) { return found }
-  for next in 1..trips.size {
-    if @send(canoe, longer, trips[next..]) is some(found) { return found }
+  for next in 1..jobs.size {
+    if @send(canoe, longer, jobs[next..]) is some(found) { return found }
+    if @must_have(jobs[next], canoe, longer) { break }
   }
 
   none
 }
 
-// Gives one more canoe to the first of these parties that can have one, and says which that was.
-fn Search.give_one(edit self, trips: [Size]) -> (Size, Draft)? {
+// Gives one more canoe to the first of these jobs that can have one, and says which that was.
+fn Search.give_one(edit self, jobs: [Size]) -> (Size, Draft)? {
   claim if result is some((_, found)) { @is_sound(found) }
   claim @plain == old @plain, @before == old @before, @draft == old @draft
 
-  for index, trip in trips {
-    if @draft.past.shortfall(trip) == 0 { continue }
-    for (canoe, so_far) in @brought_for(trip) {
-      if @send(canoe, so_far, trips[index..]) is some(found) { return (index, found) }
+  for index, job in jobs {
+    if not is_short(@draft.past, job, @before) { continue }
+    for (canoe, so_far) in @brought_for(job) {
+      if @send(canoe, so_far, jobs[index..]) is some(found) { return (index, found) }
     }
   }
 
@@ -191,13 +264,13 @@ pub fn give_back(plain: Plan, now: Moment, before: Plan) -> Plan {
   // No party loses a canoe that it would have kept if none had been given back.
   claim keeps_promises(before, plan_after(plain, now, before), result)
 
-  trips = left_short(plain, now)
+  jobs = in_turn(plain, now, job => is_short(plain, job, before))
   var draft = Draft(plain, now, before), first = 0
 
   // Each round serves one party better and leaves the earlier ones as they were, so this ends.
   loop {
     var search = Search { before, now, plain, draft }
-    if search.give_one(trips[first..]) is some((passed_over, next)) {
+    if search.give_one(jobs[first..]) is some((passed_over, next)) {
       draft = next
       first += passed_over
     } else if first > 0 {

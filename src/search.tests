@@ -172,11 +172,11 @@ data Belief { world: World, past: Past, had: List<Int> }
 
 fn load_on(past: Past, job: Int) -> Int { past.count(jobs => jobs.has(job)) }
 
-// The parties that have left, in the order that they're served.
-fn parties_gone(world: World) -> List<Int> {
+// The parties and runs that have left, in the order that they're served.
+fn jobs_gone(world: World) -> List<Int> {
   List
     .filled_by(world.jobs.size, index => Int(index))
-    .filter(job => world.jobs[job].is_trip and world.jobs[job].route.from.time < hour(world.now))
+    .filter(job => world.jobs[job].route.from.time < hour(world.now))
     .sorted_by(job => (world.jobs[job].route.from.time, job))
 }
 
@@ -198,13 +198,19 @@ fn was_expected(belief: Belief, past: Past, canoe: Size, job: Int) -> Bool {
   ends.any(end => end.landing == start.landing and end.time <= start.time)
 }
 
-// A party that has lost canoes takes any that were lying there, starting with the longest waiting.
-fn with_spares(world: World, had: [Int], take past: Past) -> Past {
-  for party in parties_gone(world) {
-    canoes = List.filled_by(past.size, canoe => canoe)
-    for canoe in canoes.sorted_by(each => end_of(world, each, past[each]).time) {
-      if load_on(past, party) < had[party] and could_go(world, past, canoe, party) {
-        past[canoe].push(party)
+// Each job in turn makes up its number: with its own canoes, then with those that nothing has left
+// with since, and then with any. Among each of those, the longest waiting goes first.
+fn served_in_turn(world: World, belief: Belief, take past: Past) -> Past {
+  gone = jobs_gone(world)
+  for turn, job in gone {
+    canoes = List
+      .filled_by(past.size, canoe => canoe)
+      .sorted_by(canoe => end_of(world, canoe, past[canoe]).time)
+    own = canoes.filter(canoe => belief.past[canoe].has(job))
+    spares = canoes.filter(canoe => not gone[turn..].any(later => belief.past[canoe].has(later)))
+    for canoe in own + spares + canoes {
+      if load_on(past, job) < belief.had[job] and could_go(world, past, canoe, job) {
+        past[canoe].push(job)
       }
     }
   }
@@ -212,34 +218,26 @@ fn with_spares(world: World, had: [Int], take past: Past) -> Past {
   past
 }
 
-// The past that a return would leave if no canoe were given back.
+// The past that a return would leave if no canoe were given back. The whole season is served again,
+// since what left before the party was due finds its own canoes.
 fn plain_past(world: World, belief: Belief) -> Past {
-  var past: Past = List.filled(belief.past.size, [])
-  for canoe, jobs in belief.past {
-    for job in jobs {
-      if could_go(world, past, canoe, job) { past[canoe].push(job) }
-    }
-  }
-
-  with_spares(world, belief.had, past)
+  served_in_turn(world, belief, List.filled(belief.past.size, []))
 }
 
-fn may_get(world: World, belief: Belief, past: Past, canoe: Size, party: Int) -> Bool {
-  could_go(world, past, canoe, party)
-    and (load_on(past, party) < belief.had[party] or not was_expected(belief, past, canoe, party))
+fn is_windfall(world: World, belief: Belief, past: Past, canoe: Size, job: Int) -> Bool {
+  world.jobs[job].is_trip and not was_expected(belief, past, canoe, job)
 }
 
-// Every past in which the canoe goes with this party, and perhaps on with others.
-fn pasts_with(
-  world: World,
-  belief: Belief,
-  take past: Past,
-  canoe: Size,
-  party: Int,
-) -> List<Past> {
-  if not may_get(world, belief, past, canoe, party) { return [] }
-  past[canoe].push(party)
-  parties_gone(world).flat_map(next => pasts_with(world, belief, past, canoe, next)) + [past]
+fn may_get(world: World, belief: Belief, past: Past, canoe: Size, job: Int) -> Bool {
+  could_go(world, past, canoe, job)
+    and (load_on(past, job) < belief.had[job] or is_windfall(world, belief, past, canoe, job))
+}
+
+// Every past in which the canoe goes on this job, and perhaps on others after it.
+fn pasts_with(world: World, belief: Belief, take past: Past, canoe: Size, job: Int) -> List<Past> {
+  if not may_get(world, belief, past, canoe, job) { return [] }
+  past[canoe].push(job)
+  jobs_gone(world).flat_map(next => pasts_with(world, belief, past, canoe, next)) + [past]
 }
 
 // Whether a party goes without a canoe that it had, and that it would have kept with `others`.
@@ -252,30 +250,29 @@ fn costs_a_party(world: World, had: [Int], loads: [Int], others: [Int]) -> Bool 
 fn expect_true_past(world: World, belief: Belief, plan: Plan) {
   (had, loads) = (belief.had, loads_of(plan))
   (plain, past) = (plain_past(world, belief), past_of(world, plan))
-  parties = parties_gone(world)
+  gone = jobs_gone(world)
   expect not costs_a_party(world, had, loads, best_loads(world, had, plain))
 
   for canoe, jobs in past {
-    // A canoe keeps its past, and only joins parties. Unless it's a spare, it wasn't expected.
+    // A canoe keeps its past, and then stands in for a lost one, or joins a party that didn't
+    // expect it.
     expect jobs.first_items(plain[canoe].size) == plain[canoe]
     for size in plain[canoe].size..=jobs.size {
       var shorter = copy past
       shorter[canoe].truncate(size)
-      var passed_over = copy parties
-      if jobs.get(size) is some(party) {
-        expect parties.has(party) and could_go(world, shorter, canoe, party)
-        expect load_on(plain, party) < had[party] or not was_expected(belief, shorter, canoe, party)
-        passed_over.truncate(parties.find(party) else panic("it's a party"))
+      var passed_over = copy gone
+      if jobs.get(size) is some(job) {
+        expect gone.has(job) and could_go(world, shorter, canoe, job)
+        expect load_on(plain, job) < had[job] or is_windfall(world, belief, shorter, canoe, job)
+        passed_over.truncate(gone.find(job) else panic("it has left"))
       }
 
-      // It isn't left lying, or given to a later party, when one could have had it at no cost.
-      for other in passed_over.flat_map(party => pasts_with(world, belief, shorter, canoe, party)) {
-        expect costs_a_party(
-          world,
-          had,
-          best_loads(world, had, with_spares(world, had, other)),
-          loads,
-        )
+      // It isn't left lying, or given to a later job, when one could have had it at no cost, and
+      // without passing over a job that has lost one.
+      for other in passed_over.flat_map(job => pasts_with(world, belief, shorter, canoe, job)) {
+        served = served_in_turn(world, belief, other)
+        expect loses_needlessly(world, had, served)
+          or costs_a_party(world, had, best_loads(world, had, served), loads)
       }
     }
   }
@@ -292,17 +289,21 @@ fn was_on_rack(world: World, past: Past, canoe: Size, job: Int) -> Bool {
     and not world.boats[canoe].hours_in_repair.has(start.time)
 }
 
-// Whichever canoes were traded, nothing that has left loses one and leaves another on the rack, and
-// no trailer that has left gains one.
-fn expect_no_needless_loss(world: World, had: [Int], past: Past) {
-  for index, job in world.jobs {
-    if job.route.from.time >= hour(world.now) { continue }
-    expect job.is_trip or load_on(past, index) <= had[index]
-    if load_on(past, index) >= had[index] { continue }
+// Whether something that has left has lost a canoe, and left another on the rack.
+fn loses_needlessly(world: World, had: [Int], past: Past) -> Bool {
+  for job in jobs_gone(world).filter(each => load_on(past, each) < had[each]) {
     for canoe, jobs in past {
-      expect jobs.has(index) or not was_on_rack(world, past, canoe, index)
+      if not jobs.has(job) and was_on_rack(world, past, canoe, job) { return true }
     }
   }
+
+  false
+}
+
+// These hold whichever canoes were traded.
+fn expect_fair_trades(world: World, had: [Int], past: Past) {
+  expect not loses_needlessly(world, had, past)
+  expect jobs_gone(world).all(job => world.jobs[job].is_trip or load_on(past, job) <= had[job])
 }
 
 type Step = book | add_run | upset | repair | come_back(trip: Size, to: Stop)
@@ -325,7 +326,7 @@ fn take_step(edit world: World, edit plan: Plan, edit rng: random.Rng, step: Ste
       == belief.world.jobs.map(job => job.route) {
     expect past_of(world, plan) == belief.past
   } else {
-    expect_no_needless_loss(world, belief.had, past_of(world, plan))
+    expect_fair_trades(world, belief.had, past_of(world, plan))
     expect_true_past(world, belief, plan)
   }
 }
@@ -397,16 +398,25 @@ test "canoes that came in time go to the parties that have left, at no cost to o
 fn run_closing_time(edit rng: random.Rng) {
   var (world, plan) = opening(List.filled(2 + rng.below(3), Size(0)))
   world.landings = 1 + rng.below(2)
+
+  // There are too many ways to serve so crowded a day to search them all before any of it has left.
   for _ in 0..40 {
     if world.jobs.size == max_jobs { break }
-    take_step(edit world, edit plan, edit rng, if rng.below(8) == 0 { :add_run } else { :book })
+    trip = Job { is_trip: true, room: 1 + rng.below(2), route: random_route(world, edit rng) }
+    if rng.below(8) == 0 {
+      _ = add_run(edit world, edit plan, edit rng)
+    } else if changes.book(edit plan, hour(0), "party", trip.room, trip.route) is :accepted(_) {
+      world.jobs.push(trip)
+    }
   }
 
   world.now = rng.below(4)
-  take_step(edit world, edit plan, edit rng, :repair)
+  _ = repair(edit world, edit plan, edit rng)
+  world.now = 4
   for _ in 0..8 {
-    world.now += rng.below(4)
-    trip = rng.choice(parties_gone(world).first_items(3)) else continue
+    world.now += rng.below(3)
+    parties = jobs_gone(world).filter(job => world.jobs[job].is_trip)
+    trip = rng.choice(parties.first_items(3)) else continue
     back = world.jobs[trip].route.from.time + 1h * (1 + rng.below(6))
     to = Stop { landing: rng.below(world.landings), time: back }
     take_step(edit world, edit plan, edit rng, :come_back(trip, to))
