@@ -139,6 +139,9 @@ fn past_of(plan: Plan, settled: Moment, take timetable: Timetable, canoes: [Cano
   proved require agrees_until(settled, plan, timetable, canoes)
   claim result.timetable == old timetable, is_for(result, canoes)
   claim keeps_past(settled, plan, result)
+  claim every job in 0..result.loads.size { canoes_for(result, job) <= canoes_for(plan, job) } by {
+    has_no_more(result.itineraries, plan.itineraries, job)
+  }
 
   var past = Plan(timetable, canoes)
   for canoe, itinerary in plan.itineraries {
@@ -260,6 +263,8 @@ pub fn cancel(edit plan: Plan, now: Moment, job: Size) -> List<Flag> {
 
 // What has left once a return is taken into account, before any canoe is given back.
 fn corrected_past(plan: Plan, now: Moment, trip: Size, to: Stop) -> Plan {
+  claim hindsight.no_run_gains(now, plan, result)
+
   var timetable = plan.timetable
   timetable.change_return(trip, to)
   settled = min(now, plan.timetable.jobs[trip].route.to.time)
@@ -283,6 +288,7 @@ pub fn change_return(edit plan: Plan, now: Moment, trip: Size, to: Stop) -> List
   }
 
   claim keeps_past(min(now, booked.route.to.time), old plan, plan)
+  claim hindsight.no_run_gains(now, old plan, plan)
 
   // No party loses a canoe that it would have kept if none had been given back.
   claim hindsight.keeps_promises(

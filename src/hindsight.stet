@@ -50,22 +50,41 @@ fn rack_for(past: Plan, job: Size, now: Moment, before: Plan) -> List<Size> {
   })
 }
 
+fn serve(edit past: Plan, job: Size, now: Moment, before: Plan) {
+  require job < past.loads.size, job < before.loads.size
+  claim past.timetable == old past.timetable, has_same_canoes(past, old past)
+  claim builds_on(past, old past)
+  claim every other, had in old past.loads { other == job or past.loads[other] == had }
+  claim past.loads[job] <= max(old past.loads[job], before.loads[job])
+
+  for canoe in rack_for(past, job, now, before) {
+    if past.loads[job] < before.loads[job] { _ = past.send(canoe, job) }
+  }
+}
+
+// Whether no run that has left has more canoes than it had.
+pub spec fn no_run_gains(now: Moment, before: Plan, after: Plan) -> Bool {
+  after.loads.size == before.loads.size and every index, job in after.timetable.jobs {
+    if job.purpose is :run(_) and job.has_left(now) { after.loads[index] <= before.loads[index] }
+  }
+}
+
 // Brings each job that has left, in turn, up to as many canoes as it had, from whichever were at
 // its landing.
 pub fn serve_again(edit past: Plan, now: Moment, before: Plan) {
   claim past.timetable == old past.timetable, has_same_canoes(past, old past)
   claim builds_on(past, old past)
+  claim if no_run_gains(now, before, old past) { no_run_gains(now, before, past) }
 
   for job in in_turn(past, now, each => past.loads[each] < before.loads[each]) {
-    for canoe in rack_for(past, job, now, before) {
-      if past.loads[job] < before.loads[job] { _ = past.send(canoe, job) }
-    }
+    serve(edit past, job, now, before)
   }
 }
 
 // The whole plan that follows from a past, if no more canoes are given back.
 pub fn plan_after(past: Plan, now: Moment, before: Plan) -> Plan {
   claim result.timetable == past.timetable, has_same_canoes(result, past), builds_on(result, past)
+  claim if no_run_gains(now, before, past) { no_run_gains(now, before, result) }
 
   var plan = copy past
   serve_again(edit plan, now, before)
@@ -201,6 +220,26 @@ spec fn Search.is_sound(self, next: Draft) -> Bool {
     and has_same_canoes(next.plan, @plain)
     and builds_on(next.plan, @plain)
     and keeps_promises(@before, @draft.plan, next.plan)
+    and (no_run_gains(@now, @before, next.plan) or not no_run_gains(@now, @before, @plain))
+}
+
+// The draft's past, with other legs for this canoe.
+fn Search.past_with(self, canoe: Size, changed: Itinerary) -> Plan {
+  claim result.timetable == @plain.timetable, has_same_canoes(result, @plain)
+  claim builds_on(result, @plain)
+  claim if no_run_gains(@now, @before, @plain) { no_run_gains(@now, @before, result) }
+
+  var past = copy @plain
+  for index, drafted in @draft.past.itineraries {
+    legs = if index == canoe { changed.legs } else { drafted.legs }
+    for leg in legs[@plain.itineraries[index].legs.size..] {
+      if not (is_short(past, leg.job, @before) and past.send(index, leg.job)) {
+        panic("it was there for each job, and each was short")
+      }
+    }
+  }
+
+  past
 }
 
 // The draft with another past for this canoe, unless that costs someone a canoe, or passes over a
@@ -208,15 +247,7 @@ spec fn Search.is_sound(self, next: Draft) -> Bool {
 fn Search.redrafted(self, canoe: Size, changed: Itinerary) -> Draft? {
   claim if result is some(found) { @is_sound(found) }
 
-  var past = copy @plain
-  for index, drafted in @draft.past.itineraries {
-    legs = if index == canoe { changed.legs } else { drafted.legs }
-    for leg in legs[@plain.itineraries[index].legs.size..] {
-      if not past.send(index, leg.job) { panic("it was there for each job, and each was short") }
-    }
-  }
-
-  next = Draft(past, @now, @before)
+  next = Draft(@past_with(canoe, changed), @now, @before)
   if has_needless_loss(next.plan, @now, @before) { return none }
   if costs_nobody(@before, @draft.plan, next.plan) { next } else { none }
 }
@@ -225,7 +256,7 @@ fn Search.redrafted(self, canoe: Size, changed: Itinerary) -> Draft? {
 // it tries going on with the others, since one of them may have brought it to where it's needed.
 fn Search.send(edit self, canoe: Size, so_far: Itinerary, jobs: [Size]) -> Draft? {
   claim if result is some(found) { @is_sound(found) }
-  claim @plain == old @plain, @before == old @before, @draft == old @draft
+  claim @plain == old @plain, @before == old @before, @draft == old @draft, @now == old @now
 
   job = jobs[0]
   if not @may_have(job, canoe, so_far) or not @tried.add((@kind(canoe), job)) { return none }
@@ -243,7 +274,7 @@ fn Search.send(edit self, canoe: Size, so_far: Itinerary, jobs: [Size]) -> Draft
 // Gives one more canoe to the first of these jobs that can have one, and says which that was.
 fn Search.give_one(edit self, jobs: [Size]) -> (Size, Draft)? {
   claim if result is some((_, found)) { @is_sound(found) }
-  claim @plain == old @plain, @before == old @before, @draft == old @draft
+  claim @plain == old @plain, @before == old @before, @draft == old @draft, @now == old @now
 
   for index, job in jobs {
     if not is_short(@draft.past, job, @before) { continue }
@@ -260,6 +291,7 @@ fn Search.give_one(edit self, jobs: [Size]) -> (Size, Draft)? {
 pub fn give_back(plain: Plan, now: Moment, before: Plan) -> Plan {
   claim result.timetable == plain.timetable, has_same_canoes(result, plain)
   claim builds_on(result, plain)
+  claim if no_run_gains(now, before, plain) { no_run_gains(now, before, result) }
 
   // No party loses a canoe that it would have kept if none had been given back.
   claim keeps_promises(before, plan_after(plain, now, before), result)

@@ -28,7 +28,15 @@ type Network {
   node_count: Size,
 }
 
+spec fn is_coming(plan: Plan, now: Moment, job: Int) -> Bool {
+  plan.timetable.jobs.get(job) is some(found) and not found.has_left(now)
+}
+
 fn coming_events(plan: Plan, now: Moment) -> List<Event> {
+  claim every event in result {
+    if event.move is :departs(job) { is_coming(plan, now, job) }
+  }
+
   var events =
     plan.itineraries.map(canoe => Event { stop: canoe.next_free(now), move: :canoe_is_free })
   for index, job in plan.timetable.jobs {
@@ -59,6 +67,8 @@ fn Network.make_spell_for(edit self, event: Event) {
 
 // The flow starts as close to the earlier loads as it can, since a change leaves most of them be.
 fn Network.new(plan: Plan, now: Moment, earlier_loads: [Size]) -> Network {
+  claim every job, _ in result.job_arcs { is_coming(plan, now, job) }
+
   var network = Network { arcs: [], job_arcs: Map(), spells: Map(), node_count: season_end + 1 }
   for event in coming_events(plan, now) {
     network.make_spell_for(event)
@@ -100,6 +110,9 @@ fn Network.new(plan: Plan, now: Moment, earlier_loads: [Size]) -> Network {
 pub fn load_coming_jobs(edit plan: Plan, now: Moment, earlier_loads: [Size]) {
   claim plan.timetable == old plan.timetable, has_same_canoes(plan, old plan)
   claim builds_on(plan, old plan)
+  claim every index, job in plan.timetable.jobs {
+    if job.has_left(now) { plan.loads[index] == (old plan).loads[index] }
+  }
 
   Network { arcs, job_arcs, node_count, .. } = Network(plan, now, earlier_loads)
   var flow = Flow(node_count, arcs)

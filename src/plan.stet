@@ -122,6 +122,7 @@ pub fn Plan.send(edit self, canoe: Size, job: Size) -> Bool {
 // waited longest go first, which leaves the most slack for a late return.
 pub fn Plan.fill(edit self, job: Size, load: Size) {
   claim @timetable == old @timetable, has_same_canoes(self, old self), builds_on(self, old self)
+  claim every other, had in old @loads { other == job or @loads[other] == had }
 
   start = @timetable.jobs[job].route.from
   while @loads[job] < load {
