@@ -52,6 +52,7 @@ Of each change:
 - A run is added as it was given. A canceled booking or run is marked so, and has no canoes. A `return` changes when and where its trip ends, and nothing else about it. A repair is put on record until the canoe is ready. That it's back in service then is only tested.
 - No other booking or run is dropped, canceled, moved or given another size.
 - A party or a run that has left keeps the very canoes that it left with. The exception is a `return`, which can trade or take the canoes of those that left once its party had been due back, so never of that party itself.
+- After a `return`, a party or trailer that has left has fewer canoes than it had only if it took every one that was at its landing and fit to go, once those ahead of it had theirs. For canoes that are given back, this holds because each is checked before it's given, and passed over if it fails.
 - After a `return`, a trailer that has left has no more canoes than it had. For canoes that are given back, that's checked on every call, and the command panics if it would.
 - A flag is raised or cleared, with the number missing, for just those earlier bookings whose number of canoes goes up or down. One that's canceled gets none.
 - After a `return`, giving canoes back to parties that have left costs no party one. Each has at least as many as it had before, or as the planner would have left it if none were given back, whichever is fewer. This holds because each canoe is checked before it's given, and passed over if it fails.
@@ -68,7 +69,7 @@ The proofs begin after the file has been read, and take the Python book's answer
 That a new booking costs no other party a canoe is checked on every call, and the command panics if it would.
 
 ## What's only tested
-- That a booking that hasn't left is refused or flagged only when it has to be, that trailers haul as little as they can, and that mending the flag of a party that hasn't left costs nobody a canoe. Also that after a `return`, each party and trailer that has left gets just the canoes that NOTES.md gives it, that none loses one while another was there for it, and that no other kind of line adds a canoe to what has left. Random small seasons are compared with a search of every possible plan (`src/search.tests`).
+- That a booking that hasn't left is refused or flagged only when it has to be, that trailers haul as little as they can, and that mending the flag of a party that hasn't left costs nobody a canoe. Also that after a `return`, each party and trailer that has left gets just the canoes that NOTES.md gives it, and that no other kind of line adds a canoe to what has left. Random small seasons are compared with a search of every possible plan (`src/search.tests`).
 - That what `compare` reports for a line stays the same, whatever valid lines follow it. Random seasons are reported again after each line (`src/comparison.tests`).
 - Reading the file, the Python book and what it's told, and printing the reports. `test/audit.py` checks the built program's headlines, counts, totals and listings against its own recount of made-up summers. It also checks that no flag is printed without a change. `test/far_dates.py` does the same with dates thousands of years off, and limits the time.
 - Where a report says that the needed canoes would be, and how many can be promised to a refused party. `test/whereabouts.py` cuts a summer off after each reported line, and works both out from the itineraries as they stood then.

@@ -3,6 +3,7 @@
 import ./hindsight
 import ./itinerary { Itinerary, Repair, is_in_repair }
 import ./loading
+import ./losses
 import ./plan {
   Canoe, Plan, canoes_for, goes_on, has_no_more, has_same_canoes, is_booking, is_for, missing,
 }
@@ -139,6 +140,16 @@ fn past_of(plan: Plan, settled: Moment, take timetable: Timetable, canoes: [Cano
   proved require agrees_until(settled, plan, timetable, canoes)
   claim result.timetable == old timetable, is_for(result, canoes)
   claim keeps_past(settled, plan, result)
+  claim every canoe in result.itineraries {
+    every leg in canoe.legs { leg.route.from.time < settled }
+  }
+
+  claim every index, job in plan.timetable.jobs {
+    if job.has_left(settled) { canoes_for(result, index) >= canoes_for(plan, index) }
+  } by {
+    has_no_more(plan.itineraries, result.itineraries, index)
+  }
+
   claim every job in 0..result.loads.size { canoes_for(result, job) <= canoes_for(plan, job) } by {
     has_no_more(result.itineraries, plan.itineraries, job)
   }
@@ -264,6 +275,9 @@ pub fn cancel(edit plan: Plan, now: Moment, job: Size) -> List<Flag> {
 // What has left once a return is taken into account, before any canoe is given back.
 fn corrected_past(plan: Plan, now: Moment, trip: Size, to: Stop) -> Plan {
   claim hindsight.no_run_gains(now, plan, result)
+  claim losses.can_be_made_up(now, plan, result)
+  claim moves_end(trip, to, plan, result), has_same_canoes(result, plan)
+  claim keeps_past(min(now, plan.timetable.jobs[trip].route.to.time), plan, result)
 
   var timetable = plan.timetable
   timetable.change_return(trip, to)
@@ -288,7 +302,10 @@ pub fn change_return(edit plan: Plan, now: Moment, trip: Size, to: Stop) -> List
   }
 
   claim keeps_past(min(now, booked.route.to.time), old plan, plan)
+
+  // Of the rest that have left, no run gains a canoe, and nothing loses one if another was there.
   claim hindsight.no_run_gains(now, old plan, plan)
+  claim losses.only_forced_losses(now, old plan, plan)
 
   // No party loses a canoe that it would have kept if none had been given back.
   claim hindsight.keeps_promises(

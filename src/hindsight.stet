@@ -4,18 +4,43 @@
 // before the change.
 import ./itinerary { Itinerary, Leg, Place, Repair }
 import ./loading
-import ./plan { Plan, builds_on, canoes_for, has_same_canoes }
+import ./losses {
+  can_be_made_up, empties_rack, has_lost, has_needless_loss, keeps_its_turn, only_forced_losses,
+}
+import ./plan { Plan, builds_on, canoes_for, has_same_canoes, leaves_no_more_behind, saves_no_more }
 import ./route { Stop }
 
-// Those of the jobs that have left that `is_wanted` picks, in the order that they left, and then
-// that they were entered.
-fn in_turn(past: Plan, now: Moment, is_wanted: fn(Size) -> Bool) -> List<Size> {
-  var jobs = List<Size>()
-  for index, job in past.timetable.jobs {
-    if job.has_left(now) and is_wanted(index) { jobs.push(index) }
+// A party is short of what it booked, and a run of what it had.
+fn is_short(past: Plan, job: Size, before: Plan) -> Bool {
+  past.shortfall(job) > 0 or past.loads[job] < before.loads[job]
+}
+
+spec fn is_in_turn(plan: Plan, job: Int, next: Int) -> Bool {
+  plan.timetable.jobs.get(job) is some(first)
+    and plan.timetable.jobs.get(next) is some(second)
+    and (first.route.from.time, job) <= (second.route.from.time, next)
+}
+
+// The jobs that left short of canoes, in the order that they left, and then that they were entered.
+fn left_short(past: Plan, now: Moment, before: Plan) -> List<Size> {
+  claim every job: Size {
+    if has_lost(now, before, past, job) { result.has(job) }
   }
 
-  jobs.sorted_by(job => past.timetable.jobs[job].route.from.time)
+  claim every j in 0..result.size {
+    every i in 0..j { is_in_turn(past, result[i], result[j]) }
+  }
+
+  var jobs = List<Size>()
+  for index, job in past.timetable.jobs {
+    invariant every done in 0..index {
+      if has_lost(now, before, past, done) { jobs.has(done) }
+    }
+
+    if job.has_left(now) and is_short(past, index, before) { jobs.push(index) }
+  }
+
+  jobs.sorted_by(job => (past.timetable.jobs[job].route.from.time, job))
 }
 
 // What a canoe is to a job that's served again. The job takes them in this order.
@@ -35,6 +60,10 @@ fn standing(projected: Itinerary, job: Size, start: Moment, now: Moment) -> Stan
 
 // The canoes at a job's start, in the order that it takes them.
 fn rack_for(past: Plan, job: Size, now: Moment, before: Plan) -> List<Size> {
+  claim every canoe, itinerary in past.itineraries {
+    if itinerary.can_start(past.timetable.jobs[job].route.from) { result.has(canoe) }
+  }
+
   start = past.timetable.jobs[job].route.from
   var rack = List<Size>()
   for canoe, itinerary in past.itineraries {
@@ -50,14 +79,31 @@ fn rack_for(past: Plan, job: Size, now: Moment, before: Plan) -> List<Size> {
   })
 }
 
+// The job takes canoes until it has as many as it had, or none are left.
 fn serve(edit past: Plan, job: Size, now: Moment, before: Plan) {
   require job < past.loads.size, job < before.loads.size
   claim past.timetable == old past.timetable, has_same_canoes(past, old past)
   claim builds_on(past, old past)
   claim every other, had in old past.loads { other == job or past.loads[other] == had }
-  claim past.loads[job] <= max(old past.loads[job], before.loads[job])
+  claim old past.loads[job] <= past.loads[job] <= max(old past.loads[job], before.loads[job])
+  spec served = (old past).timetable.jobs[job]
+  spec start = served.route.from
+  claim leaves_no_more_behind(start.time, past, old past)
+  claim saves_no_more(start.time, job, past, old past)
+  claim if past.loads[job] < min(before.loads[job], served.room()) {
+    every canoe in past.itineraries { not canoe.can_start(start) }
+  }
 
-  for canoe in rack_for(past, job, now, before) {
+  rack = rack_for(past, job, now, before)
+  for count, canoe in rack {
+    invariant if past.loads[job] < min(before.loads[job], served.room()) {
+      every index, left in past.itineraries {
+        if left.can_start(start) {
+          any at in count..rack.size { rack[at] == index }
+        }
+      }
+    }
+
     if past.loads[job] < before.loads[job] { _ = past.send(canoe, job) }
   }
 }
@@ -75,9 +121,29 @@ pub fn serve_again(edit past: Plan, now: Moment, before: Plan) {
   claim past.timetable == old past.timetable, has_same_canoes(past, old past)
   claim builds_on(past, old past)
   claim if no_run_gains(now, before, old past) { no_run_gains(now, before, past) }
+  claim if can_be_made_up(now, before, old past) { only_forced_losses(now, before, past) }
 
-  for job in in_turn(past, now, each => past.loads[each] < before.loads[each]) {
-    serve(edit past, job, now, before)
+  spec is_ready = can_be_made_up(now, before, past)
+  jobs = left_short(past, now, before)
+  for turn, job in jobs {
+    // No job goes ahead of one that's still to be served, so one that stays short found no more.
+    invariant if is_ready {
+      every at in turn..jobs.size {
+        if has_lost(now, before, past, jobs[at]) { keeps_its_turn(past, jobs[at]) }
+      }
+    }
+
+    invariant if is_ready {
+      every at in 0..turn {
+        if has_lost(now, before, past, jobs[at]) { empties_rack(past, jobs[at]) }
+      }
+    }
+
+    invariant every other: Size {
+      if has_lost(now, before, past, other) { jobs.has(other) }
+    }
+
+    if past.loads[job] < before.loads[job] { serve(edit past, job, now, before) }
   }
 }
 
@@ -85,6 +151,7 @@ pub fn serve_again(edit past: Plan, now: Moment, before: Plan) {
 pub fn plan_after(past: Plan, now: Moment, before: Plan) -> Plan {
   claim result.timetable == past.timetable, has_same_canoes(result, past), builds_on(result, past)
   claim if no_run_gains(now, before, past) { no_run_gains(now, before, result) }
+  claim if can_be_made_up(now, before, past) { only_forced_losses(now, before, result) }
 
   var plan = copy past
   serve_again(edit plan, now, before)
@@ -120,35 +187,12 @@ fn costs_nobody(before: Plan, plan: Plan, next: Plan) -> Bool {
   true
 }
 
-// Whether the canoe was fit to go at this job's start, and didn't go on it or on one ahead of it.
-fn is_left_behind(canoe: Itinerary, job: Size, start: Stop) -> Bool {
-  canoe.repair_at(start.time) is none
-    and (canoe.place(start.time) == :at(start.landing)
-      or canoe.legs.any(leg => leg.route.from == start and leg.job > job))
-}
-
-// Whether a job that has left has lost a canoe, though another was there for it.
-fn has_needless_loss(plan: Plan, now: Moment, before: Plan) -> Bool {
-  for index, job in plan.timetable.jobs {
-    if job.has_left(now) and plan.loads[index] < before.loads[index] {
-      if plan.itineraries.any(canoe => is_left_behind(canoe, index, job.route.from)) { return true }
-    }
-  }
-
-  false
-}
-
 // Whether a canoe that's at this start was already projected to be there by then, either lying
 // there or brought by the same job.
 fn was_expected(canoe: Itinerary, projected: Itinerary, start: Stop) -> Bool {
   due = projected.legs.first_where(leg => leg.job == canoe.legs.last()?.job)?.route.to
   projected.place(start.time) == :at(start.landing)
     or (due is some(stop) and stop.landing == start.landing and stop.time <= start.time)
-}
-
-// A party is short of what it booked, and a run of what it had.
-fn is_short(past: Plan, job: Size, before: Plan) -> Bool {
-  past.shortfall(job) > 0 or past.loads[job] < before.loads[job]
 }
 
 // Two canoes of one kind can do the same for any job, so only one of them has to be tried.
@@ -220,6 +264,7 @@ spec fn Search.is_sound(self, next: Draft) -> Bool {
     and has_same_canoes(next.plan, @plain)
     and builds_on(next.plan, @plain)
     and keeps_promises(@before, @draft.plan, next.plan)
+    and only_forced_losses(@now, @before, next.plan)
     and (no_run_gains(@now, @before, next.plan) or not no_run_gains(@now, @before, @plain))
 }
 
@@ -248,7 +293,7 @@ fn Search.redrafted(self, canoe: Size, changed: Itinerary) -> Draft? {
   claim if result is some(found) { @is_sound(found) }
 
   next = Draft(@past_with(canoe, changed), @now, @before)
-  if has_needless_loss(next.plan, @now, @before) { return none }
+  if has_needless_loss(@now, @before, next.plan) { return none }
   if costs_nobody(@before, @draft.plan, next.plan) { next } else { none }
 }
 
@@ -292,11 +337,12 @@ pub fn give_back(plain: Plan, now: Moment, before: Plan) -> Plan {
   claim result.timetable == plain.timetable, has_same_canoes(result, plain)
   claim builds_on(result, plain)
   claim if no_run_gains(now, before, plain) { no_run_gains(now, before, result) }
+  claim if can_be_made_up(now, before, plain) { only_forced_losses(now, before, result) }
 
   // No party loses a canoe that it would have kept if none had been given back.
   claim keeps_promises(before, plan_after(plain, now, before), result)
 
-  jobs = in_turn(plain, now, job => is_short(plain, job, before))
+  jobs = left_short(plain, now, before)
   var draft = Draft(plain, now, before), first = 0
 
   // Each round serves one party better and leaves the earlier ones as they were, so this ends.

@@ -51,11 +51,46 @@ pub fn Itinerary.can_start(self, start: Stop) -> Bool {
     and @repair_at(start.time) is none
 }
 
+// Whether the leg leaves this job's landing after it does. In the same minute, the job that was
+// entered first goes first.
+fn Leg.is_after(self, job: Int, start: Stop) -> Bool {
+  @route.from.landing == start.landing and (@route.from.time, @job) > (start.time, job)
+}
+
+// Whether the canoe is fit to go at this job's start, but waits there for a later one.
+pub spec fn is_saved_for_later(canoe: Itinerary, job: Int, start: Stop) -> Bool {
+  not is_in_repair(canoe, start.time) and any index, leg in canoe.legs {
+    leg.is_after(job, start) and (index == 0 or canoe.legs[index - 1].route.to.time <= start.time)
+  }
+}
+
+// Whether it's fit to go at this job's start, but stays there, for good or for a later job.
+pub spec fn is_left_behind(canoe: Itinerary, job: Int, start: Stop) -> Bool {
+  canoe.can_start(start) or is_saved_for_later(canoe, job, start)
+}
+
+pub fn Itinerary.stays_behind(self, job: Size, start: Stop) -> Bool {
+  claim result == is_left_behind(self, job, start)
+
+  if @repair_at(start.time) is not none { return false }
+  for index, leg in @legs {
+    has_landed = index == 0 or @legs[index - 1].route.to.time <= start.time
+    if has_landed and leg.is_after(job, start) { return true }
+  }
+
+  @can_start(start)
+}
+
 // Adds the leg if the canoe is there to start it, and says whether it was.
 pub fn Itinerary.add(edit self, leg: Leg) -> Bool {
   claim result == (old self).can_start(leg.route.from)
   claim @legs == if result { old @legs + [leg] } else { old @legs }
   claim @home == old @home, @repairs == old @repairs
+  claim every job: Size, start: Stop {
+    is_saved_for_later(self, job, start)
+      == (is_saved_for_later(old self, job, start)
+        or (result and leg.is_after(job, start) and (old self).can_start(start)))
+  }
 
   if not @can_start(leg.route.from) { return false }
   @legs.push(leg)

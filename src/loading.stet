@@ -4,7 +4,7 @@
 // a spell at a landing. Canoes flow from one to another by waiting, by trailer or with a party,
 // and all end at one node that stands for the end of the season.
 import ./flow { Arc, Flow }
-import ./plan { Plan, builds_on, has_same_canoes }
+import ./plan { Plan, builds_on, has_same_canoes, leaves_no_more_behind }
 import ./route { Landing, Stop }
 
 const season_end = 0
@@ -109,7 +109,7 @@ fn Network.new(plan: Plan, now: Moment, earlier_loads: [Size]) -> Network {
 // before the latest change, and lack an entry for a job that it added.
 pub fn load_coming_jobs(edit plan: Plan, now: Moment, earlier_loads: [Size]) {
   claim plan.timetable == old plan.timetable, has_same_canoes(plan, old plan)
-  claim builds_on(plan, old plan)
+  claim builds_on(plan, old plan), leaves_no_more_behind(now, plan, old plan)
   claim every index, job in plan.timetable.jobs {
     if job.has_left(now) { plan.loads[index] == (old plan).loads[index] }
   }

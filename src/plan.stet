@@ -1,6 +1,6 @@
 // Which canoes go on which jobs. `send` is the only way to put one on a job, so whatever code
 // chooses the loads, it can't promise a canoe that isn't there, or overload a trailer.
-import ./itinerary { Itinerary, Leg, Repair }
+import ./itinerary { Itinerary, Leg, Repair, is_left_behind, is_saved_for_later }
 import ./route { Landing, Stop }
 import ./timetable { Timetable, Trailer }
 
@@ -68,6 +68,28 @@ pub spec fn builds_on(plan: Plan, other: Plan) -> Bool {
   }
 }
 
+// Whether a job that leaves by this time only leaves behind canoes that it does in the other plan.
+pub spec fn leaves_no_more_behind(time: Moment, plan: Plan, other: Plan) -> Bool {
+  plan.itineraries.size == other.itineraries.size and every index, canoe in plan.itineraries {
+    every job: Size, start: Stop {
+      if start.time <= time and is_left_behind(canoe, job, start) {
+        is_left_behind(other.itineraries[index], job, start)
+      }
+    }
+  }
+}
+
+// Whether, from the turn of `first` on, a canoe is only saved for later if it is in the other plan.
+pub spec fn saves_no_more(time: Moment, first: Int, plan: Plan, other: Plan) -> Bool {
+  plan.itineraries.size == other.itineraries.size and every index, canoe in plan.itineraries {
+    every job: Size, start: Stop {
+      if (time, first) <= (start.time, job) and is_saved_for_later(canoe, job, start) {
+        is_saved_for_later(other.itineraries[index], job, start)
+      }
+    }
+  }
+}
+
 // If every canoe that goes on a job in one list does in the other, the other has at least as many.
 pub proof fn has_no_more(fewer: [Itinerary], more: [Itinerary], job: Int) {
   require fewer.size == more.size
@@ -100,6 +122,8 @@ pub fn Plan.send(edit self, canoe: Size, job: Size) -> Bool {
   require canoe < @itineraries.size, job < @loads.size
   claim @timetable == old @timetable, has_same_canoes(self, old self), builds_on(self, old self)
   spec wanted = (old self).timetable.jobs[job]
+  claim leaves_no_more_behind(wanted.route.from.time, self, old self)
+  claim saves_no_more(wanted.route.from.time, job, self, old self)
   claim result
     == (old @loads[job] < wanted.room()
       and (old self).itineraries[canoe].can_start(wanted.route.from))
@@ -122,6 +146,7 @@ pub fn Plan.send(edit self, canoe: Size, job: Size) -> Bool {
 // waited longest go first, which leaves the most slack for a late return.
 pub fn Plan.fill(edit self, job: Size, load: Size) {
   claim @timetable == old @timetable, has_same_canoes(self, old self), builds_on(self, old self)
+  claim leaves_no_more_behind(@timetable.jobs[job].route.from.time, self, old self)
   claim every other, had in old @loads { other == job or @loads[other] == had }
 
   start = @timetable.jobs[job].route.from
