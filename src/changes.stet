@@ -146,8 +146,6 @@ fn past_of(plan: Plan, settled: Moment, take timetable: Timetable, canoes: [Cano
 
   claim every index, job in plan.timetable.jobs {
     if job.has_left(settled) { canoes_for(result, index) >= canoes_for(plan, index) }
-  } by {
-    has_no_more(plan.itineraries, result.itineraries, index)
   }
 
   claim every job in 0..result.loads.size { canoes_for(result, job) <= canoes_for(plan, job) } by {
