@@ -71,7 +71,7 @@ That a new booking costs no other party a canoe is checked on every call, and th
 ## What's only tested
 - That a booking that hasn't left is refused or flagged only when it has to be, that trailers haul as little as they can, and that mending the flag of a party that hasn't left costs nobody a canoe. Also that after a `return`, each party and trailer that has left gets just the canoes that NOTES.md gives it, and that no other kind of line adds a canoe to what has left. Random small seasons are compared with a search of every possible plan (`src/search.tests`).
 - That what `compare` reports for a line stays the same, whatever valid lines follow it. Random seasons are reported again after each line (`src/comparison.tests`).
-- Reading the file, the Python book and what it's told, and printing the reports. `test/audit.py` checks the built program's headlines, counts, totals and listings against its own recount of made-up summers. It also checks that no flag is printed without a change. `test/far_dates.py` does the same with dates thousands of years off, and limits the time.
+- Reading the file, the Python book and what it's told, and printing the reports. `test/audit.py` checks the built program's headlines, counts, totals and listings against its own recount of made-up summers, including one whose returns are all entered at its end. It also checks that no flag is printed without a change. `test/far_dates.py` does the same with dates thousands of years off, and limits the time.
 - Where a report says that the needed canoes would be, and how many can be promised to a refused party. `test/whereabouts.py` cuts a summer off after each reported line, and works both out from the itineraries as they stood then.
 
 `slow/largest.py` runs that audit on 3,000 bookings, and checks the whereabouts in a sample of its findings.

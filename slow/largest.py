@@ -7,11 +7,12 @@ import tempfile
 sys.dont_write_bytecode = True
 sys.path.insert(0, os.path.join(os.path.dirname(os.path.abspath(__file__)), "..", "test"))
 from audit import audit
-from summers import summer
+from summers import summer, written_up_late
 from whereabouts import look_back
 
 with tempfile.TemporaryDirectory() as folder:
     os.chdir(folder)
     lines = summer(1, landings=12, canoes=300, trailers=4, bookings=3000)
     audit(lines)
+    audit(written_up_late(lines))
     look_back(lines, every=60)

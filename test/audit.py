@@ -10,7 +10,7 @@ import sys
 from collections import defaultdict, namedtuple
 
 sys.dont_write_bytecode = True
-from summers import summer
+from summers import summer, written_up_late
 
 
 def run(command, lines):
@@ -207,3 +207,4 @@ if __name__ == "__main__":
     for seed in range(5):
         audit(summer(seed, landings=4, canoes=20, trailers=1, bookings=250))
     audit(summer(5, landings=8, canoes=100, trailers=2, bookings=1000))
+    audit(written_up_late(summer(6, landings=4, canoes=60, trailers=2, bookings=600)))

@@ -60,3 +60,8 @@ def summer(seed, landings, canoes, trailers, bookings):
     for moment, line in sorted(changes, key=lambda change: change[0]):
         lines += [f"on {when(moment)}", line]
     return lines
+
+
+def written_up_late(lines):
+    """The same summer, with no return entered until its end."""
+    return sorted(lines, key=lambda line: line.startswith("return "))
