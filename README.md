@@ -58,7 +58,7 @@ Of each change:
 - After a `return`, giving canoes back to parties that have left costs no party one. Each has at least as many as it had before, or as the planner would have left it if none were given back, whichever is fewer. This holds because each canoe is checked before it's given, and passed over if it fails.
 
 Of a whole season, once its file has been read:
-- The plan starts with every canoe at home. Each line's change is made in turn, to the booking, run or canoe that it names. What had left by the time of that line keeps its canoes, as above.
+- The plan starts with every canoe at home. Each line's change is made in turn, to the booking, run or canoe that it names. What had left by the time of that line keeps its canoes, or after a `return` trades or loses them, only as above.
 - Each booking whose number of canoes a line changes has a flag for that line, with the number missing.
 - A booking is reported as a disagreement just when one side accepts it and the other doesn't, and for the right side. Every other booking is counted as agreed on.
 - The text that `compare` builds has the headline of each of those flags and disagreements.

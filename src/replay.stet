@@ -2,7 +2,9 @@
 // Each goes on from its own answers, as it would if it ran the outfit alone.
 import ./book { Book, Booking }
 import ./changes { Flag, adds, cancels, flags_each_change, has_changed, keeps_past, moves_end }
+import ./hindsight { no_run_gains }
 import ./itinerary { Leg, Place, Repair, is_in_repair }
+import ./losses { only_forced_losses }
 import ./plan { Canoe, Plan, canoes_for, missing }
 import ./route { Stop }
 import ./season { Entry, Mistake, Request, Season }
@@ -69,11 +71,13 @@ spec fn carries_out(entry: Entry, before: Plan, after: Plan) -> Bool {
 }
 
 // Whether what had left when the entry came in still has its canoes. A return can reach back to
-// when its party was due.
+// when its party was due, but takes no canoe that it could replace, and adds none to a run.
 spec fn leaves_past_alone(entry: Entry, before: Plan, after: Plan) -> Bool {
   if entry.change is :change_return(party, _)
       and before.timetable.jobs.find_where(job => job.name == party) is some(trip) {
     keeps_past(min(entry.now, before.timetable.jobs[trip].route.to.time), before, after)
+      and only_forced_losses(entry.now, before, after)
+      and no_run_gains(entry.now, before, after)
   } else {
     keeps_past(entry.now, before, after)
   }
