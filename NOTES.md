@@ -6,7 +6,7 @@ None.
 ## Rules that must always hold
 1. A canoe is promised only if it can be at the landing in time.
 2. Every boat is in exactly one place, however canoes are traded.
-3. No trailer carries more than it holds.
+3. No trailer carries more than it holds, for parties or for stock.
 4. A late return flags every booking that it leaves short of a boat, however canoes are traded.
 5. A new booking never costs another party a canoe, and is only refused if there's no way to serve it.
 6. A canoe that's waiting for repair doesn't go out.
@@ -15,6 +15,8 @@ None.
 9. What `compare` reports for a line stays the same, whatever valid lines follow it. Only the totals change.
 10. After a `return`, a party or trailer that has left loses a canoe only if there was no other at its landing for it to take.
 11. A trailer that has left never ends up with more canoes than it had.
+12. No party is refused or left short for the sake of stock that a trailer has yet to haul.
+13. A `keep` line never changes how many canoes any party has, or anything that has left.
 
 ## Other rules
 - Times are the outfitter's wall clock, with no time zones or clock changes.
@@ -23,7 +25,14 @@ None.
 - A canoe needs no time between trips. One that lands at 10:00 can leave at 10:00, so allow for washing and loading in the times that you enter.
 - A booking is all or nothing. It may rely on trailer runs, and on other parties' one-way trips.
 - The outfitter plans the trailer runs. The command chooses what each run carries, but never adds a run, and takes its driving times on trust.
-- A trailer hauls only canoes that accepted bookings need, with the fewest canoe rides in all. It doesn't take the rest home.
+- After each change, the runs that haven't left are loaded by these aims, in order. Other ties are the command's choice.
+  - Parties are accepted, served, flagged and cleared as if nothing were kept. A booking may take any canoe that's being kept, or that was to be hauled for stock.
+  - The lack, added up over all landings and all minutes from now on, is as small as it can be. A canoe may ride several runs, and may leave a landing that lacks canoes if that lowers the total.
+  - There are as few canoe rides as possible. So with no `keep`, a trailer hauls only what accepted bookings need.
+- A landing's lack in a minute is what it keeps less what's lying there, or 0 if it has enough. A canoe is lying there from the minute that it lands, but not in the minute that it leaves, or while it's waiting for repair. It counts even if it's booked for later.
+- Where two `keep` lines cover the same landing and minute, the one entered later stands. Where none does, the landing keeps 0.
+- A `keep` is a mistake in the file if it starts before its `on` line's time, or doesn't end after it starts. Its number may be 0, or more than the fleet.
+- Once a run has left with stock, those canoes have gone, even if a party wants them. After a `return`, it's served again like any other run, so its canoes aren't given back to a party that left before it. Giving canoes back comes before all stock that's on a rack or has yet to be hauled.
 - A trailer's runs can't overlap, and it needs some time to get to another landing. A run that breaks this is a mistake in the file.
 - When there aren't enough canoes for the parties that haven't left, the one that booked last goes without.
 - A party that's short of canoes is projected to leave with those that it has, and later bookings may count on their arriving. If it stays home, cancel it, which flags those bookings.
@@ -40,8 +49,9 @@ None.
   - It costs no other party a canoe that it had and would otherwise keep. A flagged party that hasn't left yet gets what's left over.
 - Such parties are served in the order that they left, and on a tie, in the order that they booked. A canoe can go on from one to the next. The cost is judged for one canoe at a time, and counts on those later parties if they'd bring it to where it's needed. Each party gets the canoes that had waited longest, among those that cost nobody one. If such a canoe then reaches a party or trailer that has lost one to this line, that takes it, and the cost is judged with it gone.
 - A damaged canoe finishes the leg that it's on, and is mended where it lands. Another `repair` before it's ready changes that time. The old book takes it off the count at its home.
-- The old book believes that a one-way trip's canoes are back where they started the morning after. It has no page for trailers, so runs go only to the itineraries.
+- The old book believes that a one-way trip's canoes are back where they started the morning after. It has no page for trailers, so runs go only to the itineraries, and so do `keep` lines.
 - Each side goes on from its own answers, so one disagreement can cause later ones. A change to a booking goes only to a side that accepted it.
 - For a booking that only the old book accepts, the report shows the canoes whose home is its put-in, and any others that would be lying there. For one that only the itineraries accept, it shows the canoes that it gets. For a flag, it shows those that the party was going to get and now won't. Each is as the plan stood after that line.
+- `stock` starts at the last `on` line's time, even if no change follows it. A line's stretch ends just when anything that it says changes. Landings come in the file's order, both down the page and in the brackets, and a landing's lines in order of time.
 - A booking's or a run's name can't be used again, even after it's refused or canceled.
 - Any kind of space parts two words, a no-break space included. A word that can't be seen, such as a zero-width space, is a mistake in the file.
