@@ -1,4 +1,5 @@
 // Short ways to write places and times in tests.
+import ./keeps { Keep, Stock }
 import ./route { Landing, Route, Stop }
 
 pub const sawbill = 0
@@ -11,4 +12,8 @@ pub fn stop(landing: Landing, hours: Int) -> Stop { Stop { landing, time: hour(h
 
 pub fn route(from: Landing, start: Int, to: Landing, end: Int) -> Route {
   Route { from: stop(from, start), to: stop(to, end) }
+}
+
+pub fn keeping(landing: Landing, canoes: Stock, from: Int, until: Int) -> Keep {
+  Keep { landing, canoes, from: hour(from), until: hour(until) }
 }
