@@ -34,3 +34,23 @@ test "an arc that nothing can reach stays empty" {
   flow.hold(1, 1)
   expect flows(flow) == [1, 0]
 }
+
+test "flow goes where it's lacked the most, whatever that costs, and no more goes than is wanted" {
+  var flow = Flow(2, [
+    Arc { from: 0, to: 1, capacity: 9, cost: 0, flow: 5, wanted: 9, penalty: 1 },
+    Arc { from: 0, to: 1, capacity: 9, cost: 1_000_000, flow: 0, wanted: 2, penalty: 2 },
+    Arc { from: 0, to: 1, capacity: 1, cost: 0, flow: 0, wanted: 2, penalty: 3 },
+  ])
+  flow.minimize_lack()
+  expect flows(flow) == [2, 2, 1]
+}
+
+test "among the flows that lack the least, the cheapest is chosen, and what's held stays" {
+  var flow = Flow(2, [
+    Arc { from: 0, to: 1, capacity: 9, cost: 1, flow: 3, wanted: 9, penalty: 7 },
+    Arc { from: 0, to: 1, capacity: 9, cost: 0, flow: 0, wanted: 9, penalty: 7 },
+    Arc { from: 0, to: 1, capacity: 9, cost: 5, flow: 2, held: 1 },
+  ])
+  flow.minimize_lack()
+  expect flows(flow) == [0, 4, 1]
+}
