@@ -2,6 +2,7 @@
 // corrects it, and the rest is planned again. So `now` mustn't go back from one change to the next.
 import ./hindsight
 import ./itinerary { Itinerary, Repair, is_in_repair }
+import ./keeps { Keep }
 import ./loading
 import ./losses
 import ./plan {
@@ -256,6 +257,14 @@ pub fn add_run(
   var timetable = plan.timetable
   timetable.add_run(name, trailer, route)
   adopt(edit plan, replanned(plan, now, timetable, canoes_of(plan)))
+}
+
+// Asks for canoes to be kept at a landing. That only changes what the coming runs carry.
+pub fn keep(edit plan: Plan, now: Moment, wish: Keep) {
+  var timetable = plan.timetable
+  timetable.add_keep(wish)
+  next = replanned(plan, now, timetable, canoes_of(plan))
+  if not adopt(edit plan, next).is_empty() { panic("the parties already had all they could get") }
 }
 
 // Cancels a booking or a run. Either may have been taking canoes to where another party starts.

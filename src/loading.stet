@@ -2,8 +2,10 @@
 //
 // From the time that they're next free, canoes are all alike, so this is a flow problem. A node is
 // a spell at a landing. Canoes flow from one to another by waiting, by trailer or with a party,
-// and all end at one node that stands for the end of the season.
+// and all end at one node that stands for the end of the season. Where a landing keeps canoes, the
+// arc for waiting there wants that many, and its penalty is the minutes that it lasts.
 import ./flow { Arc, Flow }
+import ./keeps { Stock }
 import ./plan { Plan, builds_on, has_same_canoes, leaves_no_more_behind }
 import ./route { Landing, Stop }
 
@@ -14,11 +16,18 @@ const season_end = 0
 const trip_cost: i32 = -100
 const haul_cost: i32 = 1
 
-type Move = canoe_is_free | arrives(Size) | departs(Size)
+type Move = canoe_is_free | arrives(Size) | departs(Size) | keep_starts(Stock) | keep_ends
 data Event { stop: Stop, move: Move }
 
 // In a spell, every arrival comes before every departure, so any of its canoes can take any job.
-data Spell { node: Size, canoes: Int = 0, has_departure: Bool = false }
+// The landing keeps `kept` canoes from the time of the spell's latest event.
+data Spell {
+  node: Size,
+  latest: Moment,
+  canoes: Int = 0,
+  kept: Stock = 0,
+  has_departure: Bool = false,
+}
 
 // `job_arcs` has an entry for each job that hasn't left, in order of departure.
 type Network {
@@ -45,7 +54,14 @@ fn coming_events(plan: Plan, now: Moment) -> List<Event> {
     events.push(Event { stop: job.route.to, move: :arrives(index) })
   }
 
-  events.sort_by(event => (event.stop.time, event.move is :departs(_)))
+  for keep in plan.timetable.keeps.standing {
+    if keep.until <= now { continue }
+    start = Stop { landing: keep.landing, time: max(keep.from, now) }
+    events.push(Event { stop: start, move: :keep_starts(keep.canoes) })
+    events.push(Event { stop: Stop { ..start, time: keep.until }, move: :keep_ends })
+  }
+
+  events.sort_by(event => (event.stop.time, event.move is :departs(_) | :keep_starts(_)))
   events
 }
 
@@ -53,15 +69,23 @@ fn waiting_arc(spell: Spell, to: Size) -> Arc {
   Arc { from: spell.node, to, capacity: Int.max_value(), cost: 0, flow: spell.canoes }
 }
 
+// While a landing keeps canoes, each minute's count matters, so a spell has only that minute.
+fn Spell.fits(self, event: Event) -> Bool {
+  if @kept > 0 and @latest < event.stop.time { return false }
+  not (@has_departure and event.move is :canoe_is_free | :arrives(_))
+}
+
 // Starts a new spell at the event's landing, unless the event fits in the current one.
 fn Network.make_spell_for(edit self, event: Event) {
-  current = @spells.get(event.stop.landing)
-  if current is some(spell) {
-    if event.move is :departs(_) or not spell.has_departure { return }
-    @arcs.push(waiting_arc(spell, @node_count))
+  var next = Spell { node: @node_count, latest: event.stop.time }
+  if @spells.get(event.stop.landing) is some(spell) {
+    if spell.fits(event) { return }
+    minutes = (event.stop.time - spell.latest) / 1m
+    @arcs.push(Arc { ..waiting_arc(spell, next.node), wanted: spell.kept, penalty: minutes })
+    next = Spell { ..next, canoes: spell.canoes, kept: spell.kept }
   }
 
-  @spells[event.stop.landing] = Spell { node: @node_count, canoes: current?.canoes else 0 }
+  @spells[event.stop.landing] = next
   @node_count += 1
 }
 
@@ -73,8 +97,11 @@ fn Network.new(plan: Plan, now: Moment, earlier_loads: [Size]) -> Network {
   for event in coming_events(plan, now) {
     network.make_spell_for(event)
     edit spell = network.spells[event.stop.landing]
+    spell.latest = event.stop.time
     match event.move {
       :canoe_is_free => spell.canoes += 1
+      :keep_starts(canoes) => spell.kept = canoes
+      :keep_ends => spell.kept = 0
       :departs(index) => {
         job = plan.timetable.jobs[index]
         load = min(earlier_loads.get(index) else 0, spell.canoes)
@@ -128,7 +155,11 @@ pub fn load_coming_jobs(edit plan: Plan, now: Moment, earlier_loads: [Size]) {
     if job_arcs.get(index) is some(arc) { flow.hold(arc, job.need()) }
   }
 
-  flow.minimize_cost()
+  // Stock only comes in now, when each party holds all that it can get. With nothing kept, either
+  // search finds the fewest rides, but they break ties differently, and a file with no `keep` has
+  // to get the answers that it always has.
+  if plan.timetable.keeps.standing.is_empty() { flow.minimize_cost() } else { flow.minimize_lack() }
+
   for index, arc in job_arcs {
     plan.fill(index, flow.arcs[arc].flow)
     if plan.loads[index] != flow.arcs[arc].flow {

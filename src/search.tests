@@ -2,7 +2,7 @@
 // the canoes could go. The search uses none of the planner's code.
 import random
 import ./changes { Flag }
-import ./helpers { hour, route, stop }
+import ./helpers { hour, keeping, route, stop }
 import ./plan { Canoe, Plan }
 import ./route as routes { Route, Stop }
 import ./timetable { Timetable, Trailer }
@@ -13,7 +13,15 @@ const max_jobs = 10
 // The test's own record of what it has asked for. A canceled job has no room.
 data Job { is_trip: Bool, room: Int, route: Route }
 data Boat { home: Size, hours_in_repair: Set<Moment> = Set(), mended_at: Int = 0 }
-data World { now: Int = 0, jobs: List<Job> = [], boats: List<Boat>, landings: Size = max_landings }
+
+// `kept` says how many canoes a landing keeps in the hour that starts at each stop.
+data World {
+  now: Int = 0,
+  jobs: List<Job> = [],
+  boats: List<Boat>,
+  landings: Size = max_landings,
+  kept: Map<Stop, Int> = Map(),
+}
 
 // For each canoe, the jobs that have left with it.
 type Past = List<List<Int>>
@@ -45,15 +53,17 @@ fn end_of(world: World, canoe: Size, jobs: [Int]) -> Stop {
   }
 }
 
+fn free_from(world: World, canoe: Size, jobs: [Int]) -> Stop {
+  end = end_of(world, canoe, jobs)
+  Stop { ..end, time: max(end.time, hour(max(world.now, world.boats[canoe].mended_at))) }
+}
+
 // Every list of loads that could follow from what has already left.
 fn possible_loads(world: World, past: Past) -> List<List<Int>> {
   var found: List<List<Int>> = [List.filled(world.jobs.size, 0)]
   for canoe, jobs in past {
-    end = end_of(world, canoe, jobs)
-    free = Stop { ..end, time: max(end.time, hour(max(world.now, world.boats[canoe].mended_at))) }
-
     var extended = Set<List<Int>>()
-    for journey in journeys(world, free) {
+    for journey in journeys(world, free_from(world, canoe, jobs)) {
       for loads in found {
         var more = copy loads
         for job in jobs + journey { more[job] += 1 }
@@ -67,8 +77,35 @@ fn possible_loads(world: World, past: Past) -> List<List<Int>> {
   found
 }
 
-// A greater list is better: parties keep what they had, in order, then get more, then hauls count.
-fn merit(world: World, had: [Int], loads: [Int]) -> List<Int> {
+fn has_reached(arrival: Stop, here: Stop) -> Bool {
+  arrival.landing == here.landing and arrival.time <= here.time
+}
+
+// What the landings lack with these loads, added up over each hour from now on.
+fn total_lack(world: World, past: Past, loads: [Int]) -> Int {
+  var lack = 0
+  for here, kept in world.kept {
+    if here.time < hour(world.now) { continue }
+    var lying = 0
+    for canoe, jobs in past {
+      lying += Int(has_reached(free_from(world, canoe, jobs), here))
+    }
+
+    for index, job in world.jobs {
+      if job.route.from.time < hour(world.now) { continue }
+      if has_reached(job.route.to, here) { lying += loads[index] }
+      if has_reached(job.route.from, here) { lying -= loads[index] }
+    }
+
+    lack += max(kept - lying, 0)
+  }
+
+  lack
+}
+
+// A greater list is better: parties keep what they had, in order, then get more, then the lack
+// counts, and then the hauls.
+fn merit(world: World, had: [Int], past: Past, loads: [Int]) -> List<Int> {
   var kept = List<Int>(), served = List<Int>(), hauls = 0
   for index, job in world.jobs {
     if job.is_trip {
@@ -79,13 +116,13 @@ fn merit(world: World, had: [Int], loads: [Int]) -> List<Int> {
     }
   }
 
-  kept + served + [-hauls]
+  kept + served + [-total_lack(world, past, loads), -hauls]
 }
 
 fn loads_of(plan: Plan) -> List<Int> { plan.loads.map(load => Int(load)) }
 
 fn best_loads(world: World, had: [Int], past: Past) -> List<Int> {
-  possible_loads(world, past).max_by(loads => merit(world, had, loads))
+  possible_loads(world, past).max_by(loads => merit(world, had, past, loads))
     else panic("all can stay put")
 }
 
@@ -149,12 +186,22 @@ fn repair(edit world: World, edit plan: Plan, edit rng: random.Rng) -> List<Flag
   changes.repair(edit plan, hour(world.now), canoe, hour(boat.mended_at))
 }
 
+// It returns no flags, so `expect_best_plan` checks that no party's number of canoes changes.
+fn keep(edit world: World, edit plan: Plan, edit rng: random.Rng) -> List<Flag> {
+  (landing, canoes) = (rng.below(world.landings), rng.below(4))
+  from = world.now + rng.below(6)
+  until = from + 1 + rng.below(12)
+  for hours in from..until { world.kept[stop(landing, hours)] = canoes }
+  changes.keep(edit plan, hour(world.now), keeping(landing, canoes, from, until))
+  []
+}
+
 fn expect_best_plan(world: World, before: Plan, plan: Plan, flags: [Flag]) {
   had = loads_of(before)
   loads = loads_of(plan)
   past = past_of(world, plan)
   expect possible_loads(world, past).has(loads)
-  expect merit(world, had, loads) == merit(world, had, best_loads(world, had, past))
+  expect merit(world, had, past, loads) == merit(world, had, past, best_loads(world, had, past))
 
   var expected = List<Flag>()
   for index, load in had {
@@ -306,7 +353,7 @@ fn expect_fair_trades(world: World, had: [Int], past: Past) {
   expect jobs_gone(world).all(job => world.jobs[job].is_trip or load_on(past, job) <= had[job])
 }
 
-type Step = book | add_run | upset | repair | come_back(trip: Size, to: Stop)
+type Step = book | add_run | upset | repair | keep | come_back(trip: Size, to: Stop)
 
 fn take_step(edit world: World, edit plan: Plan, edit rng: random.Rng, step: Step) {
   before = copy plan
@@ -316,6 +363,7 @@ fn take_step(edit world: World, edit plan: Plan, edit rng: random.Rng, step: Ste
     :add_run => add_run(edit world, edit plan, edit rng)
     :upset => upset(edit world, edit plan, edit rng)
     :repair => repair(edit world, edit plan, edit rng)
+    :keep => keep(edit world, edit plan, edit rng)
     :come_back(trip, to) => come_back(edit world, edit plan, trip, to)
   }
 
@@ -360,9 +408,30 @@ test "every plan is the best that a full search can find" (seed: u64) {
   for _ in 0..5 { run_season(edit rng) }
 }
 
+// Most jobs are runs, so that there's plenty of room for stock.
+fn run_stocked_season(edit rng: random.Rng) {
+  var (world, plan) = opening(List.filled_by(2 + rng.below(3), _ => Size(rng.below(max_landings))))
+  world.landings = 2 + rng.below(2)
+  for _ in 0..30 {
+    if rng.below(3) == 0 { world.now += 1 }
+    step: Step = match rng.below(10) {
+      0 | 1 => :keep
+      2..=4 if world.jobs.size < max_jobs => :add_run
+      else => random_step(world, edit rng)
+    }
+
+    take_step(edit world, edit plan, edit rng, step)
+  }
+}
+
+test "the landings lack as little as a full search can find, once parties are served" (seed: u64) {
+  var rng = random.new(seed)
+  for _ in 0..3 { run_stocked_season(edit rng) }
+}
+
 // Olson has most of the canoes. Others book them, hear that they're late and leave without them,
 // and then it turns out that they came early.
-fn run_false_alarm(edit rng: random.Rng) {
+fn run_false_alarm(edit rng: random.Rng, keeps: Size = 0) {
   olson = Job { is_trip: true, room: 1 + rng.below(3), route: route(0, 0, 0, 1) }
   others = List.filled_by(rng.below(2), _ => Size(rng.below(max_landings)))
   var (world, plan) = opening(List.filled(olson.room, Size(0)) + others)
@@ -370,6 +439,11 @@ fn run_false_alarm(edit rng: random.Rng) {
   expect changes.book(edit plan, hour(0), "Olson", olson.room, olson.route) == :accepted([])
 
   world.now = 1
+  for _ in 0..keeps {
+    take_step(edit world, edit plan, edit rng, :keep)
+    take_step(edit world, edit plan, edit rng, :add_run)
+  }
+
   for _ in 0..30 {
     if world.jobs.size == max_jobs - 2 { break }
     take_step(edit world, edit plan, edit rng, if rng.below(20) == 0 { :add_run } else { :book })
@@ -392,6 +466,11 @@ fn run_false_alarm(edit rng: random.Rng) {
 test "canoes that came in time go to the parties that have left, at no cost to others" (seed: u64) {
   var rng = random.new(seed)
   for _ in 0..5 { run_false_alarm(edit rng) }
+}
+
+test "giving canoes back comes before stock" (seed: u64) {
+  var rng = random.new(seed)
+  for _ in 0..3 { run_false_alarm(edit rng, keeps: 3) }
 }
 
 // A full day is booked at one or two landings, and its returns are entered late.

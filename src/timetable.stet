@@ -1,4 +1,6 @@
-// The bookings and trailer runs. Both are jobs: they take canoes from one stop to another.
+// The bookings and trailer runs. Both are jobs: they take canoes from one stop to another. The
+// timetable also has the canoes that are to be kept at the landings.
+import ./keeps { Keep, Keeps }
 import ./route { Route, Stop }
 
 pub type Count = Int where it >= 1
@@ -42,13 +44,13 @@ fn leads_to(arrival: Stop, departure: Stop) -> Bool {
 
 pub data TrailerBusy { other_run: Text }
 
-pub type Timetable { pub readonly jobs: List<Job> }
+pub type Timetable { pub readonly jobs: List<Job>, pub readonly keeps: Keeps }
   // A trailer makes one run at a time.
   claim every j in 0..@jobs.size {
     every i in 0..j { not clash(@jobs[i], @jobs[j]) }
   }
 
-pub fn Timetable.new() -> Timetable { Timetable { jobs: [] } }
+pub fn Timetable.new() -> Timetable { Timetable { jobs: [], keeps: Keeps() } }
 
 pub fn Timetable.find(self, name: Str) -> Size? { @jobs.find_where(job => job.name == name) }
 
@@ -66,6 +68,8 @@ pub fn Timetable.add_run(edit self, name: Str, trailer: Trailer, route: Route) {
 
   @jobs.push(run)
 }
+
+pub fn Timetable.add_keep(edit self, keep: Keep) { @keeps.add(keep) }
 
 pub fn Timetable.cancel(edit self, job: Size) { @jobs[job].is_canceled = true }
 
