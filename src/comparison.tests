@@ -6,7 +6,13 @@ import ./season as seasons
 const changes = 25
 
 // The lines of a valid season file, and the hour at which each job that isn't canceled leaves.
-data Diary { lines: List<Text>, now: Int = 0, runs: Int = 0, leaves_at: Map<Text, Int> = Map() }
+data Diary {
+  lines: List<Text>,
+  has_keeps: Bool,
+  now: Int = 0,
+  runs: Int = 0,
+  leaves_at: Map<Text, Int> = Map(),
+}
 
 fn random_stop(edit rng: random.Rng, hours: Int) -> Text {
   "Lake{rng.below(2)} {when(hour(hours))}"
@@ -15,7 +21,12 @@ fn random_stop(edit rng: random.Rng, hours: Int) -> Text {
 fn Diary.random_change(edit self, edit rng: random.Rng) -> Text {
   start = @now + rng.below(8)
   route = "{random_stop(edit rng, start)} to {random_stop(edit rng, start + 1 + rng.below(3))}"
-  kind = rng.below(10)
+  kind = rng.below(if @has_keeps { 12 } else { 10 })
+  if kind >= 10 {
+    span = "{when(hour(start))} to {when(hour(start + 1 + rng.below(12)))}"
+    return "keep Lake{rng.below(2)} {rng.below(4)} {span}"
+  }
+
   if kind < 4 {
     party = "Party{@lines.size}"
     @leaves_at[party] = start
@@ -51,7 +62,10 @@ fn without_totals(lines: [Text]) -> Text {
 
 test "what's reported for a line stays the same, whatever valid lines follow it" (seed: u64) {
   var rng = random.new(seed), earlier = ""
-  var diary = Diary { lines: ["landing Lake0 K0 K1 K2", "landing Lake1 K3"] }
+  var diary = Diary {
+    lines: ["landing Lake0 K0 K1 K2", "landing Lake1 K3"],
+    has_keeps: each(false, true),
+  }
 
   // Each run has a trailer of its own, so that none clash.
   for run in 1..=changes { diary.lines.push("trailer Rack{run} 2") }

@@ -453,3 +453,83 @@ test "a trailer that has left took another canoe for the late one, and no more" 
 
     """
 }
+
+test "a walk-in finds the canoes that a trailer brought home for stock" {
+  season = """
+    landing Sawbill K1 K2 K3
+    landing Brule
+    trailer Rack 4
+    on 2027-06-01 09:00
+    keep Sawbill 2 2027-06-01 09:00 to 2027-06-30 18:00
+    book Olson 3 Sawbill 2027-06-05 08:00 to Brule 2027-06-07 16:00
+    run fetch Rack Brule 2027-06-08 07:00 to Sawbill 2027-06-08 08:30
+    on 2027-06-09 07:30
+    book Walker 2 Sawbill 2027-06-09 08:00 to Sawbill 2027-06-09 18:00
+    """
+  expect output("compare", [season]) == """
+    Both accept: 2
+    Both refuse: 0
+    Only the old book accepts: 0
+    Only the itineraries accept: 0
+    Still flagged: 0
+
+    """
+}
+
+test "stock rides the first run that can still take it, and no more rides than is kept" {
+  season = """
+    landing Sawbill K1
+    landing Brule K2 K3
+    landing Baker K4
+    trailer Rack 4
+    on 2027-06-01 09:00
+    run early Rack Brule 2027-06-02 07:00 to Sawbill 2027-06-02 08:30
+    run first Rack Brule 2027-06-08 07:00 to Sawbill 2027-06-08 08:30
+    run again Rack Brule 2027-06-10 07:00 to Sawbill 2027-06-10 08:30
+    run third Rack Baker 2027-06-12 07:00 to Sawbill 2027-06-12 07:30
+    on 2027-06-03 09:00
+    keep Sawbill 3 2027-06-03 09:00 to 2027-06-30 18:00
+    repair K3 until 2027-06-09 12:00
+    """
+  expect output("trailers", [season]) == """
+    early  Rack  Brule 2027-06-02 07:00  to Sawbill 2027-06-02 08:30  0 of 4
+    first  Rack  Brule 2027-06-08 07:00  to Sawbill 2027-06-08 08:30  1 of 4  K2
+    again  Rack  Brule 2027-06-10 07:00  to Sawbill 2027-06-10 08:30  1 of 4  K3
+    third  Rack  Baker 2027-06-12 07:00  to Sawbill 2027-06-12 07:30  0 of 4
+
+    """
+}
+
+// Olson's canoe is due in time for the run that takes it to Brule for stock.
+const brule_keeps_one = """
+  landing Sawbill K1
+  landing Brule
+  trailer Rack 4
+  on 2027-06-01 09:00
+  book Olson 1 Sawbill 2027-06-02 08:00 to Sawbill 2027-06-03 16:00
+  book Berg 1 Sawbill 2027-06-04 08:00 to Sawbill 2027-06-04 18:00
+  run drop Rack Sawbill 2027-06-04 19:00 to Brule 2027-06-04 20:00
+  keep Brule 1 2027-06-01 09:00 to 2027-06-30 18:00
+  """
+
+test "a booking takes a canoe that was to be hauled for stock, until the run has left" {
+  minute = each("19:00", "19:01")
+  dahl = "book Dahl 1 Sawbill 2027-06-05 08:00 to Sawbill 2027-06-05 18:00"
+  listed = output("bookings", [brule_keeps_one, "on 2027-06-04 {minute}", dahl])
+  expect listed.contains("Dahl") == (minute == "19:00")
+}
+
+test "a canoe is given back to a party unless it has already left for stock" {
+  minute = each("19:00", "19:01")
+  lines: List<Str> = [
+    brule_keeps_one,
+    "on 2027-06-03 18:00",
+    "return Olson Sawbill 2027-06-04 12:00",
+    "on 2027-06-04 {minute}",
+    "return Berg Sawbill 2027-06-09 18:00",
+    "return Olson Sawbill 2027-06-04 07:00",
+  ]
+  has_left = minute == "19:01"
+  expect output("bookings", lines).contains("FLAGGED") == has_left
+  expect output("trailers", lines).ends_with(if has_left { "1 of 4  K1\n" } else { "0 of 4\n" })
+}

@@ -67,6 +67,7 @@ spec fn carries_out(entry: Entry, before: Plan, after: Plan) -> Bool {
       and every time: Moment {
         if entry.now <= time < ready { is_in_repair(after.itineraries[canoe], time) }
       }
+    :keep(_) => after.timetable.jobs == jobs
   }
 }
 
@@ -264,6 +265,10 @@ fn Desk.apply(edit self, entry: Entry) -> List<Flag> {
     :repair(canoe, ready) => {
       @old_book.repair(@season.boats[canoe].name, entry.now, ready)
       changes.repair(edit @outcome.plan, entry.now, canoe, ready)
+    }
+    :keep(wish) => {
+      changes.keep(edit @outcome.plan, entry.now, wish)
+      []
     }
   }
 }

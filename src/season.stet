@@ -2,6 +2,7 @@
 // gives the format. Whether a line is a mistake doesn't depend on which bookings get accepted.
 import time
 import unicode
+import ./keeps { Keep, Stock }
 import ./route { Landing, Route, Stop }
 import ./timetable { Count, Trailer }
 
@@ -14,6 +15,7 @@ pub type Change =
   | cancel(name: Text)
   | change_return(party: Text, to: Stop)
   | repair(canoe: Size, ready: Moment)
+  | keep(Keep)
 
 pub data Entry { line: Int, now: Moment, text: Text, change: Change }
 pub data Season { landings: List<Text> = [], boats: List<Boat> = [], entries: List<Entry> = [] }
@@ -29,6 +31,7 @@ table Keyword   | word: Str | form: Str {
   cancel        | "cancel"  | "NAME"
   change_return | "return"  | "NAME LANDING DATE TIME"
   repair        | "repair"  | "CANOE until DATE TIME"
+  keep          | "keep"    | "LANDING CANOES DATE TIME to DATE TIME"
 }
 
 // What later lines need to know about a booking or a run.
@@ -44,9 +47,12 @@ type Reader {
 
 fn Reader.mistake(self, message: Str) -> Mistake { Mistake { line: @line, message } }
 
+fn Reader.number(self, word: Str) -> Int {
+  word.to_int() else fail @mistake("{word} isn't a number of canoes")
+}
+
 fn Reader.count(self, word: Str) -> Count {
-  number = word.to_int() else fail @mistake("{word} isn't a number of canoes")
-  Count.of(number) else fail @mistake("there has to be at least 1 canoe")
+  Count.of(@number(word)) else fail @mistake("there has to be at least 1 canoe")
 }
 
 fn Reader.moment(self, date_word: Str, time_word: Str) -> Moment {
@@ -130,6 +136,14 @@ fn Reader.change(edit self, keyword: Keyword, words: [Str]) -> Change? {
       ready = @moment(day, hour)
       if ready < @now() { fail @mistake("the repair would end in the past") }
       :repair(canoe, ready)
+    }
+    (:keep, [landing, number, day, hour, "to", last_day, last_hour]) => {
+      start = @stop(landing, day, hour)
+      until = @moment(last_day, last_hour)
+      canoes = Stock.of(@number(number)) else fail @mistake("a landing keeps 0 canoes or more")
+      if start.time < @now() { fail @mistake("the keep would start in the past") }
+      if until <= start.time { fail @mistake("the keep has to end after it starts") }
+      :keep(Keep { landing: start.landing, canoes, from: start.time, until })
     }
     else => none
   }

@@ -139,7 +139,7 @@ test "on any other line, a comment needs no space before it" {
 fn added(line: Str) -> Text { mistake_in("{opening}\n{line}").trim_prefix("11: ") }
 
 test added {
-  "paddle"                              => "a line starts with one of: landing, trailer, on, book, run, cancel, return, repair"
+  "paddle"                              => "a line starts with one of: landing, trailer, on, book, run, cancel, return, repair, keep"
   "landing Baker"                       => "landings and trailers come before the first `on` line"
   "on 2027-06-06 11:59"                 => "this is earlier than the `on` line before it"
   "on 2027-06-31 12:00"                 => "2027-06-31 12:00 isn't a date and time like 2027-06-05 08:30"
@@ -164,4 +164,31 @@ test added {
 test "a party can't return before it has left" {
   early = opening.replace("on 2027-06-06 12:00", "return Olson Brule 2027-06-09 12:00")
   expect mistake_in(early) == "10: Olson hasn't left yet"
+}
+
+test "a keep may start at once, and be for no canoes or for more than the fleet" {
+  canoes: Stock = each(0, 3, Int.max_value())
+  season = parse("{opening}\nkeep Brule {canoes} 2027-06-06 12:00 to 2027-06-06 12:01")
+  (from, until) = (at("2027-06-06T12:00"), at("2027-06-06T12:01"))
+  expect season.entries[4].change == :keep(Keep { landing: 1, canoes, from, until })
+}
+
+fn mistake_in_keep(words: Str) -> Text { mistake_in("{opening}\nkeep {words}").trim_prefix("11: ") }
+
+test mistake_in_keep {
+  "Baker 1 2027-06-07 09:00 to 2027-06-08 09:00"    => "there's no landing named Baker"
+  "Brule -1 2027-06-07 09:00 to 2027-06-08 09:00"   => "a landing keeps 0 canoes or more"
+  "Brule 1.5 2027-06-07 09:00 to 2027-06-08 09:00"  => "1.5 isn't a number of canoes"
+  "Brule 1 2027-06-06 11:59 to 2027-06-08 09:00"    => "the keep would start in the past"
+  "Brule 1 2027-06-07 09:00 to 2027-06-07 09:00"    => "the keep has to end after it starts"
+  "Brule 1 2027-06-07 09:00 to 2027-06-07 08:59"    => "the keep has to end after it starts"
+  "Brule 1 2027-06-07 09:00 to 2027-06-31 09:00"    =>
+    "2027-06-31 09:00 isn't a date and time like 2027-06-05 08:30"
+  "Brule 1 2027-06-07 09:00 until 2027-06-08 09:00" =>
+    "expected `keep LANDING CANOES DATE TIME to DATE TIME`"
+}
+
+test "a keep needs an `on` line above it" {
+  expect mistake_in("landing A\nkeep A 1 2027-06-07 09:00 to 2027-06-08 09:00")
+    == "2: a change needs an `on` line above it"
 }
