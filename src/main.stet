@@ -8,6 +8,7 @@ import ./comparison
 import ./listings
 import ./replay
 import ./season
+import ./stock
 
 // Follows an outfitter's canoes through a season of bookings, late returns and trailer runs.
 data Options { command: Command }
@@ -17,12 +18,14 @@ type Command =
   | itineraries(file: cli.File)  // list each canoe's trips, trailer rides and repairs
   | trailers(file: cli.File)     // list the canoes that each trailer run picks up
   | bookings(file: cli.File)     // list the accepted bookings and their canoes
+  | stock(file: cli.File)        // list when each landing has fewer canoes than it keeps
 
 Options is cli.Cli { command as "COMMAND" }
 
 fn report(command: Command) -> Text {
   file = match command {
-    :compare(named) | :itineraries(named) | :trailers(named) | :bookings(named) => named
+    :compare(named) | :itineraries(named) | :trailers(named) | :bookings(named) | :stock(named) =>
+      named
   }
 
   summer = season.parse(io.read(file.path()))
@@ -32,6 +35,7 @@ fn report(command: Command) -> Text {
     :itineraries(_) => listings.itineraries(summer, outcome.plan)
     :trailers(_) => listings.trailer_runs(summer, outcome.plan)
     :bookings(_) => listings.bookings(summer, outcome)
+    :stock(_) => stock.report(summer, outcome.plan)
   }
 }
 

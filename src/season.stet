@@ -18,7 +18,14 @@ pub type Change =
   | keep(Keep)
 
 pub data Entry { line: Int, now: Moment, text: Text, change: Change }
-pub data Season { landings: List<Text> = [], boats: List<Boat> = [], entries: List<Entry> = [] }
+
+// `clock` is the time of the last `on` line, which needn't have a change below it.
+pub data Season {
+  landings: List<Text> = [],
+  boats: List<Boat> = [],
+  entries: List<Entry> = [],
+  clock: Moment? = none,
+}
 
 pub data Mistake { line: Int, message: Text }
 
@@ -41,7 +48,6 @@ type Reader {
   season: Season = Season {},
   trailers: List<Trailer> = [],
   jobs: Map<Text, Named> = Map(),
-  clock: Moment? = none,
   line: Int = 0,
 }
 
@@ -73,7 +79,7 @@ fn Reader.stop(self, name: Str, date: Str, clock: Str) -> Stop {
 }
 
 fn Reader.now(self) -> Moment {
-  @clock else fail @mistake("a change needs an `on` line above it")
+  @season.clock else fail @mistake("a change needs an `on` line above it")
 }
 
 fn Reader.expect_new(self, name: Str, is_taken: Bool) {
@@ -161,7 +167,7 @@ fn Reader.read(edit self, words: [Str]) {
 
   keyword = Keyword.all.first_where(each => each.word == words[0])
     else fail @mistake("a line starts with one of: {Keyword.all.map(each => each.word).join(", ")}")
-  if keyword is :landing | :trailer and @clock is not none {
+  if keyword is :landing | :trailer and @season.clock is not none {
     fail @mistake("landings and trailers come before the first `on` line")
   }
 
@@ -173,11 +179,11 @@ fn Reader.read(edit self, words: [Str]) {
     }
     (:on, [day, hour]) => {
       now = @moment(day, hour)
-      if now < (@clock else now) {
+      if now < (@season.clock else now) {
         fail @mistake("this is earlier than the `on` line before it")
       }
 
-      @clock = now
+      @season.clock = now
     }
     else => {
       change =

@@ -23,7 +23,7 @@ Still flagged: 1 (Larson)
 END
 
 : > empty
-for command in compare itineraries trailers bookings; do
+for command in compare itineraries trailers bookings stock; do
   expect_exit 0 "$PROGRAM" "$command" empty
 done
 
