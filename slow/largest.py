@@ -7,7 +7,8 @@ import tempfile
 sys.dont_write_bytecode = True
 sys.path.insert(0, os.path.join(os.path.dirname(os.path.abspath(__file__)), "..", "test"))
 from audit import audit
-from summers import summer, written_up_late
+from stock import check_stock, until
+from summers import stocked, summer, written_up_late
 from whereabouts import look_back
 
 with tempfile.TemporaryDirectory() as folder:
@@ -16,3 +17,7 @@ with tempfile.TemporaryDirectory() as folder:
     audit(lines)
     audit(written_up_late(lines))
     look_back(lines, every=60)
+
+    lines = stocked(lines, 1, more=100)
+    audit(lines)
+    check_stock(until(lines, 40))

@@ -32,9 +32,11 @@ class Season:
         self.homes, self.capacities, self.routes, self.room = {}, {}, {}, {}
         self.parties, self.counted, self.canceled = [], set(), set()
         self.repairs, self.free, self.trailers = defaultdict(list), {}, {}
+        self.landings, self.keeps = [], []
         for keyword, *words in map(str.split, lines):
             name = words[0]
             if keyword == "landing":
+                self.landings.append(name)
                 self.homes.update({canoe: name for canoe in words[1:]})
             elif keyword == "trailer":
                 self.capacities[name] = int(words[1])
@@ -53,6 +55,8 @@ class Season:
                 self.canceled.add(name)
             elif keyword == "return":
                 self.routes[name][2:] = [words[1], f"{words[2]} {words[3]}"]
+            elif keyword == "keep":
+                self.keeps.append((name, int(words[1]), " ".join(words[2:4]), " ".join(words[5:])))
             elif keyword == "repair":
                 repairs = self.repairs[name]
                 start = repairs.pop()[0] if repairs and now < repairs[-1][1] else now
@@ -176,6 +180,7 @@ def audit(lines):
         if finding.kind == "flag":
             # A flag is news. A new booking or run can only make it better news.
             change = finding.number - missing[finding.party]
+            assert not lines[finding.line - 1].startswith("keep"), finding
             assert change < 0 if lines[finding.line - 1].startswith(("book", "run")) else change, finding
             missing[finding.party] = finding.number
 

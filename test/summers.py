@@ -65,3 +65,18 @@ def summer(seed, landings, canoes, trailers, bookings):
 def written_up_late(lines):
     """The same summer, with no return entered until its end."""
     return sorted(lines, key=lambda line: line.startswith("return "))
+
+
+def stocked(lines, seed, more=0):
+    """The same summer, with a keep at every landing from its first day, and `more` as it goes on."""
+    rng = random.Random(seed)
+    fleet = {words[1]: len(words) - 2 for words in map(str.split, lines) if words[0] == "landing"}
+    clocks = [index for index, line in enumerate(lines) if line.startswith("on ")]
+    whole_summer = f"{when(OPENING)} to {when(OPENING + timedelta(days=DAYS))}"
+    keeps = {clocks[0]: [f"keep {place} {rng.randint(1, canoes)} {whole_summer}" for place, canoes in fleet.items()]}
+    for index in rng.choices(clocks, k=more):
+        place = rng.choice(list(fleet))
+        start = max(OPENING, datetime.fromisoformat(lines[index][3:])) + timedelta(hours=rng.randint(0, 1000))
+        span = f"{when(start)} to {when(start + timedelta(hours=rng.randint(1, 500)))}"
+        keeps.setdefault(index, []).append(f"keep {place} {rng.randint(0, 2 * fleet[place])} {span}")
+    return [each for index, line in enumerate(lines) for each in [line, *keeps.get(index, [])]]
