@@ -19,6 +19,11 @@ const haul_cost: i32 = 1
 type Move = canoe_is_free | arrives(Size) | departs(Size) | keep_starts(Stock) | keep_ends
 data Event { stop: Stop, move: Move }
 
+// Within a minute, arrivals come before departures, and one keep ends before the next starts.
+fn Event.order(self) -> Int {
+  2 * @stop.time.micros() + Int(@move is :departs(_) | :keep_starts(_))
+}
+
 // In a spell, every arrival comes before every departure, so any of its canoes can take any job.
 // The landing keeps `kept` canoes from the time of the spell's latest event.
 data Spell {
@@ -61,7 +66,7 @@ fn coming_events(plan: Plan, now: Moment) -> List<Event> {
     events.push(Event { stop: Stop { ..start, time: keep.until }, move: :keep_ends })
   }
 
-  events.sort_by(event => (event.stop.time, event.move is :departs(_) | :keep_starts(_)))
+  events.sort_by_int(event => event.order())
   events
 }
 
