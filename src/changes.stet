@@ -2,7 +2,7 @@
 // corrects it, and the rest is planned again. So `now` mustn't go back from one change to the next.
 import ./hindsight
 import ./itinerary { Itinerary, Repair, is_in_repair }
-import ./keeps { Keep }
+import ./keeps { Keep, overrules }
 import ./loading
 import ./losses
 import ./plan {
@@ -53,6 +53,7 @@ pub spec fn has_changed(job: Int, before: Plan, after: Plan) -> Bool {
 // No other booking gets out of being flagged by being dropped, canceled or made smaller.
 spec fn only_changes(changed: Int, before: Plan, after: Plan) -> Bool {
   after.timetable.jobs.size == before.timetable.jobs.size
+    and after.timetable.keeps == before.timetable.keeps
     and every index, job in before.timetable.jobs {
       index == changed or after.timetable.jobs[index] == job
     }
@@ -61,6 +62,7 @@ spec fn only_changes(changed: Int, before: Plan, after: Plan) -> Bool {
 // The job is added at the end, and the others stay as they were.
 pub spec fn adds(job: Job, before: Plan, after: Plan) -> Bool {
   after.timetable.jobs == before.timetable.jobs + [job]
+    and after.timetable.keeps == before.timetable.keeps
 }
 
 // The job is canceled and has no canoes, and the others stay as they were.
@@ -198,6 +200,9 @@ fn replanned(plan: Plan, now: Moment, take timetable: Timetable, canoes: [Canoe]
   proved require agrees_until(now, plan, timetable, canoes)
   claim result.timetable == old timetable, is_for(result, canoes)
   claim keeps_past(now, plan, result)
+  claim every index, job in plan.timetable.jobs {
+    if job.has_left(now) { result.loads[index] == plan.loads[index] }
+  }
 
   var next = past_of(plan, now, timetable, canoes)
   loading.load_coming_jobs(edit next, now, plan.loads)
@@ -259,8 +264,23 @@ pub fn add_run(
   adopt(edit plan, replanned(plan, now, timetable, canoes_of(plan)))
 }
 
+// Whether the line is on record, and each party, and each run that has left, has as many canoes as
+// it had.
+pub spec fn only_restocks(wish: Keep, now: Moment, before: Plan, after: Plan) -> Bool {
+  overrules(wish, before.timetable.keeps, after.timetable.keeps)
+    and after.timetable.jobs == before.timetable.jobs
+    and every index, job in before.timetable.jobs {
+      if job.purpose is :trip(_) or job.route.from.time < now {
+        canoes_for(after, index) == canoes_for(before, index)
+      }
+    }
+}
+
 // Asks for canoes to be kept at a landing. That only changes what the coming runs carry.
 pub fn keep(edit plan: Plan, now: Moment, wish: Keep) {
+  claim only_restocks(wish, now, old plan, plan)
+  claim has_same_canoes(plan, old plan), keeps_past(now, old plan, plan)
+
   var timetable = plan.timetable
   timetable.add_keep(wish)
   next = replanned(plan, now, timetable, canoes_of(plan))

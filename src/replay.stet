@@ -1,7 +1,9 @@
 // Feeds a season's changes both to the old book and to the itineraries, and notes where they part.
 // Each goes on from its own answers, as it would if it ran the outfit alone.
 import ./book { Book, Booking }
-import ./changes { Flag, adds, cancels, flags_each_change, has_changed, keeps_past, moves_end }
+import ./changes {
+  Flag, adds, cancels, flags_each_change, has_changed, keeps_past, moves_end, only_restocks,
+}
 import ./hindsight { no_run_gains }
 import ./itinerary { Leg, Place, Repair, is_in_repair }
 import ./losses { only_forced_losses }
@@ -34,6 +36,7 @@ pub data Outcome {
 
 spec fn is_opening(plan: Plan, season: Season) -> Bool {
   plan.timetable.jobs.is_empty()
+    and plan.timetable.keeps.standing.is_empty()
     and plan.itineraries.size == season.boats.size
     and every index, boat in season.boats {
       plan.itineraries[index].home == boat.home and plan.itineraries[index].repairs.is_empty()
@@ -67,7 +70,7 @@ spec fn carries_out(entry: Entry, before: Plan, after: Plan) -> Bool {
       and every time: Moment {
         if entry.now <= time < ready { is_in_repair(after.itineraries[canoe], time) }
       }
-    :keep(_) => after.timetable.jobs == jobs
+    :keep(wish) => only_restocks(wish, entry.now, before, after)
   }
 }
 
