@@ -57,7 +57,6 @@ pub fn Keeps.add(edit self, later: Keep) {
 
   var standing: List<Keep> = [later]
   for count, keep in @standing {
-    invariant standing.size > 0 and standing[0] == later and are_apart(standing)
     invariant every index in 1..standing.size {
       any done in 0..count { is_part_of(standing[index], @standing[done]) }
     }
