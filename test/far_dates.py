@@ -7,7 +7,7 @@ import sys
 
 sys.dont_write_bytecode = True
 from audit import audit
-from summers import summer
+from summers import stocked, summer
 
 
 def compare(lines):
@@ -35,7 +35,8 @@ def stretched(lines, keyword, rng):
 
 
 # Whichever kind of line has the far dates, the answers are quick, and match the audit's recount.
-for seed, keyword in enumerate(["book", "return", "repair"]):
-    lines = stretched(summer(seed, landings=3, canoes=60, trailers=1, bookings=500), keyword, random.Random(seed))
+for seed, keyword in enumerate(["book", "return", "repair", "keep"]):
+    lines = summer(seed, landings=3, canoes=60, trailers=1, bookings=500)
+    lines = stretched(stocked(lines, seed, more=30) if keyword == "keep" else lines, keyword, random.Random(seed))
     compare(lines)
     audit(lines)
