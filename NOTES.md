@@ -31,7 +31,7 @@ None.
   - There are as few canoe rides as possible. So with no `keep`, a trailer hauls only what accepted bookings need.
 - A landing's lack in a minute is what it keeps less what's lying there, or 0 if it has enough. A canoe is lying there from the minute that it lands, but not in the minute that it leaves, or while it's waiting for repair. It counts even if it's booked for later.
 - Where two `keep` lines cover the same landing and minute, the one entered later stands. Where none does, the landing keeps 0.
-- A `keep` is a mistake in the file if it starts before its `on` line's time, or doesn't end after it starts. Its number may be 0, or more than the fleet.
+- A `keep` is a mistake in the file if it starts before its `on` line's time, or doesn't end after it starts. Its number may be 0, or more than the fleet, up to the 2^63 - 1 that any number in the file can be.
 - Once a run has left with stock, those canoes have gone, even if a party wants them. After a `return`, it's served again like any other run, so its canoes aren't given back to a party that left before it. Giving canoes back comes before all stock that's on a rack or has yet to be hauled.
 - A trailer's runs can't overlap, and it needs some time to get to another landing. A run that breaks this is a mistake in the file.
 - When there aren't enough canoes for the parties that haven't left, the one that booked last goes without.

@@ -9,6 +9,7 @@ Build it with `stet build`, which needs Python 3.11 or later and a C compiler. K
     tmp/main itineraries samples/summer.txt   # each canoe's trips, trailer rides and repairs
     tmp/main trailers samples/summer.txt      # the canoes that each run picks up
     tmp/main bookings samples/summer.txt      # the accepted bookings and their canoes
+    tmp/main stock samples/summer.txt         # when each landing has fewer canoes than it keeps
 
 This is part of what `tmp/main compare samples/week.txt` prints:
 
@@ -23,7 +24,13 @@ This is part of what `tmp/main compare samples/week.txt` prints:
       On 2027-06-09 08:00:
         K1 K2: at Brule, brought by Olson on 2027-06-08 12:00
 
-It exits with 1 for a mistake in the file, 2 for a wrong command or a file it can't read, and 3 if its output was lost. It saves nothing: each command replays the whole file. That takes about a second for 60 canoes and 600 bookings, and under 20 seconds for 300 canoes and 3,000.
+`stock` starts at the last `on` line's time, and shows where another run would help:
+
+    Sawbill 2027-06-07 16:00 to 2027-06-08 07:00: 0 of 3 (extra: 2 at Brule, 1 at Baker)
+
+That is, 0 canoes are lying at Sawbill, it keeps 3, and Brule and Baker have that many more than they keep. With nothing to list, it prints `No landing runs low.`
+
+The command exits with 1 for a mistake in the file, 2 for a wrong command or a file it can't read, and 3 if its output was lost. It saves nothing: each command replays the whole file. That takes about a second for 60 canoes and 600 bookings, and under 20 seconds for 300 canoes and 3,000. With a `keep` at every landing, it takes about twice as long as without.
 
 ## The season file
 Landings and trailers come first, and then the changes in the order that they came in. A name is one word, a time is like `2027-06-05 08:30`, and `#` starts a comment. A name can't contain `#`, so on a `landing` line it's a mistake if the first `#` has no space before it. Lines end with LF or CR LF, and any other line break between words is a mistake.
@@ -38,6 +45,9 @@ Landings and trailers come first, and then the changes in the order that they ca
 | `cancel NAME` | A booking or a run that hasn't left is called off |
 | `return NAME LANDING DATE TIME` | A party that has left comes back late, early or at another landing. If it's entered afterward, the parties and trailers that have left since are served again, in turn, from the canoes that were at their landings. Then parties that left short get the canoes that turn out to have come in time |
 | `repair CANOE until DATE TIME` | A canoe is out of service from now |
+| `keep LANDING CANOES DATE TIME to DATE TIME` | That many canoes should be lying there, from the first time up to the second. The runs haul them as far as bookings allow. Where two lines overlap, the later one stands |
+
+A booking may take any canoe that's being kept, or that was to be hauled for stock. But once a run has left, its canoes have gone, so a party that books after that can be refused for want of them.
 
 **Enter a `return` as soon as a party is overdue,** and enter another when you know more. The file doesn't record which canoes really went out, or that a run was late or never went. So after a late entry, the books are a best guess.
 
@@ -50,6 +60,8 @@ Of every plan:
 Of each change:
 - An accepted booking is added as it was asked for, and as many canoes as it asks for have that trip in their itineraries. A refusal changes nothing in the plan.
 - A run is added as it was given. A canceled booking or run is marked so, and has no canoes. A `return` changes when and where its trip ends, and nothing else about it. A repair is put on record until the canoe is ready. That it's back in service then is only tested.
+- A `keep` sets what its landing keeps in its minutes, and in no others. No other kind of change alters what's kept.
+- After a `keep`, each party and each run that has left has just the canoes that it had. Every other party has as many as it had, which is checked on every call, and the command panics if it wouldn't.
 - No other booking or run is dropped, canceled, moved or given another size.
 - A party or a run that has left keeps the very canoes that it left with. The exception is a `return`, which can trade or take the canoes of those that left once its party had been due back, so never of that party itself.
 - After a `return`, a party or trailer that has left has fewer canoes than it had only if it took every one that was at its landing and fit to go, once those ahead of it had theirs. For canoes that are given back, this holds because each is checked before it's given, and passed over if it fails.
@@ -58,7 +70,7 @@ Of each change:
 - After a `return`, giving canoes back to parties that have left costs no party one. Each has at least as many as it had before, or as the planner would have left it if none were given back, whichever is fewer. This holds because each canoe is checked before it's given, and passed over if it fails.
 
 Of a whole season, once its file has been read:
-- The plan starts with every canoe at home. Each line's change is made in turn, to the booking, run or canoe that it names. What had left by the time of that line keeps its canoes, or after a `return` trades or loses them, only as above.
+- The plan starts with every canoe at home, and nothing kept. Each line's change is made in turn, to the booking, run or canoe that it names. What had left by the time of that line keeps its canoes, or after a `return` trades or loses them, only as above.
 - Each booking whose number of canoes a line changes has a flag for that line, with the number missing.
 - A booking is reported as a disagreement just when one side accepts it and the other doesn't, and for the right side. Every other booking is counted as agreed on.
 - The text that `compare` builds has the headline of each of those flags and disagreements.
@@ -70,8 +82,10 @@ That a new booking costs no other party a canoe is checked on every call, and th
 
 ## What's only tested
 - That a booking that hasn't left is refused or flagged only when it has to be, that trailers haul as little as they can, and that mending the flag of a party that hasn't left costs nobody a canoe. Also that after a `return`, each party and trailer that has left gets just the canoes that NOTES.md gives it, and that no other kind of line adds a canoe to what has left. Random small seasons are compared with a search of every possible plan (`src/search.tests`).
+- That no party is refused or left short for stock that has yet to be hauled, and that the landings then lack as little as they can, with the fewest rides. The same search checks that. On made-up summers, `test/stock.py` checks that no rerouting would do better, and that until a run has left, parties get the same answers without the `keep` lines.
+- What `stock` prints. `test/stock.py` recounts every half hour from the itineraries, and limits the time.
 - That what `compare` reports for a line stays the same, whatever valid lines follow it. Random seasons are reported again after each line (`src/comparison.tests`).
 - Reading the file, the Python book and what it's told, and printing the reports. `test/audit.py` checks the built program's headlines, counts, totals and listings against its own recount of made-up summers, including one whose returns are all entered at its end. It also checks that no flag is printed without a change. `test/far_dates.py` does the same with dates thousands of years off, and limits the time.
 - Where a report says that the needed canoes would be, and how many can be promised to a refused party. `test/whereabouts.py` cuts a summer off after each reported line, and works both out from the itineraries as they stood then.
 
-`slow/largest.py` runs that audit on 3,000 bookings, and checks the whereabouts in a sample of its findings.
+`slow/largest.py` runs that audit on 3,000 bookings, with and without `keep` lines. It checks the stock too, and the whereabouts in a sample of the findings.
