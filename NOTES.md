@@ -1,7 +1,7 @@
 # Notes
 
 ## Open questions
-None.
+- What should a `hitch` do if the run has already left with more canoes than the new trailer holds? For now it's a mistake in the file, since the run isn't loaded afresh and rule 3 has to hold. To record such a run, put the `hitch` higher up, under an `on` line that's no later than the minute that it left. The other choice is to take canoes off the run afterward, which needs a rule for which ones stayed behind.
 
 ## Rules that must always hold
 1. A canoe is promised only if it can be at the landing in time.
@@ -17,6 +17,8 @@ None.
 11. A trailer that has left never ends up with more canoes than it had.
 12. No party is refused or left short for the sake of stock that a trailer has yet to haul.
 13. A `keep` line never changes how many canoes any party has, or anything that has left.
+14. A `hitch` changes no run's landings or times, and no other run's trailer.
+15. Hitching a trailer that holds at least as many as the last one costs no party a canoe.
 
 ## Other rules
 - Times are the outfitter's wall clock, with no time zones or clock changes.
@@ -33,7 +35,10 @@ None.
 - Where two `keep` lines cover the same landing and minute, the one entered later stands. Where none does, the landing keeps 0.
 - A `keep` is a mistake in the file if it starts before its `on` line's time, or doesn't end after it starts. Its number may be 0, or more than the fleet, up to the 2^63 - 1 that any number in the file can be.
 - Once a run has left with stock, those canoes have gone, even if a party wants them. After a `return`, it's served again like any other run, so its canoes aren't given back to a party that left before it. Giving canoes back comes before all stock that's on a rack or has yet to be hauled.
-- A trailer's runs can't overlap, and it needs some time to get to another landing. A run that breaks this is a mistake in the file.
+- A trailer's runs can't overlap, and it needs some time to get to another landing. A `run` or a `hitch` that breaks this is a mistake in the file. Runs that are over count too.
+- After a `hitch`, the run is the new trailer's, and the old one is free at those times. The run keeps its name and its place in the order of entry. It may be hitched any number of times, even to the trailer that it has.
+- A `hitch` is a mistake in the file if it names a booking, a canceled run, or a run or a trailer that's unknown.
+- A run that's hitched by the minute that it leaves is loaded for its new trailer. One that has left keeps just the canoes that it has, so a larger trailer gains it none, and one that's too small for them is a mistake in the file.
 - When there aren't enough canoes for the parties that haven't left, the one that booked last goes without.
 - A party that's short of canoes is projected to leave with those that it has, and later bookings may count on their arriving. If it stays home, cancel it, which flags those bookings.
 - A flagged booking stays in the book. It gets canoes back when that costs no other party one, and each change in its shortfall is reported. Once it has left, only a `return` can give it any, so it gains nothing from a `cancel`.
@@ -49,9 +54,9 @@ None.
   - It costs no other party a canoe that it had and would otherwise keep. A flagged party that hasn't left yet gets what's left over.
 - Such parties are served in the order that they left, and on a tie, in the order that they booked. A canoe can go on from one to the next. The cost is judged for one canoe at a time, and counts on those later parties if they'd bring it to where it's needed. Each party gets the canoes that had waited longest, among those that cost nobody one. If such a canoe then reaches a party or trailer that has lost one to this line, that takes it, and the cost is judged with it gone.
 - A damaged canoe finishes the leg that it's on, and is mended where it lands. Another `repair` before it's ready changes that time. The old book takes it off the count at its home.
-- The old book believes that a one-way trip's canoes are back where they started the morning after. It has no page for trailers, so runs go only to the itineraries, and so do `keep` lines.
+- The old book believes that a one-way trip's canoes are back where they started the morning after. It has no page for trailers, so runs go only to the itineraries, and so do `keep` and `hitch` lines.
 - Each side goes on from its own answers, so one disagreement can cause later ones. A change to a booking goes only to a side that accepted it.
-- For a booking that only the old book accepts, the report shows the canoes whose home is its put-in, and any others that would be lying there. For one that only the itineraries accept, it shows the canoes that it gets. For a flag, it shows those that the party was going to get and now won't. Each is as the plan stood after that line.
+- For a booking that only the old book accepts, the report shows the canoes whose home is its put-in, and any others that would be lying there. For one that only the itineraries accept, it shows the canoes that it gets. For a flag, it shows those that the party was going to get and now won't. Each is as the plan stood after that line, so a canoe on a run is shown on the trailer that the run had then.
 - `stock` starts at the last `on` line's time, even if no change follows it. A line's stretch ends just when anything that it says changes. Landings come in the file's order, both down the page and in the brackets, and a landing's lines in order of time.
 - A booking's or a run's name can't be used again, even after it's refused or canceled.
 - Any kind of space parts two words, a no-break space included. A word that can't be seen, such as a zero-width space, is a mistake in the file.
