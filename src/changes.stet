@@ -96,7 +96,7 @@ spec fn agrees_until(time: Moment, plan: Plan, timetable: Timetable, canoes: [Ca
     and canoes.size == plan.itineraries.size
     and every index, job in plan.timetable.jobs {
       if job.route.from.time < time {
-        timetable.jobs[index].room() == job.room()
+        timetable.jobs[index].room() >= plan.loads[index]
           and timetable.jobs[index].route.from == job.route.from
           and (timetable.jobs[index].route.to == job.route.to or time <= job.route.to.time)
       }
@@ -209,6 +209,15 @@ fn replanned(plan: Plan, now: Moment, take timetable: Timetable, canoes: [Canoe]
   next
 }
 
+// Whether each party in the earlier plan has at least as many canoes in the later one.
+fn no_party_loses(before: Plan, after: Plan) -> Bool {
+  for job, load in before.loads {
+    if before.timetable.jobs[job].purpose is :trip(_) and after.loads[job] < load { return false }
+  }
+
+  true
+}
+
 pub fn book(edit plan: Plan, now: Moment, party: Str, canoes: Count, route: Route) -> Answer {
   require now <= route.from.time
   spec booking = (old plan).timetable.jobs.size
@@ -233,13 +242,7 @@ pub fn book(edit plan: Plan, now: Moment, party: Str, canoes: Count, route: Rout
   next = replanned(plan, now, timetable, canoes_of(plan))
   possible = next.loads[plan.loads.size]
   if possible < canoes { return :refused(possible) }
-
-  for job, load in plan.loads {
-    if plan.timetable.jobs[job].purpose is :trip(_) and next.loads[job] < load {
-      panic("the loading serves earlier bookings first")
-    }
-  }
-
+  if not no_party_loses(plan, next) { panic("the loading serves earlier bookings first") }
   :accepted(adopt(edit plan, next))
 }
 
@@ -262,6 +265,27 @@ pub fn add_run(
   var timetable = plan.timetable
   timetable.add_run(name, trailer, route)
   adopt(edit plan, replanned(plan, now, timetable, canoes_of(plan)))
+}
+
+// A run has left with this many canoes, which is more than a trailer holds.
+pub data TrailerTooSmall { load: Size }
+
+// Sends a run with another trailer. One that has left keeps its canoes, so they have to fit.
+pub fn hitch(edit plan: Plan, now: Moment, run: Size, trailer: Trailer) -> List<Flag> {
+  require run < plan.loads.size and plan.timetable.jobs[run].purpose is :run(_)
+
+  var timetable = plan.timetable
+  timetable.hitch(run, trailer)
+  if timetable.jobs[run].has_left(now) and plan.loads[run] > trailer.capacity {
+    fail TrailerTooSmall { load: plan.loads[run] }
+  }
+
+  next = replanned(plan, now, timetable, canoes_of(plan))
+  if trailer.capacity >= plan.timetable.jobs[run].room() and not no_party_loses(plan, next) {
+    panic("the earlier loads still fit")
+  }
+
+  adopt(edit plan, next)
 }
 
 // Whether the line is on record, and each party, and each run that has left, has as many canoes as

@@ -297,3 +297,41 @@ test "but it can go round that party by another way" {
   _ = olson_returns(edit plan, 12, stop(sawbill, 2))
   expect plan.loads == [2, 1, 0, 1, 0, 0, 1, 1, 0]
 }
+
+fn holding(capacity: Count) -> Trailer { Trailer { name: "Spare", capacity } }
+
+// Of three canoes, the rack takes one to Brule for Berg and one for Dahl, at hour 1.
+fn with_full_rack() -> Plan {
+  var plan = at_sawbill(3)
+  _ = add_run(edit plan, hour(0), "out", rack(), route(sawbill, 1, brule, 2))
+  promise(edit plan, "Berg", 1, route(brule, 6, brule, 9))
+  promise(edit plan, "Dahl", 1, route(brule, 5, brule, 9))
+  plan
+}
+
+test "a smaller trailer flags the party that booked last, and a larger one clears it" {
+  var plan = with_full_rack()
+  now = hour(each(0, 1))
+  expect hitch(edit plan, now, 0, holding(1)) == [Flag { job: 2, missing: 1 }]
+  expect hitch(edit plan, now, 0, holding(Int.max_value())) == [Flag { job: 2, missing: 0 }]
+  expect plan.loads == [2, 1, 1]
+}
+
+test "a run that has left keeps its canoes, and can't have a trailer that's too small for them" {
+  var plan = with_full_rack()
+  before = copy plan
+  now = hour(each(2, 20))
+  expect hitch(edit plan, now, 0, holding(1)) fails TrailerTooSmall { load: 2 }
+  expect plan == before
+  expect hitch(edit plan, now, 0, holding(3)) == [] and hitch(edit plan, now, 0, holding(2)) == []
+  expect plan.itineraries == before.itineraries
+}
+
+test "a run that left full gains nothing from a larger trailer, even after a return" {
+  var plan = with_full_rack()
+  promise(edit plan, "Olson", 1, route(sawbill, 0, sawbill, 1))
+  _ = hitch(edit plan, hour(0), 0, holding(1))
+  expect hitch(edit plan, hour(2), 0, rack()) == []
+  expect change_return(edit plan, hour(2), 3, stop(sawbill, 1)) == []
+  expect plan.loads == [1, 1, 0, 1]
+}

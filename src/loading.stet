@@ -109,7 +109,8 @@ fn Network.new(plan: Plan, now: Moment, earlier_loads: [Size]) -> Network {
       :keep_ends => spell.kept = 0
       :departs(index) => {
         job = plan.timetable.jobs[index]
-        load = min(earlier_loads.get(index) else 0, spell.canoes)
+        still_fit = min(earlier_loads.get(index) else 0, job.room())  // A trailer can be swapped.
+        load = min(still_fit, spell.canoes)
         cost = if job.purpose is :trip(_) { trip_cost } else { haul_cost }
         spell.canoes -= load
         spell.has_departure = true

@@ -1,7 +1,7 @@
 // Runs random changes at a tiny outfitter, and compares each plan with a search of every way that
 // the canoes could go. The search uses none of the planner's code.
 import random
-import ./changes { Flag }
+import ./changes { Flag, TrailerTooSmall }
 import ./helpers { hour, keeping, route, stop }
 import ./plan { Canoe, Plan }
 import ./route as routes { Route, Stop }
@@ -152,6 +152,23 @@ fn add_run(edit world: World, edit plan: Plan, edit rng: random.Rng) -> List<Fla
   world.jobs.push(job)
   trailer = Trailer { name: "{world.jobs.size}", capacity: job.room }
   changes.add_run(edit plan, hour(world.now), "run", trailer, job.route)
+}
+
+// Gives some run a trailer of another size, or the same. One that has left has to fit on it.
+fn hitch(edit world: World, edit plan: Plan, edit rng: random.Rng) -> List<Flag> {
+  runs = List
+    .filled_by(world.jobs.size, job => job)
+    .filter(job => not world.jobs[job].is_trip and world.jobs[job].room > 0)
+  run = rng.choice(runs) else return []
+  trailer = Trailer { name: "spare {run}", capacity: 1 + rng.below(3) }
+  load = load_on(past_of(world, plan), run)
+  if load > trailer.capacity {
+    expect changes.hitch(edit plan, hour(world.now), run, trailer) fails TrailerTooSmall { load }
+    return []
+  }
+
+  world.jobs[run].room = trailer.capacity
+  changes.hitch(edit plan, hour(world.now), run, trailer)
 }
 
 // Cancels a job that hasn't left, or changes the return of a trip that has.
@@ -353,7 +370,7 @@ fn expect_fair_trades(world: World, had: [Int], past: Past) {
   expect jobs_gone(world).all(job => world.jobs[job].is_trip or load_on(past, job) <= had[job])
 }
 
-type Step = book | add_run | upset | repair | keep | come_back(trip: Size, to: Stop)
+type Step = book | add_run | hitch | upset | repair | keep | come_back(trip: Size, to: Stop)
 
 fn take_step(edit world: World, edit plan: Plan, edit rng: random.Rng, step: Step) {
   before = copy plan
@@ -361,6 +378,7 @@ fn take_step(edit world: World, edit plan: Plan, edit rng: random.Rng, step: Ste
   flags = match step {
     :book => book(edit world, edit plan, edit rng)
     :add_run => add_run(edit world, edit plan, edit rng)
+    :hitch => hitch(edit world, edit plan, edit rng)
     :upset => upset(edit world, edit plan, edit rng)
     :repair => repair(edit world, edit plan, edit rng)
     :keep => keep(edit world, edit plan, edit rng)
@@ -427,6 +445,24 @@ fn run_stocked_season(edit rng: random.Rng) {
 test "the landings lack as little as a full search can find, once parties are served" (seed: u64) {
   var rng = random.new(seed)
   for _ in 0..3 { run_stocked_season(edit rng) }
+}
+
+// Every canoe starts at one landing, so that the parties at the other depend on the trailers.
+fn run_season_of_flats(edit rng: random.Rng, keeps: Size) {
+  var (world, plan) = opening(List.filled(2 + rng.below(3), Size(0)))
+  world.landings = 2
+  for _ in 0..3 { take_step(edit world, edit plan, edit rng, :add_run) }
+  for _ in 0..keeps { take_step(edit world, edit plan, edit rng, :keep) }
+  for _ in 0..40 {
+    if rng.below(4) == 0 { world.now += 1 }
+    step: Step = if rng.below(5) < 2 { :hitch } else { random_step(world, edit rng) }
+    take_step(edit world, edit plan, edit rng, step)
+  }
+}
+
+test "after a hitch, the plan is the best there is, and what has left is as it was" (seed: u64) {
+  var rng = random.new(seed)
+  for keeps in 0..3 { run_season_of_flats(edit rng, keeps) }
 }
 
 // Olson has most of the canoes. Others book them, hear that they're late and leave without them,

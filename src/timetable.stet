@@ -69,6 +69,18 @@ pub fn Timetable.add_run(edit self, name: Str, trailer: Trailer, route: Route) {
   @jobs.push(run)
 }
 
+// Gives a run to this trailer, which may be the one that it has.
+pub fn Timetable.hitch(edit self, run: Size, trailer: Trailer) {
+  require run < @jobs.size and @jobs[run].purpose is :run(_)
+
+  hitched = Job { ..@jobs[run], purpose: :run(trailer) }
+  for index, other in @jobs {
+    if index != run and clash(other, hitched) { fail TrailerBusy { other_run: other.name } }
+  }
+
+  @jobs[run] = hitched
+}
+
 pub fn Timetable.add_keep(edit self, keep: Keep) { @keeps.add(keep) }
 
 pub fn Timetable.cancel(edit self, job: Size) { @jobs[job].is_canceled = true }

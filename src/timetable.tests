@@ -33,3 +33,26 @@ test "another trailer, or a canceled run, isn't in the way" {
   expect timetable.add_run("again", rack(), same_time) succeeds
   expect timetable.jobs.map(job => job.room()) == [0, 4, 4]
 }
+
+fn flatbed() -> Trailer { Trailer { name: "Flatbed", capacity: 6 } }
+
+test "a hitch frees the old trailer and takes up the new one" {
+  var timetable = with_morning_run()
+  same_time = route(sawbill, 8, brule, 10)
+  timetable.hitch(0, flatbed())
+  expect timetable.jobs == [Job { name: "morning", purpose: :run(flatbed()), route: same_time }]
+  expect timetable.add_run("other", flatbed(), same_time) fails TrailerBusy { other_run: "morning" }
+  expect timetable.add_run("other", rack(), same_time) succeeds
+}
+
+test "a hitch is refused for the trailer's other runs, but not for itself or a canceled one" {
+  var timetable = with_morning_run()
+  timetable.add_run("other", flatbed(), route(baker, each(9, 10), sawbill, 11))
+  before = copy timetable
+  expect timetable.hitch(0, flatbed()) fails TrailerBusy { other_run: "other" }
+  expect timetable.hitch(1, rack()) fails TrailerBusy { other_run: "morning" }
+  expect timetable.hitch(0, rack()) succeeds
+  expect timetable == before
+  timetable.cancel(1)
+  expect timetable.hitch(0, flatbed()) succeeds
+}
