@@ -10,9 +10,9 @@ fn whereabouts(season: Season, jobs: [Job], seen: Sighting, wanted_at: Stop) -> 
   var parts = List<Text>()
   match seen.place {
     :under_way(leg) => {
-      carrier = match jobs[leg.job].purpose {
-        :trip(_) => "out with {jobs[leg.job].name}"
-        :run(trailer) => "on {trailer.name} for run {jobs[leg.job].name}"
+      carrier = match seen.trailer {
+        none => "out with {jobs[leg.job].name}"
+        some(trailer) => "on {trailer.name} for run {jobs[leg.job].name}"
       }
 
       parts.push("{carrier}, due at {wording.stop(season, leg.route.to)}")
@@ -58,7 +58,7 @@ fn headline(season: Season, event: Event) -> Text {
 }
 
 // Canoes with the same story share a line. `jobs` is from the end of the season, so it's only good
-// for what no later line changes: their names and purposes.
+// for what no later line changes: their names, and which of them are runs.
 fn describe(season: Season, jobs: [Job], finding: Finding) -> Text {
   claim result.contains(headline(season, finding.event))
 

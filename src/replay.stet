@@ -10,10 +10,18 @@ import ./losses { only_forced_losses }
 import ./plan { Canoe, Plan, canoes_for, missing }
 import ./route { Stop }
 import ./season { Entry, Mistake, Request, Season }
-import ./timetable { Job, Timetable }
+import ./timetable { Job, Timetable, Trailer }
 
 // Where a canoe would be when a party wants it, by the plan as it stood at the time of a change.
-pub data Sighting { canoe: Size, place: Place, came_by: Leg?, repair: Repair?, next: Leg? }
+// `trailer` is the one that it would be riding on, if any.
+pub data Sighting {
+  canoe: Size,
+  place: Place,
+  trailer: Trailer?,
+  came_by: Leg?,
+  repair: Repair?,
+  next: Leg?,
+}
 
 // `counted` is what the old book had free, and `possible` how many could really be there.
 // `booking` is as it stood when it was flagged, since a later line may change it.
@@ -136,11 +144,19 @@ spec fn answered(outcome: Outcome) -> Int {
 // replaced: it records whatever the itineraries accept.
 type Desk { season: read Season, old_book: Book, kept_book: Book, outcome: Outcome }
 
+fn trailer_at(plan: Plan, place: Place) -> Trailer? {
+  :under_way(leg) = place else return none
+  :run(trailer) = plan.timetable.jobs[leg.job].purpose else return none
+  trailer
+}
+
 fn sighting(plan: Plan, canoe: Size, time: Moment) -> Sighting {
   itinerary = plan.itineraries[canoe]
+  place = itinerary.place(time)
   Sighting {
     canoe,
-    place: itinerary.place(time),
+    place,
+    trailer: trailer_at(plan, place),
     came_by: itinerary.last_leg_ended_by(time),
     repair: itinerary.repair_at(time),
     next: itinerary.first_leg_from(time),
@@ -160,6 +176,7 @@ fn waiting_for(plan: Plan, start: Stop) -> List<Sighting> {
   plan.canoes_on(plan.loads.size - 1).map(canoe => Sighting {
     ..sighting(plan, canoe, start.time),
     place: :at(start.landing),
+    trailer: none,
     next: none,
   })
 }
