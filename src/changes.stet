@@ -81,6 +81,13 @@ pub spec fn moves_end(trip: Int, to: Stop, before: Plan, after: Plan) -> Bool {
     and after.timetable.jobs[trip] == Job { ..booked, route: Route { from: booked.route.from, to } }
 }
 
+// The run has this trailer, and the rest of it and the other jobs stay as they were.
+pub spec fn hitches(run: Int, trailer: Trailer, before: Plan, after: Plan) -> Bool {
+  only_changes(run, before, after)
+    and before.timetable.jobs.get(run) is some(planned)
+    and after.timetable.jobs[run] == Job { ..planned, purpose: :run(trailer) }
+}
+
 // Whether each canoe still goes on every job that left with it before this time.
 pub spec fn keeps_past(time: Moment, before: Plan, after: Plan) -> Bool {
   after.itineraries.size == before.itineraries.size and every index, canoe in before.itineraries {

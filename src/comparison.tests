@@ -9,8 +9,9 @@ const changes = 25
 data Diary {
   lines: List<Text>,
   has_keeps: Bool,
+  has_hitches: Bool,
   now: Int = 0,
-  runs: Int = 0,
+  trailers: Int = 0,
   leaves_at: Map<Text, Int> = Map(),
 }
 
@@ -19,6 +20,16 @@ fn random_stop(edit rng: random.Rng, hours: Int) -> Text {
 }
 
 fn Diary.random_change(edit self, edit rng: random.Rng) -> Text {
+  if @has_hitches and rng.below(4) == 0 {
+    runs = @leaves_at.keys().filter(name => name.starts_with("Run"))
+    if rng.choice(runs) is some(run) {
+      // Only a run that hasn't left is sure to fit on a smaller trailer.
+      kind = if @leaves_at[run] >= @now and rng.below(2) == 0 { "Cart" } else { "Rack" }
+      @trailers += 1
+      return "hitch {run} {kind}{@trailers}"
+    }
+  }
+
   start = @now + rng.below(8)
   route = "{random_stop(edit rng, start)} to {random_stop(edit rng, start + 1 + rng.below(3))}"
   kind = rng.below(if @has_keeps { 12 } else { 10 })
@@ -35,9 +46,9 @@ fn Diary.random_change(edit self, edit rng: random.Rng) -> Text {
 
   if kind == 4 {
     run = "Run{@lines.size}"
-    @runs += 1
+    @trailers += 1
     @leaves_at[run] = start
-    return "run {run} Rack{@runs} {route}"
+    return "run {run} Rack{@trailers} {route}"
   }
 
   if kind < 9 and rng.choice(@leaves_at.keys().last_items(4)) is some(name) {
@@ -65,10 +76,14 @@ test "what's reported for a line stays the same, whatever valid lines follow it"
   var diary = Diary {
     lines: ["landing Lake0 K0 K1 K2", "landing Lake1 K3"],
     has_keeps: each(false, true),
+    has_hitches: each(false, true),
   }
 
-  // Each run has a trailer of its own, so that none clash.
-  for run in 1..=changes { diary.lines.push("trailer Rack{run} 2") }
+  // Each run and each hitch has a trailer of its own, so that none clash.
+  for n in 1..=changes {
+    diary.lines.extend(["trailer Rack{n} 2", "trailer Cart{n} 1"])
+  }
+
   for _ in 0..changes {
     diary.now += rng.below(2)
     change = diary.random_change(edit rng)

@@ -675,3 +675,145 @@ test "nothing runs low with no keep, or once every keep is over" {
   season = each("", "landing Sawbill", changeover, "{brule_keeps_one}\non 2027-06-30 18:00")
   expect output("stock", [season]) == "No landing runs low.\n"
 }
+
+test "a hitched run is loaded for its new trailer, and the old one is free" {
+  season = """
+    landing Sawbill
+    landing Brule K1 K2 K3
+    landing Baker K4
+    trailer Cart 1
+    trailer Rack 4
+    on 2027-06-01 09:00
+    keep Sawbill 4 2027-06-01 09:00 to 2027-06-30 18:00
+    run fetch Cart Brule 2027-06-08 07:00 to Sawbill 2027-06-08 08:30
+    on 2027-06-07 18:00
+    hitch fetch Rack
+    run other Cart Baker 2027-06-08 07:00 to Sawbill 2027-06-08 08:00
+    hitch fetch Rack
+    """
+  expect output("trailers", [season]) == """
+    fetch  Rack  Brule 2027-06-08 07:00  to Sawbill 2027-06-08 08:30  3 of 4  K1 K2 K3
+    other  Cart  Baker 2027-06-08 07:00  to Sawbill 2027-06-08 08:00  1 of 1  K4
+
+    """
+}
+
+// Both of Berg's canoes come on fetch, and one of them gets to it on link.
+const relay = """
+  landing Sawbill
+  landing Brule K1
+  landing Baker K2
+  trailer Rack 4
+  trailer Van 2
+  trailer Cart 1
+  on 2027-06-01 09:00
+  run link Van Baker 2027-06-07 07:00 to Brule 2027-06-07 08:00
+  run fetch Rack Brule 2027-06-08 07:00 to Sawbill 2027-06-08 08:30
+  book Berg 2 Sawbill 2027-06-09 08:00 to Sawbill 2027-06-11 16:00
+  """
+
+test "parties are flagged and cleared under a hitch" {
+  expect output("compare", [relay, "on 2027-06-02 09:00", "hitch fetch Cart", "hitch fetch Van"])
+    == """
+      line 10: book Berg 2 Sawbill 2027-06-09 08:00 to Sawbill 2027-06-11 16:00
+        ONLY THE ITINERARIES accept Berg. The old book counts 0 free at Sawbill, but 2 can be promised.
+        On 2027-06-09 08:00:
+          K1 K2: at Sawbill, brought by run fetch on 2027-06-08 08:30
+
+      line 12: hitch fetch Cart
+        FLAGGED: Berg is short 1 of 2 canoes at Sawbill.
+        On 2027-06-09 08:00:
+          K2: at Baker
+
+      line 13: hitch fetch Van
+        CLEARED: Berg is no longer short.
+
+      Both accept: 0
+      Both refuse: 0
+      Only the old book accepts: 0
+      Only the itineraries accept: 1 (Berg)
+      Still flagged: 0
+
+      """
+}
+
+test "a smaller trailer that still holds the load isn't reported, before the run or after" {
+  lines: List<Str> = [relay, each("on 2027-06-02 09:00", "on 2027-06-08 19:00"), "hitch fetch Van"]
+  expect output("compare", lines) == output("compare", [relay])
+}
+
+test "a run that has left is listed with its new trailer" {
+  expect output("itineraries", [relay, "on 2027-06-07 19:00", "hitch link Rack"]) == """
+    K1 starts at Brule and ends at Sawbill
+      Brule 2027-06-08 07:00    to Sawbill 2027-06-08 08:30  on Rack for run fetch
+      Sawbill 2027-06-09 08:00  to Sawbill 2027-06-11 16:00  with Berg
+    K2 starts at Baker and ends at Sawbill
+      Baker 2027-06-07 07:00    to Brule 2027-06-07 08:00    on Rack for run link
+      Brule 2027-06-08 07:00    to Sawbill 2027-06-08 08:30  on Rack for run fetch
+      Sawbill 2027-06-09 08:00  to Sawbill 2027-06-11 16:00  with Berg
+
+    """
+}
+
+test "a run is loaded afresh in the minute that it leaves, and not after" {
+  season = """
+    landing Sawbill
+    landing Brule K1 K2 K3
+    landing Baker K4 K5 K6
+    trailer Cart 1
+    trailer Dolly 1
+    trailer Van 2
+    trailer Rack 4
+    on 2027-06-01 09:00
+    keep Sawbill 6 2027-06-09 08:00 to 2027-06-30 18:00
+    run first Cart Brule 2027-06-08 07:00 to Sawbill 2027-06-08 08:30
+    run second Dolly Baker 2027-06-08 07:01 to Sawbill 2027-06-08 08:30
+    on 2027-06-08 07:01
+    hitch first Rack
+    hitch second Van
+    """
+  expect output("stock", [season])
+    == "Sawbill 2027-06-09 08:00 to 2027-06-30 18:00: 3 of 6 (extra: 2 at Brule, 1 at Baker)\n"
+}
+
+test "a finding names the trailer that a run had at that line" {
+  lines: List<Str> = [
+    relay,
+    "hitch fetch Van",
+    "book Aho 1 Brule 2027-06-08 08:00 to Brule 2027-06-08 18:00",
+    "hitch fetch Rack",
+  ]
+  expect output("compare", lines).contains("K1: on Van for run fetch, due at Sawbill")
+}
+
+// What any command says of a mistake in these lines, which start at line 12.
+fn mistake_after_relay(lines: [Str]) -> Text {
+  Fs.files["season"] = concat([relay, "\non 2027-06-02 09:00\n", lines.join("\n")])
+  Env.arguments = [each("compare", "itineraries", "trailers", "bookings", "stock"), "season"]
+  expect main() == 1 and Stdout.out == ""
+  Log.lines.join("\n")
+}
+
+test "a trailer can be hitched to drive straight on, but not to be on two runs" {
+  expect mistake_after_relay([
+    "run tour Van Sawbill 2027-06-08 08:30 to Baker 2027-06-08 10:00",
+    "hitch tour Rack",
+    "run last Cart Baker 2027-06-08 09:00 to Brule 2027-06-08 11:00",
+    "hitch last Rack",
+  ]) == "canoes: line 15: Rack can't make both last and tour"
+}
+
+test "a booking can't be hitched" {
+  expect mistake_after_relay(["hitch Berg Van"])
+    == "canoes: line 12: Berg is a booking, and not a trailer run"
+}
+
+test "a canceled run can't be hitched" {
+  expect mistake_after_relay(["cancel link", "hitch link Cart"])
+    == "canoes: line 13: link was canceled"
+}
+
+test "a run can't have left on a trailer that's too small for its load" {
+  expect mistake_after_relay(["on 2027-06-08 07:01", "hitch fetch Cart"])
+    == "canoes: line 13: fetch has left with 2 canoes, and Cart only holds 1"
+}

@@ -2,7 +2,8 @@
 // Each goes on from its own answers, as it would if it ran the outfit alone.
 import ./book { Book, Booking }
 import ./changes {
-  Flag, adds, cancels, flags_each_change, has_changed, keeps_past, moves_end, only_restocks,
+  Flag, TrailerTooSmall, adds, cancels, flags_each_change, has_changed, hitches, keeps_past,
+  moves_end, only_restocks,
 }
 import ./hindsight { no_run_gains }
 import ./itinerary { Leg, Place, Repair, is_in_repair }
@@ -10,7 +11,7 @@ import ./losses { only_forced_losses }
 import ./plan { Canoe, Plan, canoes_for, missing }
 import ./route { Stop }
 import ./season { Entry, Mistake, Request, Season }
-import ./timetable { Job, Timetable, Trailer }
+import ./timetable { Job, Timetable, Trailer, TrailerBusy }
 
 // Where a canoe would be when a party wants it, by the plan as it stood at the time of a change.
 // `trailer` is the one that it would be riding on, if any.
@@ -63,6 +64,8 @@ spec fn carries_out(entry: Entry, before: Plan, after: Plan) -> Bool {
         after,
       ) and canoes_for(after, jobs.size) == request.canoes)
     :run(name, trailer, route) => adds(Job { name, purpose: :run(trailer), route }, before, after)
+    :hitch(name, trailer) =>
+      jobs.find_where(job => job.name == name) is some(run) and hitches(run, trailer, before, after)
     :cancel(name) => if jobs.find_where(job => job.name == name) is some(job) {
       cancels(job, before, after)
     } else {
@@ -250,6 +253,10 @@ fn Desk.book(edit self, entry: Entry, request: Request) -> List<Flag> {
   }
 }
 
+fn double_booked(entry: Entry, run: Str, trailer: Trailer, busy: TrailerBusy) -> Mistake {
+  Mistake { line: entry.line, message: "{trailer.name} can't make both {run} and {busy.other_run}" }
+}
+
 // A change to a booking only goes to a side that accepted the booking.
 fn Desk.apply(edit self, entry: Entry) -> List<Flag> {
   claim if succeeds { carries_out(entry, old @outcome.plan, @outcome.plan) }
@@ -263,9 +270,19 @@ fn Desk.apply(edit self, entry: Entry) -> List<Flag> {
     :book(request) => @book(entry, request)
     :run(name, trailer, route) => {
       changes.add_run(edit @outcome.plan, entry.now, name, trailer, route) catch busy {
-        fail Mistake {
-          line: entry.line,
-          message: "{trailer.name} can't make both {name} and {busy.other_run}",
+        fail double_booked(entry, name, trailer, busy)
+      }
+    }
+    :hitch(name, trailer) => {
+      run = @outcome.plan.timetable.find(name) else panic("a run is never refused")
+      changes.hitch(edit @outcome.plan, entry.now, run, trailer) catch e {
+        fail match e {
+          TrailerBusy(busy) => double_booked(entry, name, trailer, busy)
+          TrailerTooSmall(gone) => Mistake {
+            line: entry.line,
+            message: "{name} has left with {gone.load} canoes, "
+              + "and {trailer.name} only holds {trailer.capacity}",
+          }
         }
       }
     }

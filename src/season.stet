@@ -1,5 +1,5 @@
 // Reads a season file: the outfit, and then its changes in the order that they came in. README.md
-// gives the format. Whether a line is a mistake doesn't depend on which bookings get accepted.
+// gives the format. The mistakes that it finds don't depend on which bookings get accepted.
 import time
 import unicode
 import ./keeps { Keep, Stock }
@@ -12,6 +12,7 @@ pub data Request { party: Text, canoes: Count, route: Route }
 pub type Change =
   | book(Request)
   | run(name: Text, trailer: Trailer, route: Route)
+  | hitch(run: Text, trailer: Trailer)
   | cancel(name: Text)
   | change_return(party: Text, to: Stop)
   | repair(canoe: Size, ready: Moment)
@@ -39,6 +40,7 @@ table Keyword   | word: Str | form: Str {
   change_return | "return"  | "NAME LANDING DATE TIME"
   repair        | "repair"  | "CANOE until DATE TIME"
   keep          | "keep"    | "LANDING CANOES DATE TIME to DATE TIME"
+  hitch         | "hitch"   | "RUN TRAILER"
 }
 
 // What later lines need to know about a booking or a run.
@@ -76,6 +78,11 @@ fn Reader.stop(self, name: Str, date: Str, clock: Str) -> Stop {
   landing = @season.landings.find_where(each => each == name)
     else fail @mistake("there's no landing named {name}")
   Stop { landing, time: @moment(date, clock) }
+}
+
+fn Reader.trailer(self, name: Str) -> Trailer {
+  @trailers.first_where(each => each.name == name)
+    else fail @mistake("there's no trailer named {name}")
 }
 
 fn Reader.now(self) -> Moment {
@@ -119,9 +126,11 @@ fn Reader.change(edit self, keyword: Keyword, words: [Str]) -> Change? {
     }
     (:run, [name, trailer_name, from, day, hour, "to", to, last_day, last_hour]) => {
       route = @add_job(name, false, @stop(from, day, hour), @stop(to, last_day, last_hour))
-      trailer = @trailers.first_where(each => each.name == trailer_name)
-        else fail @mistake("there's no trailer named {trailer_name}")
-      :run(name, trailer, route)
+      :run(name, @trailer(trailer_name), route)
+    }
+    (:hitch, [run, trailer_name]) => {
+      if @job(run).is_trip { fail @mistake("{run} is a booking, and not a trailer run") }
+      :hitch(run, @trailer(trailer_name))
     }
     (:cancel, [name]) => {
       if @job(name).start < @now() { fail @mistake("{name} has already left") }

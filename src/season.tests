@@ -139,7 +139,7 @@ test "on any other line, a comment needs no space before it" {
 fn added(line: Str) -> Text { mistake_in("{opening}\n{line}").trim_prefix("11: ") }
 
 test added {
-  "paddle"                              => "a line starts with one of: landing, trailer, on, book, run, cancel, return, repair, keep"
+  "paddle"                              => "a line starts with one of: landing, trailer, on, book, run, cancel, return, repair, keep, hitch"
   "landing Baker"                       => "landings and trailers come before the first `on` line"
   "on 2027-06-06 11:59"                 => "this is earlier than the `on` line before it"
   "on 2027-06-31 12:00"                 => "2027-06-31 12:00 isn't a date and time like 2027-06-05 08:30"
@@ -157,6 +157,11 @@ test added {
   "return fetch Brule 2027-06-10 12:00" => "fetch is a trailer run, and not a booking"
   "return Olson Brule 2027-06-05 08:00" => "Olson has to end after it starts"
   "return Olson 2027-06-10 12:00"       => "expected `return NAME LANDING DATE TIME`"
+  "hitch fetch Van"                     => "there's no trailer named Van"
+  "hitch Dahl Rack"                     => "there's no booking or run named Dahl"
+  "hitch Olson Rack"                    => "Olson is a booking, and not a trailer run"
+  "hitch fetch"                         => "expected `hitch RUN TRAILER`"
+  "cancel fetch\nhitch fetch Rack"      => "12: fetch was canceled"
   "repair K9 until 2027-06-10 12:00"    => "there's no canoe named K9"
   "repair K1 until 2027-06-06 11:00"    => "the repair would end in the past"
 }
@@ -191,4 +196,9 @@ test mistake_in_keep {
 test "a keep needs an `on` line above it" {
   expect mistake_in("landing A\nkeep A 1 2027-06-07 09:00 to 2027-06-08 09:00")
     == "2: a change needs an `on` line above it"
+}
+
+test "a hitch may come before its run leaves, or after" {
+  season = parse("{opening}\non 2027-06-{each("07", "10")} 12:00\nhitch fetch Rack")
+  expect season.entries[4].change == :hitch("fetch", Trailer { name: "Rack", capacity: 4 })
 }
