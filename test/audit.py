@@ -32,8 +32,8 @@ class Season:
         self.homes, self.capacities, self.routes, self.room = {}, {}, {}, {}
         self.parties, self.counted, self.canceled = [], set(), set()
         self.repairs, self.free, self.trailers = defaultdict(list), {}, {}
-        self.landings, self.keeps = [], []
-        for keyword, *words in map(str.split, lines):
+        self.landings, self.keeps, self.no_smaller = [], [], set()
+        for line, (keyword, *words) in enumerate(map(str.split, lines), 1):
             name = words[0]
             if keyword == "landing":
                 self.landings.append(name)
@@ -45,6 +45,10 @@ class Season:
             elif keyword == "run":
                 self.routes[name], self.room[name] = route(words[2:]), self.capacities[words[1]]
                 self.trailers[name] = words[1]
+            elif keyword == "hitch":
+                if self.capacities[words[1]] >= self.room[name]:
+                    self.no_smaller.add(line)
+                self.trailers[name], self.room[name] = words[1], self.capacities[words[1]]
             elif keyword == "book":
                 self.routes[name], self.room[name] = route(words[2:]), int(words[1])
                 self.parties.append(name)
@@ -103,6 +107,7 @@ def follow_canoes(season, lines):
                 continue
             assert route(words) == season.routes[leg.job] and leg.job not in season.canceled, (canoe, leg)
             assert not any(start <= leg.start < end for start, end in season.repairs[canoe]), (canoe, leg)
+            assert words[7:-1] == (["on", season.trailers[leg.job], "for", "run"] if leg.job in season.trailers else ["with"])
             legs[canoe].append(leg)
             aboard[leg.job].append(canoe)
         assert heading == f"{canoe} starts at {season.homes[canoe]} and ends at {place}"
@@ -178,10 +183,11 @@ def audit(lines):
     for finding in findings:
         check_headline(season, lines, finding)
         if finding.kind == "flag":
-            # A flag is news. A new booking or run can only make it better news.
+            # A flag is news. A new booking or run, or a trailer that's no smaller, can only make it better news.
             change = finding.number - missing[finding.party]
             assert not lines[finding.line - 1].startswith("keep"), finding
-            assert change < 0 if lines[finding.line - 1].startswith(("book", "run")) else change, finding
+            only_helps = lines[finding.line - 1].startswith(("book", "run")) or finding.line in season.no_smaller
+            assert change < 0 if only_helps else change, finding
             missing[finding.party] = finding.number
 
     only_old = [finding.party for finding in findings if finding.kind == "old"]

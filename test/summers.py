@@ -80,3 +80,26 @@ def stocked(lines, seed, more=0):
         span = f"{when(start)} to {when(start + timedelta(hours=rng.randint(1, 500)))}"
         keeps.setdefault(index, []).append(f"keep {place} {rng.randint(0, 2 * fleet[place])} {span}")
     return [each for index, line in enumerate(lines) for each in [line, *keeps.get(index, [])]]
+
+
+def with_flats(lines, seed, flats):
+    """The same summer, with `flats` hitch lines. Each trailer gets a small spare and a large one."""
+    rng = random.Random(seed)
+    clocks = [index for index, line in enumerate(lines) if line.startswith("on ")]
+    split = [line.split() for line in lines]
+    canceled = {words[1] for words in split if words[0] == "cancel"}
+    runs = [(index, words) for index, words in enumerate(split) if words[0] == "run" and words[1] not in canceled]
+    added = {
+        index: [f"trailer Small{words[1]} 1", f"trailer Large{words[1]} 12"]
+        for index, words in enumerate(split)
+        if words[0] == "trailer"
+    }
+    for entered, (_, run, trailer, _, day, time, *_) in rng.choices(runs, k=flats):
+        start = datetime.fromisoformat(f"{day} {time}")
+        heard = f"on {when(start + timedelta(hours=rng.randint(-300, 48)))}"
+        clock = max(index for index in clocks if lines[index] <= heard)
+        # Only the large spare is sure to hold what has already left.
+        has_left = lines[clock] > f"on {when(start)}"
+        spare = "Large" if has_left else rng.choice(["Small", "Small", "Large", ""])
+        added.setdefault(max(clock, entered), []).append(f"hitch {run} {spare}{trailer}")
+    return [each for index, line in enumerate(lines) for each in [line, *added.get(index, [])]]

@@ -1,0 +1,36 @@
+#!/usr/bin/env python3
+"""Audits made-up summers in which runs are hitched to other trailers, before they leave and after."""
+import sys
+
+sys.dont_write_bytecode = True
+from audit import Season, audit, follow_canoes, read_report
+from stock import check_stock, until
+from summers import stocked, summer, with_flats
+from whereabouts import look_back
+
+
+def check_what_has_left_stays(lines):
+    """Every run that has left is hitched to its large spare, and no party or past run notices."""
+
+    def settled(file):
+        season = Season(file)
+        aboard = follow_canoes(season, file)[1]
+        return {job: aboard[job] for job in gone}, [len(aboard[party]) for party in season.parties]
+
+    season = Season(lines)
+    gone = [job for job, route in season.routes.items() if route[1] < season.now and job not in season.canceled]
+    hitches = [f"hitch {run} Large{run.split('-')[0]}" for run in gone if run in season.trailers]
+    assert hitches and settled(lines) == settled(lines + hitches)
+
+
+lines = with_flats(summer(0, landings=3, canoes=20, trailers=1, bookings=300), 0, flats=400)
+audit(lines)
+check_what_has_left_stays(until(lines, 40))
+look_back(lines, every=3)
+flags = [finding for finding in read_report(lines)[0] if lines[finding.line - 1].startswith("hitch ")]
+assert {flag.number > 0 for flag in flags} == {True, False}, "this summer was too quiet to test much"
+
+lines = with_flats(stocked(summer(1, landings=4, canoes=40, trailers=2, bookings=400), 1, more=30), 1, flats=400)
+audit(lines)
+check_what_has_left_stays(until(lines, 40))
+check_stock(until(lines, 40))
