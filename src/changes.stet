@@ -218,6 +218,10 @@ fn replanned(plan: Plan, now: Moment, take timetable: Timetable, canoes: [Canoe]
 
 // Whether each party in the earlier plan has at least as many canoes in the later one.
 fn no_party_loses(before: Plan, after: Plan) -> Bool {
+  claim result == every index, job in before.timetable.jobs {
+    if job.purpose is :trip(_) { canoes_for(after, index) >= canoes_for(before, index) }
+  }
+
   for job, load in before.loads {
     if before.timetable.jobs[job].purpose is :trip(_) and after.loads[job] < load { return false }
   }
@@ -280,6 +284,30 @@ pub data TrailerTooSmall { load: Size }
 // Sends a run with another trailer. One that has left keeps its canoes, so they have to fit.
 pub fn hitch(edit plan: Plan, now: Moment, run: Size, trailer: Trailer) -> List<Flag> {
   require run < plan.loads.size and plan.timetable.jobs[run].purpose is :run(_)
+  spec planned = (old plan).timetable.jobs[run]
+  claim if succeeds { hitches(run, trailer, old plan, plan) } else { plan == old plan }
+  claim if succeeds { flags_each_change(result, old plan, plan) }
+  claim has_same_canoes(plan, old plan), keeps_past(now, old plan, plan)
+
+  // What has left isn't loaded afresh.
+  claim every index, job in old plan.timetable.jobs {
+    if job.route.from.time < now { canoes_for(plan, index) == canoes_for(old plan, index) }
+  }
+
+  // A trailer that's no smaller costs no party a canoe.
+  claim if planned.purpose is :run(last) and trailer.capacity >= last.capacity {
+    every index, job in old plan.timetable.jobs {
+      if job.purpose is :trip(_) { canoes_for(plan, index) >= canoes_for(old plan, index) }
+    }
+  }
+
+  // It's refused just when the trailer has another run that it couldn't also make, or couldn't have
+  // held what has left.
+  claim fails
+    == ((planned.route.from.time < now and canoes_for(old plan, run) > trailer.capacity)
+      or any index, other in old plan.timetable.jobs {
+        index != run and clash(other, Job { ..planned, purpose: :run(trailer) })
+      })
 
   var timetable = plan.timetable
   timetable.hitch(run, trailer)
