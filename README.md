@@ -42,12 +42,15 @@ Landings and trailers come first, and then the changes in the order that they ca
 | `on DATE TIME` | When the changes below came in |
 | `book NAME CANOES LANDING DATE TIME to LANDING DATE TIME` | A party asks for that many canoes |
 | `run NAME TRAILER LANDING DATE TIME to LANDING DATE TIME` | A trailer run. The command chooses its load |
+| `hitch RUN TRAILER` | The run goes, or went, with that trailer, and its old one is free. If it has left, it keeps its canoes, and a trailer that's too small for them is a mistake in the file |
 | `cancel NAME` | A booking or a run that hasn't left is called off |
 | `return NAME LANDING DATE TIME` | A party that has left comes back late, early or at another landing. If it's entered afterward, the parties and trailers that have left since are served again, in turn, from the canoes that were at their landings. Then parties that left short get the canoes that turn out to have come in time |
 | `repair CANOE until DATE TIME` | A canoe is out of service from now |
 | `keep LANDING CANOES DATE TIME to DATE TIME` | That many canoes should be lying there, from the first time up to the second. The runs haul them as far as bookings allow. Where two lines overlap, the later one stands |
 
 A booking may take any canoe that's being kept, or that was to be hauled for stock. But once a run has left, its canoes have gone, so a party that books after that can be refused for want of them.
+
+If a run really left with a trailer that's too small for what was planned, put its `hitch` higher up in the file, under an `on` line that's no later than the minute that it left. It's then loaded for that trailer.
 
 **Enter a `return` as soon as a party is overdue,** and enter another when you know more. The file doesn't record which canoes really went out, or that a run was late or never went. So after a late entry, the books are a best guess.
 
@@ -62,6 +65,9 @@ Of each change:
 - A run is added as it was given. A canceled booking or run is marked so, and has no canoes. A `return` changes when and where its trip ends, and nothing else about it. A repair is put on record until the canoe is ready. That it's back in service then is only tested.
 - A `keep` sets what its landing keeps in its minutes, and in no others. No other kind of change alters what's kept.
 - After a `keep`, each party and each run that has left has just the canoes that it had. Every other party has as many as it had, which is checked on every call, and the command panics if it wouldn't.
+- A `hitch` gives its run that trailer, and changes nothing else about any run or booking: no landing, no time and no other run's trailer. Each party and run that has left has just the canoes that it had.
+- A `hitch` of a run is refused just when the trailer has another run that clashes with it, by the test that a `run` line gets, or the run has left with more canoes than the trailer holds. Refusing a line that names something unknown, a booking or a canceled run is only tested.
+- That a trailer that holds at least as many as the last one costs no party a canoe is checked on every `hitch`, and the command panics if it would.
 - No other booking or run is dropped, canceled, moved or given another size.
 - A party or a run that has left keeps the very canoes that it left with. The exception is a `return`, which can trade or take the canoes of those that left once its party had been due back, so never of that party itself.
 - After a `return`, a party or trailer that has left has fewer canoes than it had only if it took every one that was at its landing and fit to go, once those ahead of it had theirs. For canoes that are given back, this holds because each is checked before it's given, and passed over if it fails.
@@ -81,11 +87,11 @@ The proofs begin after the file has been read, and take the Python book's answer
 That a new booking costs no other party a canoe is checked on every call, and the command panics if it would.
 
 ## What's only tested
-- That a booking that hasn't left is refused or flagged only when it has to be, that trailers haul as little as they can, and that mending the flag of a party that hasn't left costs nobody a canoe. Also that after a `return`, each party and trailer that has left gets just the canoes that NOTES.md gives it, and that no other kind of line adds a canoe to what has left. Random small seasons are compared with a search of every possible plan (`src/search.tests`).
+- That a booking that hasn't left is refused or flagged only when it has to be, that trailers haul as little as they can, and that mending the flag of a party that hasn't left costs nobody a canoe. Also that after a `return`, each party and trailer that has left gets just the canoes that NOTES.md gives it, and that no other kind of line adds a canoe to what has left. Random small seasons, with hitches too, are compared with a search of every possible plan (`src/search.tests`).
 - That no party is refused or left short for stock that has yet to be hauled, and that the landings then lack as little as they can, with the fewest rides. The same search checks that. On made-up summers, `test/stock.py` checks that no rerouting would do better, and that until a run has left, parties get the same answers without the `keep` lines.
 - What `stock` prints. `test/stock.py` recounts every half hour from the itineraries, and limits the time.
 - That what `compare` reports for a line stays the same, whatever valid lines follow it. Random seasons are reported again after each line (`src/comparison.tests`).
-- Reading the file, the Python book and what it's told, and printing the reports. `test/audit.py` checks the built program's headlines, counts, totals and listings against its own recount of made-up summers, including one whose returns are all entered at its end. It also checks that no flag is printed without a change. `test/far_dates.py` does the same with dates thousands of years off, and limits the time.
+- Reading the file, the Python book and what it's told, and printing the reports. `test/audit.py` checks the built program's headlines, counts, totals and listings against its own recount of made-up summers, including one whose returns are all entered at its end. It also checks that no flag is printed without a change. `test/far_dates.py` does the same with dates thousands of years off, and limits the time. `test/flats.py` runs that audit with runs that are hitched before they leave and after.
 - Where a report says that the needed canoes would be, and how many can be promised to a refused party. `test/whereabouts.py` cuts a summer off after each reported line, and works both out from the itineraries as they stood then.
 
-`slow/largest.py` runs that audit on 3,000 bookings, with and without `keep` lines. It checks the stock too, and the whereabouts in a sample of the findings.
+`slow/largest.py` runs that audit on 3,000 bookings, with and without `keep` and `hitch` lines. It checks the stock too, and the whereabouts in a sample of the findings.
