@@ -60,38 +60,55 @@ Of every plan:
 - No trailer ever has more canoes on it than it holds.
 - No canoe starts a leg while it's waiting for repair.
 
-Of each change:
-- An accepted booking is added as it was asked for, and as many canoes as it asks for have that trip in their itineraries. A refusal changes nothing in the plan.
-- A run is added as it was given. A canceled booking or run is marked so, and has no canoes. A `return` changes when and where its trip ends, and nothing else about it. A repair is put on record until the canoe is ready. That it's back in service then is only tested.
-- A `keep` sets what its landing keeps in its minutes, and in no others. No other kind of change alters what's kept.
-- After a `keep`, each party and each run that has left has just the canoes that it had. Every other party has as many as it had, which is checked on every call, and the command panics if it wouldn't.
-- A `hitch` gives its run that trailer, and changes nothing else about any run or booking: no landing, no time and no other run's trailer. Each party and run that has left has just the canoes that it had.
-- A `hitch` of a run is refused just when the trailer has another run that clashes with it, by the test that a `run` line gets, or the run has left with more canoes than the trailer holds. Refusing a line that names something unknown, a booking or a canceled run is only tested.
-- That a trailer that holds at least as many as the last one costs no party a canoe is checked on every `hitch`, and the command panics if it would.
-- No other booking or run is dropped, canceled, moved or given another size.
-- A party or a run that has left keeps the very canoes that it left with. The exception is a `return`, which can trade or take the canoes of those that left once its party had been due back, so never of that party itself.
-- After a `return`, a party or trailer that has left has fewer canoes than it had only if it took every one that was at its landing and fit to go, once those ahead of it had theirs. For canoes that are given back, this holds because each is checked before it's given, and passed over if it fails.
-- After a `return`, a trailer that has left has no more canoes than it had. For canoes that are given back, that's checked on every call, and the command panics if it would.
-- A flag is raised or cleared, with the number missing, for just those earlier bookings whose number of canoes goes up or down. One that's canceled gets none.
-- After a `return`, giving canoes back to parties that have left costs no party one. Each has at least as many as it had before, or as the planner would have left it if none were given back, whichever is fewer. This holds because each canoe is checked before it's given, and passed over if it fails.
+Of each kind of line:
+- `book`: An accepted booking is added as it was asked for, and all of its canoes have that trip in their itineraries. A refusal changes nothing in the plan.
+- `run`: The run is added as it was given.
+- `cancel`: The booking or run is marked as canceled, and has no canoes.
+- `return`: The trip ends at the new time and landing, and its party keeps the canoes that it left with.
+- `repair`: The canoe is out of service until it's ready. That it's back in service then is only tested.
+- `keep`: It sets what that landing keeps in those minutes, and in no others. No other kind of line changes what's kept.
+- `hitch`: The run gets that trailer. No landing or time changes, and no other run's trailer. Canoes that have yet to leave are planned again, so a smaller trailer can leave a party short.
+- The planner refuses a `run` or a `hitch` just when the trailer has another run that clashes with it, or the hitched run has left with more canoes than the trailer holds. Which runs count as clashing is only tested.
 
-Of a whole season, once its file has been read:
-- The plan starts with every canoe at home, and nothing kept. Each line's change is made in turn, to the booking, run or canoe that it names. What had left by the time of that line keeps its canoes, or after a `return` trades or loses them, only as above.
-- Each booking whose number of canoes a line changes has a flag for that line, with the number missing.
-- A booking is reported as a disagreement just when one side accepts it and the other doesn't, and for the right side. Every other booking is counted as agreed on.
-- The text that `compare` builds has the headline of each of those flags and disagreements.
+Of every line:
+- It drops, cancels, moves or resizes no booking or run but the one that it names.
+- If it changes how many canoes an earlier booking has, that booking is flagged with the number missing, or cleared. No other booking is, and nor is one that's canceled.
 
-The proofs begin after the file has been read, and take the Python book's answers as they come. They end at that text: they don't say how a headline is worded, which line it's under, or how often it's printed. They're about commands that finish, and don't rule out a panic.
+Of parties and runs that have left:
+- They keep the very canoes that they left with, except after a `return`. That can trade or take the canoes of those that left once its party had been due back.
+- After a `return`, one of them has fewer canoes than it had only if it took every canoe that was at its landing and fit to go, once those ahead of it had theirs.
+- No run gains a canoe from a `return`. No party or run gains one from a `keep` or a `hitch`.
+
+Of a whole season:
+- The plan starts with every canoe at home, and nothing kept. Each line's change is made in turn, to the booking, run or canoe that it names.
+- A booking is reported as a disagreement just when one side accepts it and the other doesn't, and for the right side. Every other booking is counted as agreed on. Whether it's under "Both accept" or "Both refuse" is only tested.
+- The text that `compare` builds has a headline for each flag and each disagreement.
+
+Where the proofs stop:
+- They're about the plan, which is only as true as the file.
+- They begin after the file has been read, and take the Python book's answers as they come.
+- They don't say that a booking is accepted whenever it could be, or that a party that hasn't left is only short when it has to be.
+- They don't say how a headline is worded, which line it's under, or how often it's printed, or what the other four reports print.
+- They're about commands that succeed. They don't rule out a panic, or a good line being called a mistake.
 
 ## What's checked as it runs
-That a new booking costs no other party a canoe is checked on every call, and the command panics if it would.
+Each of these is checked on every line of its kind, and the command panics if it would be broken:
+- A new booking costs no other party a canoe.
+- A `keep` doesn't change how many canoes any party has.
+- Hitching a trailer that holds at least as many as the last one costs no party a canoe.
+
+These hold for the line itself, and not for what follows. A `keep` or a larger trailer can send more canoes off as stock, and once they've left, a party may be refused or flagged for want of them.
+
+After a `return`, a party that left short may be given canoes that turn out to have come in time. Each canoe is checked first, which is why the rules above still hold:
+- It's passed over if giving it would cost another party a canoe that it had and would otherwise keep, or if a party or run that has lost one should have taken it.
+- The command panics if a run that has left would gain one.
 
 ## What's only tested
-- That a booking that hasn't left is refused or flagged only when it has to be, that trailers haul as little as they can, and that mending the flag of a party that hasn't left costs nobody a canoe. Also that after a `return`, each party and trailer that has left gets just the canoes that NOTES.md gives it, and that no other kind of line adds a canoe to what has left. Random small seasons, with hitches too, are compared with a search of every possible plan (`src/search.tests`).
+- That a booking that hasn't left is refused or flagged only when it has to be, that trailers haul as little as they can, and that mending the flag of a party that hasn't left costs nobody a canoe. Also that after a `return`, each party and trailer that has left gets just the canoes that NOTES.md gives it, and that no `book`, `run`, `cancel` or `repair` line adds a canoe to what has left. Random small seasons, with hitches too, are compared with a search of every possible plan (`src/search.tests`).
 - That no party is refused or left short for stock that has yet to be hauled, and that the landings then lack as little as they can, with the fewest rides. The same search checks that. On made-up summers, `test/stock.py` checks that no rerouting would do better, and that until a run has left, parties get the same answers without the `keep` lines.
 - What `stock` prints. `test/stock.py` recounts every half hour from the itineraries, and limits the time.
 - That what `compare` reports for a line stays the same, whatever valid lines follow it. Random seasons are reported again after each line (`src/comparison.tests`).
-- Reading the file, the Python book and what it's told, and printing the reports. `test/audit.py` checks the built program's headlines, counts, totals and listings against its own recount of made-up summers, including one whose returns are all entered at its end. It also checks that no flag is printed without a change. `test/far_dates.py` does the same with dates thousands of years off, and limits the time. `test/flats.py` runs that audit with runs that are hitched before they leave and after.
+- Reading the file and finding its mistakes, the Python book and what it's told, and printing the reports. `test/audit.py` checks the built program's headlines, counts, totals and listings against its own recount of made-up summers, including one whose returns are all entered at its end. It also checks that no flag is printed without a change. `test/far_dates.py` does the same with dates thousands of years off, and limits the time. `test/flats.py` runs that audit with runs that are hitched before they leave and after.
 - Where a report says that the needed canoes would be, and how many can be promised to a refused party. `test/whereabouts.py` cuts a summer off after each reported line, and works both out from the itineraries as they stood then.
 
 `slow/largest.py` runs that audit on 3,000 bookings, with and without `keep` and `hitch` lines. It checks the stock too, and the whereabouts in a sample of the findings.
