@@ -61,3 +61,85 @@ Berg is refused, and without the `hitch` he's accepted. A party that's already b
 Whichever `hitch` comes first is a mistake, as in `Cart can't make both early and late`. The swap has to go by way of a third trailer, real or made up.
 
 **5. A slip in a name can be read as something else, with no warning.** `landing Baker Lake K3` adds a canoe named Lake, which can be promised. `landing Baker #3 #4` adds none. `hitch fetch Cart#2` hitches Cart.
+
+## 2027-01-08, of 7f717b8
+**One bug found,** and four more gaps for the owner to decide.
+
+### What I tried
+- About 1,300 crowded random seasons with 23,000 returns, many of them false alarms. After each return I checked that a party only gained canoes that weren't expected, and, with a separate flow model, that no such canoe was left lying when a party could have had it at no cost. One season failed, which is the bug below. Entering the same `return` twice changed no party's number, and nothing that had left.
+- Other kinds of outfitter: camps that take 30 canoes, 3,000 rentals by the hour, shuttles that run 12 times a day, three years in one file, and a whole landing's fleet wrongly reported late for up to a month. None panicked, and the slowest took 35 seconds.
+- Where `compare` says that the canoes would be, for about 850 findings in seasons with `keep` and `hitch` lines or hourly rentals.
+- Near misses for dates, times and numbers. Starting the program through a link, with an empty or misleading Python environment, without `main.foreign`, and 16 times at once.
+- The limits that README.md and NOTES.md name, and that the last review doesn't list.
+
+### Bug: a party isn't given a canoe that came in time and costs nobody, and it's then promised again
+
+    landing Sawbill K1 K2
+    landing Brule
+    trailer Rack 4
+    on 2027-06-01 09:00
+    run fetch Rack Brule 2027-06-08 07:00 to Sawbill 2027-06-08 08:30
+    book Olson 2 Sawbill 2027-06-02 08:00 to Sawbill 2027-06-03 16:00
+    book Berg 1 Sawbill 2027-06-04 08:00 to Brule 2027-06-07 16:00
+    on 2027-06-03 12:00
+    return Olson Brule 2027-06-04 12:00
+    repair K2 until 2027-06-10 00:00
+    book Aho 1 Brule 2027-06-10 08:00 to Brule 2027-06-10 18:00
+    book Dahl 1 Sawbill 2027-06-09 08:00 to Sawbill 2027-06-11 16:00
+    on 2027-06-04 09:00
+    return Olson Sawbill 2027-06-04 07:00
+    book Lund 1 Sawbill 2027-06-05 08:00 to Sawbill 2027-06-05 18:00
+
+**The right answer:** line 14 clears Berg and flags Aho, and Lund is refused. K1 wasn't expected at Sawbill, was there an hour before Berg left, and was fit to go. Giving it to him costs no party "a canoe that it had and would otherwise keep" (NOTES.md). `fetch` brings it back in time for Dahl. Aho is flagged whether or not Berg gets it, and "a flagged party that hasn't left yet gets what's left over".
+
+**What it does:** line 14 flags Aho, and Berg stays flagged with 0 of 1. K1 is shown lying at Sawbill and is promised to Lund, while it's out with Berg. `fetch` is listed with 0 of 4, so nobody is told to bring it back for Dahl. `compare` ends with `Still flagged: 2 (Berg, Aho)`.
+
+The program does clear Berg, keep Dahl's canoe and refuse Lund if you delete Aho's line, swap it with Dahl's, or put `return Olson Sawbill 2027-06-04 08:30` before line 14.
+
+One could argue that "the one that booked last goes without" would send K1 on to Aho, at Dahl's cost. That's what happens if line 14 is entered at 07:00. But then too Berg has K1, and Lund is refused.
+
+### More gaps for the owner to decide, worst first
+Each follows the rules as they're written, but could hurt. The examples start with the same five lines as those of gaps 1 to 5.
+
+**6. A run that never went can't be called off afterward, and its make-up run is sent empty.**
+
+    run fetch Rack Brule 2027-06-08 07:00 to Sawbill 2027-06-08 08:30
+    book Berg 2 Sawbill 2027-06-09 08:00 to Sawbill 2027-06-11 16:00
+    on 2027-06-08 18:00
+    run again Rack Brule 2027-06-08 19:00 to Sawbill 2027-06-08 20:30
+
+The truck wouldn't start that morning. `cancel fetch` at 18:00 is a mistake: `fetch has already left`. `trailers` lists `again` with 0 of 4, and Berg isn't flagged, though both canoes are still at Brule. README.md names this limit, but not what to do about it. Should a late `cancel` of a run be allowed?
+
+**7. A `repair` that's entered in the evening can leave the broken canoe out with a party, and the sound one promised twice.**
+
+    book Berg 1 Brule 2027-06-05 10:00 to Brule 2027-06-09 16:00
+    on 2027-06-05 18:00
+    repair K1 until 2027-06-08 00:00
+    book Dahl 1 Brule 2027-06-06 08:00 to Brule 2027-06-06 18:00
+
+The dock found K1 cracked that morning, and gave Berg K2. The plan has K1 out with Berg, so the `repair` changes nothing, and Dahl is promised K2. The old book rightly refuses him. The same happens if the damage is entered at once, but the dock handed out another canoe than the plan's. Should a `repair` warn when the plan has that canoe out?
+
+**8. Once a canoe has been withheld from a party that left with it, neither a `cancel` nor the same `return` puts that right.**
+
+    book Olson 2 Brule 2027-06-02 08:00 to Brule 2027-06-03 16:00
+    book Berg 2 Brule 2027-06-04 08:00 to Brule 2027-06-08 16:00
+    on 2027-06-03 12:00
+    return Olson Brule 2027-06-04 12:00
+    book Dahl 2 Brule 2027-06-05 08:00 to Brule 2027-06-05 18:00
+    on 2027-06-04 09:00
+    return Olson Brule 2027-06-04 07:00
+    cancel Dahl
+    return Olson Brule 2027-06-04 07:00
+    book Lund 2 Brule 2027-06-06 08:00 to Brule 2027-06-06 18:00
+
+Berg left with both canoes at 08:00. Giving them to him would cost Dahl, so Dahl is never flagged, and `compare` prints nothing for the 09:00 `return`. After Dahl cancels, Berg is still flagged, and Lund is promised the same two canoes. The owner chose both rules. Should the report at least say that canoes came in time for Berg, and were held for Dahl?
+
+**9. A party that shortens its trip can lose it.**
+
+    book Berg 1 Brule 2027-06-09 08:00 to Brule 2027-06-11 16:00
+    book Dahl 1 Brule 2027-06-09 08:00 to Brule 2027-06-11 16:00
+    repair K2 until 2027-07-01 00:00
+    cancel Berg
+    book Berg2 1 Brule 2027-06-09 08:00 to Brule 2027-06-10 16:00
+
+The only way to add a change of dates is to cancel and book again. The `cancel` hands Berg's canoe to Dahl, who was flagged. Both sides then refuse Berg2, so `compare` never names him, and ends with `Still flagged: 0`. Should there be a line that changes a booking, as `hitch` does a run?
