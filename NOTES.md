@@ -1,20 +1,20 @@
 # Notes
 
 ## Open questions
-- What should a `hitch` do if the run has already left with more canoes than the new trailer holds? For now it's a mistake in the file, since the run isn't loaded afresh and rule 3 has to hold. To record such a run, put the `hitch` higher up, under an `on` line that's no later than the minute that it left. The other choice is to take canoes off the run afterward, which needs a rule for which ones stayed behind.
+None.
 
 ## Rules that must always hold
 1. A canoe is promised only if it can be at the landing in time.
-2. Every boat is in exactly one place, however canoes are traded.
-3. No trailer carries more than it holds, for parties or for stock.
-4. A late return flags every booking that it leaves short of a boat, however canoes are traded.
+2. Every boat is in exactly one place, however canoes are traded, and however late a `cancel` or a `hitch` comes.
+3. No trailer carries more than it holds, for parties or for stock, even if it's hitched after the run has left.
+4. A late `return`, `cancel` or `hitch` flags every booking that it leaves short of a boat, however canoes are traded.
 5. A new booking never costs another party a canoe, and is only refused if there's no way to serve it.
 6. A canoe that's waiting for repair doesn't go out.
 7. Every booking that only one of the two accepts is reported, and no other is.
 8. Giving canoes back to a flagged party costs no other party one.
 9. What `compare` reports for a line stays the same, whatever valid lines follow it. Only the totals change.
-10. After a `return`, a party or trailer that has left loses a canoe only if there was no other at its landing for it to take.
-11. A trailer that has left never ends up with more canoes than it had.
+10. After a `return`, a `cancel` or a `hitch`, a party or trailer that has left loses a canoe that it has room for only if there was no other at its landing for it to take.
+11. A trailer that has left never ends up with more canoes than it had. Nor does a party that has left, after a `cancel` or a `hitch`.
 12. No party is refused or left short for the sake of stock that a trailer has yet to haul.
 13. A `keep` line never changes how many canoes any party has, or anything that has left.
 14. A `hitch` changes no run's landings or times, and no other run's trailer.
@@ -22,8 +22,8 @@
 
 ## Other rules
 - Times are the outfitter's wall clock, with no time zones or clock changes.
-- Any canoe will do for any booking. Which ones a party gets can change with any line of the file until it leaves, and after that only with a `return`.
-- Trips and runs are taken to keep to their times until a `return` says otherwise. Something can still be booked or canceled in the minute that it leaves.
+- Any canoe will do for any booking. Which ones a party gets can change with any line of the file until it leaves, and after that only with a `return`, or a run's late `cancel` or `hitch`.
+- Trips and runs are taken to keep to their times until a `return` or a `cancel` says otherwise. Something can still be booked in the minute that it leaves, and a party can still be canceled then. Canceling a party any later is a mistake in the file.
 - A canoe needs no time between trips. One that lands at 10:00 can leave at 10:00, so allow for washing and loading in the times that you enter.
 - A booking is all or nothing. It may rely on trailer runs, and on other parties' one-way trips.
 - The outfitter plans the trailer runs. The command chooses what each run carries, but never adds a run, and takes its driving times on trust.
@@ -38,7 +38,9 @@
 - A trailer's runs can't overlap, and it needs some time to get to another landing. A `run` or a `hitch` that breaks this is a mistake in the file. Runs that are over count too.
 - After a `hitch`, the run is the new trailer's, and the old one is free at those times. The run keeps its name and its place in the order of entry. It may be hitched any number of times, even to the trailer that it has.
 - A `hitch` is a mistake in the file if it names a booking, a canceled run, or a run or a trailer that's unknown.
-- A run that's hitched by the minute that it leaves is loaded for its new trailer. One that has left keeps just the canoes that it has, so a larger trailer gains it none, and one that's too small for them is a mistake in the file.
+- A run that's hitched by the minute that it leaves is loaded for its new trailer. One that has left keeps as many of its canoes as the new trailer holds, those first in the file, and the rest stayed behind. A larger trailer gains it none.
+- A run that's canceled after its time never went. Its canoes stayed where they were, and its trailer is free at those times.
+- When a `cancel` or a `hitch` takes canoes off a run that has left, the parties and runs that have left since are served again, as after a `return`. No canoe is given back, so a party that had left short gains nothing, even if those canoes were lying at its landing.
 - When there aren't enough canoes for the parties that haven't left, the one that booked last goes without.
 - A party that's short of canoes is projected to leave with those that it has, and later bookings may count on their arriving. If it stays home, cancel it, which flags those bookings.
 - A flagged booking stays in the book. It gets canoes back when that costs no other party one, and each change in its shortfall is reported. Once it has left, only a `return` can give it any, so it gains nothing from a `cancel`.
@@ -54,8 +56,10 @@
   - It costs no other party a canoe that it had and would otherwise keep. A flagged party that hasn't left yet gets what's left over.
 - Such parties are served in the order that they left, and on a tie, in the order that they booked. A canoe can go on from one to the next. The cost is judged for one canoe at a time, and counts on those later parties if they'd bring it to where it's needed. Each party gets the canoes that had waited longest, among those that cost nobody one. If such a canoe then reaches a party or trailer that has lost one to this line, that takes it, and the cost is judged with it gone.
 - A damaged canoe finishes the leg that it's on, and is mended where it lands. Another `repair` before it's ready changes that time. The old book takes it off the count at its home.
+- If the plan has a canoe leaving before a `repair` line's minute and landing after it, `compare` prints a CHECK under that line, before any flags. It gives the party or the trailer and run, and where and when it's due, as they stood at that line. The plan is the same with or without it.
 - The old book believes that a one-way trip's canoes are back where they started the morning after. It has no page for trailers, so runs go only to the itineraries, and so do `keep` and `hitch` lines.
 - Each side goes on from its own answers, so one disagreement can cause later ones. A change to a booking goes only to a side that accepted it.
+- The totals name the parties that both sides refuse, in the file's order, even those that are canceled later.
 - For a booking that only the old book accepts, the report shows the canoes whose home is its put-in, and any others that would be lying there. For one that only the itineraries accept, it shows the canoes that it gets. For a flag, it shows those that the party was going to get and now won't. Each is as the plan stood after that line, so a canoe on a run is shown on the trailer that the run had then.
 - `stock` starts at the last `on` line's time, even if no change follows it. A line's stretch ends just when anything that it says changes. Landings come in the file's order, both down the page and in the brackets, and a landing's lines in order of time.
 - A booking's or a run's name can't be used again, even after it's refused or canceled.
