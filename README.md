@@ -24,6 +24,8 @@ This is part of what `tmp/main compare samples/week.txt` prints:
       On 2027-06-09 08:00:
         K1 K2: at Brule, brought by Olson on 2027-06-08 12:00
 
+The totals at its end name every party that either side refuses, as in `Both refuse: 2 (Berg2, Aho)`, and those that are still flagged.
+
 `stock` starts at the last `on` line's time, and shows where another run would help:
 
     Sawbill 2027-06-07 16:00 to 2027-06-08 07:00: 0 of 3 (extra: 2 at Brule, 1 at Baker)

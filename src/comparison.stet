@@ -93,7 +93,7 @@ fn summary(outcome: Outcome) -> Text {
 
   """
     Both accept: {outcome.both_accept}
-    Both refuse: {outcome.both_refuse}
+    Both refuse: {roll_call(outcome.both_refuse)}
     Only the old book accepts: {roll_call(only_old)}
     Only the itineraries accept: {roll_call(only_new)}
     Still flagged: {roll_call(short)}

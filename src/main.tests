@@ -203,7 +203,7 @@ test "a party gets the canoes that came in time, whenever that's entered" {
       CLEARED: Berg is no longer short.
 
     Both accept: 2
-    Both refuse: 1
+    Both refuse: 1 (Dahl)
     Only the old book accepts: 0
     Only the itineraries accept: 0
     Still flagged: 0
@@ -348,7 +348,7 @@ test "parties that have left trade canoes, so the late one isn't promised again"
   expect output("compare", lines) == """
     {berg_and_dahl_are_accepted}
     Both accept: 2
-    Both refuse: 1
+    Both refuse: 1 (Walker)
     Only the old book accepts: 0
     Only the itineraries accept: 2 (Berg, Dahl)
     Still flagged: 0
@@ -816,4 +816,39 @@ test "a canceled run can't be hitched" {
 test "a run can't have left on a trailer that's too small for its load" {
   expect mistake_after_relay(["on 2027-06-08 07:01", "hitch fetch Cart"])
     == "canoes: line 13: fetch has left with 2 canoes, and Cart only holds 1"
+}
+
+const two_at_brule = """
+  landing Sawbill
+  landing Brule K1 K2
+  trailer Rack 4
+  trailer Cart 1
+  on 2027-06-01 09:00
+  """
+
+test "the parties that both sides refuse are named, in the file's order" {
+  changes = """
+    book Berg 1 Brule 2027-06-09 08:00 to Brule 2027-06-11 16:00
+    book Dahl 1 Brule 2027-06-09 08:00 to Brule 2027-06-11 16:00
+    repair K2 until 2027-07-01 00:00
+    cancel Berg
+    book Berg2 1 Brule 2027-06-09 08:00 to Brule 2027-06-10 16:00
+    book Aho 3 Brule 2027-06-03 08:00 to Brule 2027-06-03 18:00
+    """
+  expect output("compare", [two_at_brule, changes, each("", "cancel Berg2")]) == """
+    line 8: repair K2 until 2027-07-01 00:00
+      FLAGGED: Dahl is short 1 of 1 canoe at Brule.
+      On 2027-06-09 08:00:
+        K2: at Brule, in repair until 2027-07-01 00:00
+
+    line 9: cancel Berg
+      CLEARED: Dahl is no longer short.
+
+    Both accept: 2
+    Both refuse: 2 (Berg2, Aho)
+    Only the old book accepts: 0
+    Only the itineraries accept: 0
+    Still flagged: 0
+
+    """
 }

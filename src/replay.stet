@@ -40,7 +40,7 @@ pub data Outcome {
   bookings: List<Booking> = [],
   findings: List<Finding> = [],
   both_accept: Int = 0,
-  both_refuse: Int = 0,
+  both_refuse: List<Text> = [],
 }
 
 spec fn is_opening(plan: Plan, season: Season) -> Bool {
@@ -140,7 +140,7 @@ spec fn disputes(outcome: Outcome) -> [Finding] {
 
 // How many bookings are accounted for, in the totals or by a finding.
 spec fn answered(outcome: Outcome) -> Int {
-  outcome.both_accept + outcome.both_refuse + disputes(outcome).size
+  outcome.both_accept + outcome.both_refuse.size + disputes(outcome).size
 }
 
 // `old_book` decides by its own count. `kept_book` is the same module with its availability check
@@ -211,6 +211,16 @@ fn Desk.book(edit self, entry: Entry, request: Request) -> List<Flag> {
     )
   }
 
+  // The party joins those that both refuse just if neither side accepts it.
+  claim every Book.reserve(_, _) returned old_accepts {
+    @outcome.both_refuse
+      == if old_accepts or @outcome.plan != old @outcome.plan {
+        old @outcome.both_refuse
+      } else {
+        old @outcome.both_refuse + [request.party]
+      }
+  }
+
   claim answered(@outcome) == answered(old @outcome) + 1
   claim flags_each_change(result, old @outcome.plan, @outcome.plan)
   claim keeps_past(entry.now, old @outcome.plan, @outcome.plan)
@@ -245,7 +255,7 @@ fn Desk.book(edit self, entry: Entry, request: Request) -> List<Flag> {
       if old_book_accepts {
         @note(entry, :only_old(request, counted, possible), counted_on(@outcome.plan, from))
       } else {
-        @outcome.both_refuse += 1
+        @outcome.both_refuse.push(request.party)
       }
 
       []

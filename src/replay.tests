@@ -40,7 +40,7 @@ test "nothing is reported when they agree" {
     berg,
     dahl.replace("Dahl 3", "Dahl 9223372036854775807"),
   ])
-  expect outcome.findings == [] and outcome.both_accept == 2 and outcome.both_refuse == 1
+  expect outcome.findings == [] and outcome.both_accept == 2 and outcome.both_refuse == ["Dahl"]
 }
 
 test "a change goes to whichever side has the booking" {
@@ -71,7 +71,7 @@ test "both sides hear of a repair" {
     "repair K3 until 2027-06-04 08:00",
     "book Lund 1 Brule 2027-06-02 08:00 to Brule 2027-06-02 16:00",
   ])
-  expect outcome.findings == [] and outcome.both_refuse == 1
+  expect outcome.findings == [] and outcome.both_refuse == ["Lund"]
 }
 
 test "the first and last days of the calendar reach Python and come back" {

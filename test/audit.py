@@ -192,10 +192,11 @@ def audit(lines):
 
     only_old = [finding.party for finding in findings if finding.kind == "old"]
     only_new = [finding.party for finding in findings if finding.kind == "new"]
+    refused = [party for party in season.parties if party not in season.counted and party not in only_new]
     promised = season.promised(findings)
     assert totals.splitlines() == [
         f"Both accept: {len(season.counted) - len(only_old)}",
-        f"Both refuse: {len(season.parties) - len(season.counted) - len(only_new)}",
+        f"Both refuse: {roll_call(refused)}",
         f"Only the old book accepts: {roll_call(only_old)}",
         f"Only the itineraries accept: {roll_call(only_new)}",
         f"Still flagged: {roll_call([party for party in season.parties if party in promised and missing[party]])}",

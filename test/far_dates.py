@@ -22,7 +22,7 @@ def compare(lines):
 lines = ["landing Sawbill " + " ".join(f"K{n}" for n in range(40)), "on 2027-06-01 09:00"]
 lines += [f"repair K{n} until 9999-12-31 00:00" for n in range(1, 40)]
 lines += [f"book {party} 1 Sawbill 2027-06-02 08:00 to Sawbill 2027-06-03 16:00" for party in ("Olson", "Berg")]
-assert compare(lines).startswith("Both accept: 1\nBoth refuse: 1\n")
+assert compare(lines).startswith("Both accept: 1\nBoth refuse: 1 (Berg)\n")
 
 
 def stretched(lines, keyword, rng):

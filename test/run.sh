@@ -16,7 +16,7 @@ expect_exit 0 "$PROGRAM" compare "$samples/summer.txt"
 tail -n 5 out > summary
 diff - summary <<'END'
 Both accept: 12
-Both refuse: 1
+Both refuse: 1 (Peterson)
 Only the old book accepts: 3 (Dahl, Vang, Maki)
 Only the itineraries accept: 5 (Lund, Aho, Camp-Birch, Koski, Xiong)
 Still flagged: 1 (Larson)

@@ -66,7 +66,7 @@ def could_have_had(season, legs, findings, party):
 
 
 def check_refusal(lines, findings, party):
-    """A party that both sides refuse isn't in the report, so it mustn't be one that could go."""
+    """A party that both sides refuse has no finding to check, but it mustn't be one that could go."""
     line = next(number for number, text in enumerate(lines, 1) if text.startswith(f"book {party} "))
     season = Season(lines[:line])
     legs, _ = follow_canoes(season, lines[:line])
