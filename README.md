@@ -47,7 +47,7 @@ Landings and trailers come first, and then the changes in the order that they ca
 | `hitch RUN TRAILER` | The run goes, or went, with that trailer, and its old one is free. If it has left, it keeps its canoes, and a trailer that's too small for them is a mistake in the file |
 | `cancel NAME` | A booking or a run that hasn't left is called off |
 | `return NAME LANDING DATE TIME` | A party that has left comes back late, early or at another landing. If it's entered afterward, the parties and trailers that have left since are served again, in turn, from the canoes that were at their landings. Then parties that left short get the canoes that turn out to have come in time |
-| `repair CANOE until DATE TIME` | A canoe is out of service from now |
+| `repair CANOE until DATE TIME` | A canoe is out of service from now. If the plan has it out, it's mended where it lands, and `compare` prints a CHECK |
 | `keep LANDING CANOES DATE TIME to DATE TIME` | That many canoes should be lying there, from the first time up to the second. The runs haul them as far as bookings allow. Where two lines overlap, the later one stands |
 
 A booking may take any canoe that's being kept, or that was to be hauled for stock. But once a run has left, its canoes have gone, so a party that books after that can be refused for want of them.
@@ -55,6 +55,15 @@ A booking may take any canoe that's being kept, or that was to be hauled for sto
 If a run really left with a trailer that's too small for what was planned, put its `hitch` higher up in the file, under an `on` line that's no later than the minute that it left. It's then loaded for that trailer.
 
 **Enter a `return` as soon as a party is overdue,** and enter another when you know more. The file doesn't record which canoes really went out, or that a run was late or never went. So after a late entry, the books are a best guess.
+
+**If a `repair` gets a CHECK,** see where that canoe really is:
+
+    line 8: repair K1 until 2027-06-08 00:00
+      CHECK: K1 is out with Berg, due at Brule 2027-06-09 16:00.
+
+If it's out, there's nothing to do. If it's really on the dock, another went in its place, and the plan can promise one canoe too many. Correct the `repair` line in place, to name a sound canoe that `itineraries` has lying at that landing then, such as the one that really went. That one now stands for the damaged canoe, and any party that's left short is flagged.
+
+If the plan has none lying there, move the line up instead, under an `on` line that's no later than the minute that the canoe was to leave. The bookings below it are then answered afresh, so a party that you've promised may be refused and not flagged. Compare `bookings` before and after to find it.
 
 ## What's proved
 Of every plan:

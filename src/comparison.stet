@@ -5,27 +5,27 @@ import ./season { Season }
 import ./timetable { Job }
 import ./wording { when }
 
+fn under_way(season: Season, job: Job) -> Text {
+  carrier = match job.purpose {
+    :trip(_) => "out with {job.name}"
+    :run(trailer) => "on {trailer.name} for run {job.name}"
+  }
+
+  "{carrier}, due at {wording.stop(season, job.route.to)}"
+}
+
 // A canoe that's lying at the right landing can still be spoken for, so that's said too.
 fn whereabouts(season: Season, jobs: [Job], seen: Sighting, wanted_at: Stop) -> Text {
   var parts = List<Text>()
-  match seen.place {
-    :under_way(leg) => {
-      carrier = match seen.trailer {
-        none => "out with {jobs[leg.job].name}"
-        some(trailer) => "on {trailer.name} for run {jobs[leg.job].name}"
-      }
-
-      parts.push("{carrier}, due at {wording.stop(season, leg.route.to)}")
+  if seen.out_on is some(job) { parts.push(under_way(season, job)) }
+  if seen.place is :at(landing) {
+    parts.push("at {season.landings[landing]}")
+    if seen.came_by is some(leg) {
+      parts.push("brought by {title(jobs[leg.job])} on {when(leg.route.to.time)}")
     }
-    :at(landing) => {
-      parts.push("at {season.landings[landing]}")
-      if seen.came_by is some(leg) {
-        parts.push("brought by {title(jobs[leg.job])} on {when(leg.route.to.time)}")
-      }
 
-      if landing == wanted_at.landing and seen.repair is none and seen.next is some(leg) {
-        parts.push("needed for {title(jobs[leg.job])} on {when(leg.route.from.time)}")
-      }
+    if landing == wanted_at.landing and seen.repair is none and seen.next is some(leg) {
+      parts.push("needed for {title(jobs[leg.job])} on {when(leg.route.from.time)}")
     }
   }
 
@@ -40,7 +40,7 @@ fn title(job: Job) -> Text {
 fn wanted_at(event: Event) -> Stop {
   match event {
     :only_old(request, _, _) | :only_new(request, _) => request.route.from
-    :flag(_, booking) => booking.route.from
+    :flag(_, job) | :check(_, job) => job.route.from
   }
 }
 
@@ -54,6 +54,7 @@ fn headline(season: Season, event: Event) -> Text {
     :flag(flag, booking) if flag.missing == 0 => "CLEARED: {booking.name} is no longer short."
     :flag(flag, booking) => "FLAGGED: {booking.name} is short {flag.missing} of "
       + "{wording.canoes(booking.need())} at {landing}."
+    :check(canoe, job) => "CHECK: {season.boats[canoe].name} is {under_way(season, job)}."
   }
 }
 
@@ -83,7 +84,7 @@ fn summary(outcome: Outcome) -> Text {
     match finding.event {
       :only_old(request, _, _) => only_old.push(request.party)
       :only_new(request, _) => only_new.push(request.party)
-      :flag(_, _) => {}
+      :flag(_, _) | :check(_, _) => {}
     }
   }
 

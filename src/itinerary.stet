@@ -128,6 +128,17 @@ pub fn Itinerary.place(self, time: Moment) -> Place {
   if latest.route.is_under_way(time) { :under_way(latest) } else { :at(latest.route.to.landing) }
 }
 
+// The leg that left before this time and lands after it.
+pub fn Itinerary.leg_across(self, time: Moment) -> Leg? {
+  claim every leg in @legs {
+    (leg.route.from.time < time < leg.route.to.time) == (result == leg)
+  }
+
+  claim if result is some(leg) { @legs.has(leg) }
+
+  @legs.first_where(leg => leg.route.from.time < time < leg.route.to.time)
+}
+
 pub fn Itinerary.last_leg_ended_by(self, time: Moment) -> Leg? {
   @legs.last_where(leg => leg.route.to.time <= time)
 }

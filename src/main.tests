@@ -852,3 +852,65 @@ test "the parties that both sides refuse are named, in the file's order" {
 
     """
 }
+
+const olson_then_fetch = """
+  landing Sawbill
+  landing Brule K1
+  trailer Rack 4
+  on 2027-06-01 09:00
+  book Olson 1 Brule 2027-06-05 10:00 to Brule 2027-06-07 16:00
+  run fetch Rack Brule 2027-06-08 07:00 to Sawbill 2027-06-08 08:30
+  book Berg 1 Sawbill 2027-06-09 08:00 to Sawbill 2027-06-11 16:00
+  """
+
+test "a repair of a canoe that the plan has out gets a CHECK, before any flags" {
+  repairs = """
+    on 2027-06-05 18:00
+    repair K1 until 2027-06-06 12:00
+    on 2027-06-07 16:00
+    repair K1 until 2027-06-07 18:00
+    on 2027-06-08 07:01
+    repair K1 until 2027-06-10 12:00
+    """
+  expect output("compare", [olson_then_fetch, repairs]) == """
+    line 7: book Berg 1 Sawbill 2027-06-09 08:00 to Sawbill 2027-06-11 16:00
+      ONLY THE ITINERARIES accept Berg. The old book counts 0 free at Sawbill, but 1 can be promised.
+      On 2027-06-09 08:00:
+        K1: at Sawbill, brought by run fetch on 2027-06-08 08:30
+
+    line 9: repair K1 until 2027-06-06 12:00
+      CHECK: K1 is out with Olson, due at Brule 2027-06-07 16:00.
+
+    line 13: repair K1 until 2027-06-10 12:00
+      CHECK: K1 is on Rack for run fetch, due at Sawbill 2027-06-08 08:30.
+      FLAGGED: Berg is short 1 of 1 canoe at Sawbill.
+      On 2027-06-09 08:00:
+        K1: at Sawbill, brought by run fetch on 2027-06-08 08:30, in repair until 2027-06-10 12:00
+
+    Both accept: 1
+    Both refuse: 0
+    Only the old book accepts: 0
+    Only the itineraries accept: 1 (Berg)
+    Still flagged: 1 (Berg)
+
+    """
+}
+
+test "there's no CHECK in the minute that the canoe leaves or lands" {
+  (now, checks) = each(("05 10:00", 0), ("05 10:01", 1), ("07 15:59", 1), ("07 16:00", 0))
+  repair = "on 2027-06-{now}\nrepair K1 until 2027-06-{each(now, "30 12:00")}"
+  expect output("compare", [olson_then_fetch, repair]).count("CHECK") == checks
+}
+
+test "naming the canoe that the plan has on the dock flags the party that was promised it" {
+  changes = """
+    book Berg 1 Brule 2027-06-05 10:00 to Brule 2027-06-09 16:00
+    on 2027-06-05 12:00
+    book Dahl 1 Brule 2027-06-06 08:00 to Brule 2027-06-06 18:00
+    on 2027-06-05 18:00
+    """
+  missed = output("compare", [two_at_brule, changes, "repair K1 until 2027-06-08 00:00"])
+  expect missed.contains("CHECK: K1 is out with Berg") and missed.ends_with("flagged: 0\n")
+  mended = output("compare", [two_at_brule, changes, "repair K2 until 2027-06-08 00:00"])
+  expect not mended.contains("CHECK") and mended.ends_with("flagged: 1 (Dahl)\n")
+}

@@ -14,22 +14,24 @@ import ./season { Entry, Mistake, Request, Season }
 import ./timetable { Job, Timetable, Trailer, TrailerBusy }
 
 // Where a canoe would be when a party wants it, by the plan as it stood at the time of a change.
-// `trailer` is the one that it would be riding on, if any.
+// `out_on` is the trip or run that it would be on, if any.
 pub data Sighting {
   canoe: Size,
   place: Place,
-  trailer: Trailer?,
+  out_on: Job?,
   came_by: Leg?,
   repair: Repair?,
   next: Leg?,
 }
 
 // `counted` is what the old book had free, and `possible` how many could really be there.
-// `booking` is as it stood when it was flagged, since a later line may change it.
+// A `check` is for a repair of a canoe that the plan has out on a job. Each job is as it stood at
+// that line, since a later one may change it.
 pub type Event =
   | only_old(request: Request, counted: Int, possible: Size)
   | only_new(request: Request, counted: Int)
   | flag(Flag, booking: Job)
+  | check(canoe: Size, out_on: Job)
 
 pub data Finding { entry: Entry, event: Event, sightings: List<Sighting> }
 
@@ -129,13 +131,24 @@ spec fn is_verdict(
   added.size == 1 and added[0].entry == entry and match added[0].event {
     :only_old(asked, _, _) => asked == request and old_accepts
     :only_new(asked, _) => asked == request and new_accepts
-    :flag(_, _) => false
+    :flag(_, _) | :check(_, _) => false
+  }
+}
+
+// Whether these are the findings that a repair calls for: a check if the canoe is out, and
+// otherwise none.
+spec fn is_warning(added: [Finding], entry: Entry, canoe: Size, plan: Plan) -> Bool {
+  added == match plan.itineraries[canoe].leg_across(entry.now) {
+    none => []
+    some(leg) => [
+      Finding { entry, event: :check(canoe, plan.timetable.jobs[leg.job]), sightings: [] },
+    ]
   }
 }
 
 // The bookings that one side accepted and the other didn't.
 spec fn disputes(outcome: Outcome) -> [Finding] {
-  outcome.findings.filter(finding => finding.event is not :flag(_, _))
+  outcome.findings.filter(finding => finding.event is :only_old(_, _, _) | :only_new(_, _))
 }
 
 // How many bookings are accounted for, in the totals or by a finding.
@@ -147,19 +160,13 @@ spec fn answered(outcome: Outcome) -> Int {
 // replaced: it records whatever the itineraries accept.
 type Desk { season: read Season, old_book: Book, kept_book: Book, outcome: Outcome }
 
-fn trailer_at(plan: Plan, place: Place) -> Trailer? {
-  :under_way(leg) = place else return none
-  :run(trailer) = plan.timetable.jobs[leg.job].purpose else return none
-  trailer
-}
-
 fn sighting(plan: Plan, canoe: Size, time: Moment) -> Sighting {
   itinerary = plan.itineraries[canoe]
   place = itinerary.place(time)
   Sighting {
     canoe,
     place,
-    trailer: trailer_at(plan, place),
+    out_on: if place is :under_way(leg) { plan.timetable.jobs[leg.job] } else { none },
     came_by: itinerary.last_leg_ended_by(time),
     repair: itinerary.repair_at(time),
     next: itinerary.first_leg_from(time),
@@ -179,7 +186,7 @@ fn waiting_for(plan: Plan, start: Stop) -> List<Sighting> {
   plan.canoes_on(plan.loads.size - 1).map(canoe => Sighting {
     ..sighting(plan, canoe, start.time),
     place: :at(start.landing),
-    trailer: none,
+    out_on: none,
     next: none,
   })
 }
@@ -275,6 +282,9 @@ fn Desk.apply(edit self, entry: Entry) -> List<Flag> {
   claim if succeeds { flags_each_change(result, old @outcome.plan, @outcome.plan) }
   claim (old @outcome.findings).is_prefix_of(@outcome.findings)
   claim @outcome.history == old @outcome.history
+  claim if succeeds and entry.change is :repair(canoe, _) {
+    is_warning(@outcome.findings[old @outcome.findings.size..], entry, canoe, old @outcome.plan)
+  }
 
   match entry.change {
     :book(request) => @book(entry, request)
@@ -311,6 +321,10 @@ fn Desk.apply(edit self, entry: Entry) -> List<Flag> {
     }
     :repair(canoe, ready) => {
       @old_book.repair(@season.boats[canoe].name, entry.now, ready)
+      if @outcome.plan.itineraries[canoe].leg_across(entry.now) is some(leg) {
+        @note(entry, :check(canoe, @outcome.plan.timetable.jobs[leg.job]), [])
+      }
+
       changes.repair(edit @outcome.plan, entry.now, canoe, ready)
     }
     :keep(wish) => {

@@ -84,7 +84,7 @@ class Season:
 
     def promised(self, findings):
         """The parties that the itineraries accepted, going by the report, and that didn't cancel."""
-        disputed = {finding.party for finding in findings if finding.kind != "flag"}
+        disputed = {finding.party for finding in findings if finding.kind in ("old", "new")}
         return {party for party in self.parties if (party in self.counted) != (party in disputed)} - self.canceled
 
 
@@ -123,7 +123,8 @@ def follow_canoes(season, lines):
     return legs, aboard
 
 
-# `number` is the canoes that can be promised, or for a flag, those that are missing.
+# `number` is the canoes that can be promised, or for a flag, those that are missing. A
+# check has no party and no number.
 Finding = namedtuple("Finding", "line kind party number headline details")
 
 
@@ -141,8 +142,11 @@ def read_report(lines):
                 number = re.search(r"(?:but|is short) (\d+) ", row)
                 kind = {"ONLY THE OLD BOOK": "old", "ONLY THE ITINERARIES": "new"}.get(found[1], "flag")
                 findings.append(Finding(line, kind, found[2], int(number[1]) if number else 0, row, []))
+            elif row.startswith("  CHECK: "):
+                assert rows[0] == row and rows.count(row) == 1 and lines[line - 1].startswith("repair "), heading
+                findings.append(Finding(line, "check", None, None, row, []))
             else:
-                assert findings[-1].line == line, row
+                assert findings[-1].line == line and findings[-1].kind != "check", row
                 findings[-1].details.append(row)
     return findings, totals
 
@@ -181,7 +185,8 @@ def audit(lines):
 
     missing = defaultdict(int)
     for finding in findings:
-        check_headline(season, lines, finding)
+        if finding.kind != "check":
+            check_headline(season, lines, finding)
         if finding.kind == "flag":
             # A flag is news. A new booking or run, or a trailer that's no smaller, can only make it better news.
             change = finding.number - missing[finding.party]

@@ -12,6 +12,12 @@ from most_canoes import most_canoes
 from summers import summer
 
 
+def under_way(season, leg):
+    trailer = season.trailers.get(leg.job)
+    carrier = f"on {trailer} for run {leg.job}" if trailer else f"out with {leg.job}"
+    return f"{carrier}, due at {leg.destination} {leg.end}"
+
+
 def story(season, canoe, legs, landing, time):
     """Where the canoe is at this time, for a party that wants it at this landing."""
 
@@ -21,9 +27,7 @@ def story(season, canoe, legs, landing, time):
     mending = [f"in repair until {end}" for start, end in season.repairs[canoe] if start <= time < end]
     for leg in legs:
         if leg.start <= time < leg.end:
-            trailer = season.trailers.get(leg.job)
-            carrier = f"on {trailer} for run {leg.job}" if trailer else f"out with {leg.job}"
-            return ", ".join([carrier, f"due at {leg.destination} {leg.end}", *mending])
+            return ", ".join([under_way(season, leg), *mending])
 
     earlier, later = [leg for leg in legs if leg.end <= time], [leg for leg in legs if leg.start > time]
     place = earlier[-1].destination if earlier else season.homes[canoe]
@@ -88,10 +92,18 @@ def check_finding(lines, findings, finding):
     assert finding.details == expected, (finding, expected)
 
 
+def check_repair(lines, findings, line):
+    """A repair gets a CHECK just if the itineraries have its canoe out."""
+    season, canoe = Season(lines[:line]), lines[line - 1].split()[1]
+    legs = follow_canoes(season, lines[:line])[0][canoe]
+    expected = [f"  CHECK: {canoe} is {under_way(season, leg)}." for leg in legs if leg.start < season.now < leg.end]
+    assert [each.headline for each in findings if each.line == line and each.kind == "check"] == expected, line
+
+
 def look_back(lines, every=1):
     """Checks one in `every` of each kind of finding, and returns those. Each takes a run or two.
 
-    It also checks some of the bookings that both sides refuse.
+    It also checks some of the bookings that both sides refuse, and of the repairs.
     """
     findings, _ = read_report(lines)
     checked = []
@@ -105,6 +117,10 @@ def look_back(lines, every=1):
     refused = [party for party in season.parties if party not in accepted]
     for party in refused[every // 2 :: 4 * every]:
         check_refusal(lines, findings, party)
+
+    repairs = [line for line, text in enumerate(lines, 1) if text.startswith("repair ")]
+    for line in repairs[every // 2 :: every]:
+        check_repair(lines, findings, line)
     return checked
 
 
