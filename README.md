@@ -45,7 +45,7 @@ Landings and trailers come first, and then the changes in the order that they ca
 | `book NAME CANOES LANDING DATE TIME to LANDING DATE TIME` | A party asks for that many canoes |
 | `run NAME TRAILER LANDING DATE TIME to LANDING DATE TIME` | A trailer run. The command chooses its load |
 | `hitch RUN TRAILER` | The run goes, or went, with that trailer, and its old one is free. If it has left, it keeps its canoes, and a trailer that's too small for them is a mistake in the file |
-| `cancel NAME` | A booking or a run that hasn't left is called off |
+| `cancel NAME` | A booking that hasn't left, or any run, is called off. A run that's canceled after its time never went, and its canoes stayed where they were |
 | `return NAME LANDING DATE TIME` | A party that has left comes back late, early or at another landing. If it's entered afterward, the parties and trailers that have left since are served again, in turn, from the canoes that were at their landings. Then parties that left short get the canoes that turn out to have come in time |
 | `repair CANOE until DATE TIME` | A canoe is out of service from now. If the plan has it out, it's mended where it lands, and `compare` prints a CHECK |
 | `keep LANDING CANOES DATE TIME to DATE TIME` | That many canoes should be lying there, from the first time up to the second. The runs haul them as far as bookings allow. Where two lines overlap, the later one stands |
@@ -54,7 +54,7 @@ A booking may take any canoe that's being kept, or that was to be hauled for sto
 
 If a run really left with a trailer that's too small for what was planned, put its `hitch` higher up in the file, under an `on` line that's no later than the minute that it left. It's then loaded for that trailer.
 
-**Enter a `return` as soon as a party is overdue,** and enter another when you know more. The file doesn't record which canoes really went out, or that a run was late or never went. So after a late entry, the books are a best guess.
+**Enter a `return` as soon as a party is overdue,** and enter another when you know more. The file doesn't record which canoes really went out, or that a run was late. So after a late entry, the books are a best guess.
 
 **If a `repair` gets a CHECK,** see where that canoe really is:
 

@@ -1,4 +1,4 @@
-// What each kind of change does to the plan. What has left by `now` stands, unless a return
+// What each kind of change does to the plan. What has left by `now` stands, unless the change
 // corrects it, and the rest is planned again. So `now` mustn't go back from one change to the next.
 import ./hindsight
 import ./itinerary { Itinerary, Repair, is_in_repair }
@@ -216,6 +216,34 @@ fn replanned(plan: Plan, now: Moment, take timetable: Timetable, canoes: [Canoe]
   next
 }
 
+// Whether a change to this job's room upsets what has left no more than it has to. What left before
+// the job keeps its canoes, and so does the rest if the job's still fit. Nothing that has left
+// gains a canoe, or loses one if another was there.
+pub spec fn only_unloads(job: Size, now: Moment, before: Plan, after: Plan) -> Bool {
+  after.timetable.jobs.get(job) is some(changed)
+    and hindsight.nothing_gains(now, before, after)
+    and losses.only_forced_losses(now, before, after)
+    and keeps_past(min(now, changed.route.from.time), before, after)
+    and (canoes_for(before, job) > changed.room() or keeps_past(now, before, after))
+}
+
+// The plan for a timetable in which this job's room has changed, perhaps after it left.
+fn resized(plan: Plan, now: Moment, job: Size, take timetable: Timetable) -> Plan {
+  require job < plan.loads.size
+  proved require timetable.jobs.size == plan.timetable.jobs.size
+  proved require every index, planned in plan.timetable.jobs {
+    timetable.jobs[index].route == planned.route
+      and (index == job or timetable.jobs[index] == planned)
+  }
+
+  claim result.timetable == old timetable, has_same_canoes(result, plan)
+  claim only_unloads(job, now, plan, result)
+
+  changed = timetable.jobs[job]
+  settled = if plan.loads[job] > changed.room() { min(now, changed.route.from.time) } else { now }
+  hindsight.plan_after(past_of(plan, settled, timetable, canoes_of(plan)), now, plan)
+}
+
 // Whether each party in the earlier plan has at least as many canoes in the later one.
 fn no_party_loses(before: Plan, after: Plan) -> Bool {
   claim result == every index, job in before.timetable.jobs {
@@ -347,15 +375,17 @@ pub fn keep(edit plan: Plan, now: Moment, wish: Keep) {
 }
 
 // Cancels a booking or a run. Either may have been taking canoes to where another party starts.
+// A run that's canceled after its time never went, and its canoes stayed where they were.
 pub fn cancel(edit plan: Plan, now: Moment, job: Size) -> List<Flag> {
-  require job < plan.loads.size and not plan.timetable.jobs[job].has_left(now)
+  require job < plan.loads.size
+  require plan.timetable.jobs[job].purpose is :run(_) or not plan.timetable.jobs[job].has_left(now)
   claim flags_every_loss(result, old plan, plan), has_same_canoes(plan, old plan)
   claim flags_each_change(result, old plan, plan)
-  claim cancels(job, old plan, plan), keeps_past(now, old plan, plan)
+  claim cancels(job, old plan, plan), only_unloads(job, now, old plan, plan)
 
   var timetable = plan.timetable
   timetable.cancel(job)
-  adopt(edit plan, replanned(plan, now, timetable, canoes_of(plan)))
+  adopt(edit plan, resized(plan, now, job, timetable))
 }
 
 // What has left once a return is taken into account, before any canoe is given back.

@@ -53,14 +53,12 @@ fn Diary.random_change(edit self, edit rng: random.Rng) -> Text {
 
   if kind < 9 and rng.choice(@leaves_at.keys().last_items(4)) is some(name) {
     left = @leaves_at[name]
-    if left >= @now {
+    if left >= @now or name.starts_with("Run") {
       @leaves_at.retain((job, _) => job != name)
       return "cancel {name}"
     }
 
-    if name.starts_with("Party") {
-      return "return {name} {random_stop(edit rng, left + 1 + rng.below(8))}"
-    }
+    return "return {name} {random_stop(edit rng, left + 1 + rng.below(8))}"
   }
 
   "repair K{rng.below(4)} until {when(hour(start))}"

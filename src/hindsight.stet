@@ -1,4 +1,4 @@
-// What a return that's entered after the fact does for the parties and runs that have already left.
+// What a change that's entered after the fact does for the parties and runs that have already left.
 //
 // A `past` is a plan with only the jobs that have left. `before` is the whole plan as it stood
 // before the change.
@@ -115,12 +115,20 @@ pub spec fn no_run_gains(now: Moment, before: Plan, after: Plan) -> Bool {
   }
 }
 
+// Whether no party or run that has left has more canoes than it had.
+pub spec fn nothing_gains(now: Moment, before: Plan, after: Plan) -> Bool {
+  after.loads.size == before.loads.size and every index, job in after.timetable.jobs {
+    if job.has_left(now) { after.loads[index] <= before.loads[index] }
+  }
+}
+
 // Brings each job that has left, in turn, up to as many canoes as it had, from whichever were at
 // its landing.
 pub fn serve_again(edit past: Plan, now: Moment, before: Plan) {
   claim past.timetable == old past.timetable, has_same_canoes(past, old past)
   claim builds_on(past, old past)
   claim if no_run_gains(now, before, old past) { no_run_gains(now, before, past) }
+  claim if nothing_gains(now, before, old past) { nothing_gains(now, before, past) }
   claim if can_be_made_up(now, before, old past) { only_forced_losses(now, before, past) }
 
   spec is_ready = can_be_made_up(now, before, past)
@@ -151,6 +159,7 @@ pub fn serve_again(edit past: Plan, now: Moment, before: Plan) {
 pub fn plan_after(past: Plan, now: Moment, before: Plan) -> Plan {
   claim result.timetable == past.timetable, has_same_canoes(result, past), builds_on(result, past)
   claim if no_run_gains(now, before, past) { no_run_gains(now, before, result) }
+  claim if nothing_gains(now, before, past) { nothing_gains(now, before, result) }
   claim if can_be_made_up(now, before, past) { only_forced_losses(now, before, result) }
 
   var plan = copy past

@@ -914,3 +914,67 @@ test "naming the canoe that the plan has on the dock flags the party that was pr
   mended = output("compare", [two_at_brule, changes, "repair K2 until 2027-06-08 00:00"])
   expect not mended.contains("CHECK") and mended.ends_with("flagged: 1 (Dahl)\n")
 }
+
+const fetch = "run fetch Rack Brule 2027-06-08 07:00 to Sawbill 2027-06-08 08:30"
+
+test "a run that never went is canceled that evening, and its make-up run takes its canoes" {
+  changes = """
+    book Berg 2 Sawbill 2027-06-09 08:00 to Sawbill 2027-06-11 16:00
+    on 2027-06-08 18:00
+    cancel fetch
+    run again Rack Brule 2027-06-08 19:00 to Sawbill 2027-06-08 20:30
+    """
+  outfit = two_at_brule.replace("trailer Cart 1\n", "")
+  expect output("compare", [outfit, fetch, changes]) == """
+    line 6: book Berg 2 Sawbill 2027-06-09 08:00 to Sawbill 2027-06-11 16:00
+      ONLY THE ITINERARIES accept Berg. The old book counts 0 free at Sawbill, but 2 can be promised.
+      On 2027-06-09 08:00:
+        K1 K2: at Sawbill, brought by run fetch on 2027-06-08 08:30
+
+    line 8: cancel fetch
+      FLAGGED: Berg is short 2 of 2 canoes at Sawbill.
+      On 2027-06-09 08:00:
+        K1 K2: at Brule
+
+    line 9: run again Rack Brule 2027-06-08 19:00 to Sawbill 2027-06-08 20:30
+      CLEARED: Berg is no longer short.
+
+    Both accept: 0
+    Both refuse: 0
+    Only the old book accepts: 0
+    Only the itineraries accept: 1 (Berg)
+    Still flagged: 0
+
+    """
+}
+
+test "after a late cancel, parties that have left are served in turn, and none gains a canoe" {
+  season = """
+    landing Sawbill K1
+    landing Brule K2 K3
+    trailer Rack 4
+    on 2027-06-01 09:00
+    {fetch}
+    book Lund 1 Sawbill 2027-06-05 08:00 to Sawbill 2027-06-08 08:45
+    book Berg 1 Sawbill 2027-06-08 09:00 to Sawbill 2027-06-11 16:00
+    book Dahl 1 Sawbill 2027-06-08 12:00 to Sawbill 2027-06-11 16:00
+    book Aho 1 Brule 2027-06-08 10:00 to Brule 2027-06-08 17:00
+    repair K3 until 2027-06-20 12:00
+    on 2027-06-08 18:00
+    cancel fetch
+    book Moen 1 Brule 2027-06-09 08:00 to Brule 2027-06-09 18:00
+    """
+  expect output("bookings", [season]) == """
+    Lund  Sawbill 2027-06-05 08:00  to Sawbill 2027-06-08 08:45  1 of 1           K1
+    Berg  Sawbill 2027-06-08 09:00  to Sawbill 2027-06-11 16:00  1 of 1           K1
+    Aho   Brule 2027-06-08 10:00    to Brule 2027-06-08 17:00    0 of 1, FLAGGED
+    Dahl  Sawbill 2027-06-08 12:00  to Sawbill 2027-06-11 16:00  0 of 1, FLAGGED
+    Moen  Brule 2027-06-09 08:00    to Brule 2027-06-09 18:00    1 of 1           K2
+
+    """
+}
+
+test "a party that has left can't be canceled, even if a late cancel took all its canoes" {
+  expect mistake_after_relay(["on 2027-06-09 08:01", "cancel fetch", "cancel Berg"])
+    == "canoes: line 14: Berg has already left"
+}

@@ -171,16 +171,19 @@ fn hitch(edit world: World, edit plan: Plan, edit rng: random.Rng) -> List<Flag>
   changes.hitch(edit plan, hour(world.now), run, trailer)
 }
 
-// Cancels a job that hasn't left, or changes the return of a trip that has.
+fn cancel(edit world: World, edit plan: Plan, job: Size) -> List<Flag> {
+  world.jobs[job].room = 0
+  changes.cancel(edit plan, hour(world.now), job)
+}
+
+// Changes the return of a trip that has left, or cancels any other job.
 fn upset(edit world: World, edit plan: Plan, edit rng: random.Rng) -> List<Flag> {
   index = rng.below(world.jobs.size)
-  edit job = world.jobs[index]
-  if job.route.from.time >= hour(world.now) {
-    job.room = 0
-    return changes.cancel(edit plan, hour(world.now), index)
+  job = world.jobs[index]
+  if not job.is_trip or job.route.from.time >= hour(world.now) {
+    return cancel(edit world, edit plan, index)
   }
 
-  if not job.is_trip { return [] }
   to = Stop {
     landing: rng.below(world.landings),
     time: job.route.from.time + 1h * (1 + rng.below(8)),
@@ -231,7 +234,7 @@ fn expect_best_plan(world: World, before: Plan, plan: Plan, flags: [Flag]) {
   expect flags == expected
 }
 
-// What was believed before a return.
+// What was believed before a change.
 data Belief { world: World, past: Past, had: List<Int> }
 
 fn load_on(past: Past, job: Int) -> Int { past.count(jobs => jobs.has(job)) }
@@ -282,8 +285,8 @@ fn served_in_turn(world: World, belief: Belief, take past: Past) -> Past {
   past
 }
 
-// The past that a return would leave if no canoe were given back. The whole season is served again,
-// since what left before the party was due finds its own canoes.
+// The past that a change would leave if no canoe were given back. The whole season is served again,
+// since what left before the change reaches finds its own canoes.
 fn plain_past(world: World, belief: Belief) -> Past {
   served_in_turn(world, belief, List.filled(belief.past.size, []))
 }
@@ -355,7 +358,8 @@ fn was_on_rack(world: World, past: Past, canoe: Size, job: Int) -> Bool {
 
 // Whether something that has left has lost a canoe, and left another on the rack.
 fn loses_needlessly(world: World, had: [Int], past: Past) -> Bool {
-  for job in jobs_gone(world).filter(each => load_on(past, each) < had[each]) {
+  for job in jobs_gone(world) {
+    if load_on(past, job) >= min(had[job], world.jobs[job].room) { continue }
     for canoe, jobs in past {
       if not jobs.has(job) and was_on_rack(world, past, canoe, job) { return true }
     }
@@ -370,7 +374,15 @@ fn expect_fair_trades(world: World, had: [Int], past: Past) {
   expect jobs_gone(world).all(job => world.jobs[job].is_trip or load_on(past, job) <= had[job])
 }
 
-type Step = book | add_run | hitch | upset | repair | keep | come_back(trip: Size, to: Stop)
+type Step =
+  | book
+  | add_run
+  | hitch
+  | upset
+  | repair
+  | keep
+  | cancel(job: Size)
+  | come_back(trip: Size, to: Stop)
 
 fn take_step(edit world: World, edit plan: Plan, edit rng: random.Rng, step: Step) {
   before = copy plan
@@ -382,18 +394,23 @@ fn take_step(edit world: World, edit plan: Plan, edit rng: random.Rng, step: Ste
     :upset => upset(edit world, edit plan, edit rng)
     :repair => repair(edit world, edit plan, edit rng)
     :keep => keep(edit world, edit plan, edit rng)
+    :cancel(job) => cancel(edit world, edit plan, job)
     :come_back(trip, to) => come_back(edit world, edit plan, trip, to)
   }
 
   expect_best_plan(world, before, plan, flags)
 
-  // Only a changed return rewrites the past.
+  // The past is only rewritten by a changed return, or for a run that can't have taken its canoes.
+  past = past_of(world, plan)
   if world.jobs[..belief.had.size].map(job => job.route)
-      == belief.world.jobs.map(job => job.route) {
-    expect past_of(world, plan) == belief.past
-  } else {
-    expect_fair_trades(world, belief.had, past_of(world, plan))
+      != belief.world.jobs.map(job => job.route) {
+    expect_fair_trades(world, belief.had, past)
     expect_true_past(world, belief, plan)
+  } else if jobs_gone(world).any(job => belief.had[job] > world.jobs[job].room) {
+    expect_fair_trades(world, belief.had, past)
+    expect past == plain_past(world, belief)
+  } else {
+    expect past == belief.past
   }
 }
 
@@ -509,12 +526,8 @@ test "giving canoes back comes before stock" (seed: u64) {
   for _ in 0..3 { run_false_alarm(edit rng, keeps: 3) }
 }
 
-// A full day is booked at one or two landings, and its returns are entered late.
-fn run_closing_time(edit rng: random.Rng) {
-  var (world, plan) = opening(List.filled(2 + rng.below(3), Size(0)))
-  world.landings = 1 + rng.below(2)
-
-  // There are too many ways to serve so crowded a day to search them all before any of it has left.
+// There are too many ways to serve so crowded a day to search them all before any of it has left.
+fn book_full_day(edit world: World, edit plan: Plan, edit rng: random.Rng) {
   for _ in 0..40 {
     if world.jobs.size == max_jobs { break }
     trip = Job { is_trip: true, room: 1 + rng.below(2), route: random_route(world, edit rng) }
@@ -524,6 +537,13 @@ fn run_closing_time(edit rng: random.Rng) {
       world.jobs.push(trip)
     }
   }
+}
+
+// A full day is booked at one or two landings, and its returns are entered late.
+fn run_closing_time(edit rng: random.Rng) {
+  var (world, plan) = opening(List.filled(2 + rng.below(3), Size(0)))
+  world.landings = 1 + rng.below(2)
+  book_full_day(edit world, edit plan, edit rng)
 
   world.now = rng.below(4)
   _ = repair(edit world, edit plan, edit rng)
@@ -543,4 +563,31 @@ test "what has left takes whichever canoes were there, however late a return is 
 ) {
   var rng = random.new(seed)
   for _ in 0..5 { run_closing_time(edit rng) }
+}
+
+// A full day depends on the trailers, and what became of them is only heard afterward.
+fn run_breakdowns(edit rng: random.Rng) {
+  var (world, plan) = opening(List.filled(2 + rng.below(3), Size(0)))
+  world.landings = 2
+  for _ in 0..4 { _ = add_run(edit world, edit plan, edit rng) }
+  for _ in 0..rng.below(3) { _ = keep(edit world, edit plan, edit rng) }
+  book_full_day(edit world, edit plan, edit rng)
+
+  world.now = 4
+  for _ in 0..8 {
+    world.now += rng.below(3)
+    loaded = jobs_gone(world).filter(job => not world.jobs[job].is_trip and plan.loads[job] > 0)
+    step: Step = match rng.below(6) {
+      0..=3 if rng.choice(loaded) is some(run) => :cancel(run)
+      4 => :repair
+      else => :upset
+    }
+
+    take_step(edit world, edit plan, edit rng, step)
+  }
+}
+
+test "what has left is served again when a run turns out not to have taken its canoes" (seed: u64) {
+  var rng = random.new(seed)
+  for _ in 0..5 { run_breakdowns(edit rng) }
 }

@@ -133,7 +133,8 @@ fn Reader.change(edit self, keyword: Keyword, words: [Str]) -> Change? {
       :hitch(run, @trailer(trailer_name))
     }
     (:cancel, [name]) => {
-      if @job(name).start < @now() { fail @mistake("{name} has already left") }
+      job = @job(name)
+      if job.is_trip and job.start < @now() { fail @mistake("{name} has already left") }
       @jobs[name].is_canceled = true
       :cancel(name)
     }
