@@ -44,7 +44,7 @@ Landings and trailers come first, and then the changes in the order that they ca
 | `on DATE TIME` | When the changes below came in |
 | `book NAME CANOES LANDING DATE TIME to LANDING DATE TIME` | A party asks for that many canoes |
 | `run NAME TRAILER LANDING DATE TIME to LANDING DATE TIME` | A trailer run. The command chooses its load |
-| `hitch RUN TRAILER` | The run goes, or went, with that trailer, and its old one is free. If it has left, it keeps its canoes, and a trailer that's too small for them is a mistake in the file |
+| `hitch RUN TRAILER` | The run goes, or went, with that trailer, and its old one is free. If it has left, it keeps as many of its canoes as the trailer holds, those first in the file, and the rest stayed behind |
 | `cancel NAME` | A booking that hasn't left, or any run, is called off. A run that's canceled after its time never went, and its canoes stayed where they were |
 | `return NAME LANDING DATE TIME` | A party that has left comes back late, early or at another landing. If it's entered afterward, the parties and trailers that have left since are served again, in turn, from the canoes that were at their landings. Then parties that left short get the canoes that turn out to have come in time |
 | `repair CANOE until DATE TIME` | A canoe is out of service from now. If the plan has it out, it's mended where it lands, and `compare` prints a CHECK |
@@ -52,7 +52,9 @@ Landings and trailers come first, and then the changes in the order that they ca
 
 A booking may take any canoe that's being kept, or that was to be hauled for stock. But once a run has left, its canoes have gone, so a party that books after that can be refused for want of them.
 
-If a run really left with a trailer that's too small for what was planned, put its `hitch` higher up in the file, under an `on` line that's no later than the minute that it left. It's then loaded for that trailer.
+When a late `cancel` or `hitch` takes canoes off a run, the parties and runs that have left since are served again, as after a `return`, but none gets more canoes than it had. Whoever is left short is flagged under that line.
+
+**A run that has left never gets canoes back, so correct a mistyped line in place.** If a wrong `hitch`, `cancel` or `return` has taken canoes off it, another line below won't put them back.
 
 **Enter a `return` as soon as a party is overdue,** and enter another when you know more. The file doesn't record which canoes really went out, or that a run was late. So after a late entry, the books are a best guess.
 

@@ -306,20 +306,20 @@ pub fn add_run(
   adopt(edit plan, replanned(plan, now, timetable, canoes_of(plan)))
 }
 
-// A run has left with this many canoes, which is more than a trailer holds.
-pub data TrailerTooSmall { load: Size }
-
-// Sends a run with another trailer. One that has left keeps its canoes, so they have to fit.
+// Sends a run with another trailer. One that has left keeps as many of its canoes as fit.
 pub fn hitch(edit plan: Plan, now: Moment, run: Size, trailer: Trailer) -> List<Flag> {
   require run < plan.loads.size and plan.timetable.jobs[run].purpose is :run(_)
   spec planned = (old plan).timetable.jobs[run]
   claim if succeeds { hitches(run, trailer, old plan, plan) } else { plan == old plan }
   claim if succeeds { flags_each_change(result, old plan, plan) }
-  claim has_same_canoes(plan, old plan), keeps_past(now, old plan, plan)
+  claim if succeeds { only_unloads(run, now, old plan, plan) }
+  claim has_same_canoes(plan, old plan)
 
-  // What has left isn't loaded afresh.
-  claim every index, job in old plan.timetable.jobs {
-    if job.route.from.time < now { canoes_for(plan, index) == canoes_for(old plan, index) }
+  // Unless the run has left with more than the trailer holds, what has left has just what it had.
+  claim if now <= planned.route.from.time or canoes_for(old plan, run) <= trailer.capacity {
+    every index, job in old plan.timetable.jobs {
+      if job.route.from.time < now { canoes_for(plan, index) == canoes_for(old plan, index) }
+    }
   }
 
   // A trailer that's no smaller costs no party a canoe.
@@ -329,21 +329,14 @@ pub fn hitch(edit plan: Plan, now: Moment, run: Size, trailer: Trailer) -> List<
     }
   }
 
-  // It's refused just when the trailer has another run that it couldn't also make, or couldn't have
-  // held what has left.
-  claim fails
-    == ((planned.route.from.time < now and canoes_for(old plan, run) > trailer.capacity)
-      or any index, other in old plan.timetable.jobs {
-        index != run and clash(other, Job { ..planned, purpose: :run(trailer) })
-      })
+  // It's refused just when the trailer has another run that it couldn't also make.
+  claim fails == any index, other in old plan.timetable.jobs {
+    index != run and clash(other, Job { ..planned, purpose: :run(trailer) })
+  }
 
   var timetable = plan.timetable
   timetable.hitch(run, trailer)
-  if timetable.jobs[run].has_left(now) and plan.loads[run] > trailer.capacity {
-    fail TrailerTooSmall { load: plan.loads[run] }
-  }
-
-  next = replanned(plan, now, timetable, canoes_of(plan))
+  next = resized(plan, now, run, timetable)
   if trailer.capacity >= plan.timetable.jobs[run].room() and not no_party_loses(plan, next) {
     panic("the earlier loads still fit")
   }

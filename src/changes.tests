@@ -317,14 +317,24 @@ test "a smaller trailer flags the party that booked last, and a larger one clear
   expect plan.loads == [2, 1, 1]
 }
 
-test "a run that has left keeps its canoes, and can't have a trailer that's too small for them" {
+test "a run that has left keeps its canoes, as far as its new trailer holds them" {
   var plan = with_full_rack()
   before = copy plan
-  now = hour(each(2, 20))
-  expect hitch(edit plan, now, 0, holding(1)) fails TrailerTooSmall { load: 2 }
-  expect plan == before
+
+  // Dahl booked last, but by hour 20 he has left first.
+  (now, short) = each((hour(2), 2), (hour(20), 1))
   expect hitch(edit plan, now, 0, holding(3)) == [] and hitch(edit plan, now, 0, holding(2)) == []
   expect plan.itineraries == before.itineraries
+  expect hitch(edit plan, now, 0, holding(1)) == [Flag { job: short, missing: 1 }]
+}
+
+test "a run that has left keeps the canoes first in the file, even if others had waited longer" {
+  var plan = at_sawbill(3)
+  promise(edit plan, "Olson", 2, route(sawbill, 0, sawbill, 2))
+  _ = add_run(edit plan, hour(0), "out", holding(3), route(sawbill, 3, brule, 4))
+  promise(edit plan, "Berg", 3, route(brule, 20, brule, 21))
+  expect hitch(edit plan, hour(5), 1, rack()) == [Flag { job: 2, missing: 1 }]
+  expect plan.canoes_on(0) == [0, 1] and plan.canoes_on(1) == [0, 1]
 }
 
 test "a run that left full gains nothing from a larger trailer, even after a return" {

@@ -23,8 +23,7 @@ fn Diary.random_change(edit self, edit rng: random.Rng) -> Text {
   if @has_hitches and rng.below(4) == 0 {
     runs = @leaves_at.keys().filter(name => name.starts_with("Run"))
     if rng.choice(runs) is some(run) {
-      // Only a run that hasn't left is sure to fit on a smaller trailer.
-      kind = if @leaves_at[run] >= @now and rng.below(2) == 0 { "Cart" } else { "Rack" }
+      kind = if rng.below(2) == 0 { "Cart" } else { "Rack" }
       @trailers += 1
       return "hitch {run} {kind}{@trailers}"
     }

@@ -70,9 +70,11 @@ fn rack_for(past: Plan, job: Size, now: Moment, before: Plan) -> List<Size> {
     if itinerary.can_start(start) { rack.push(canoe) }
   }
 
+  // A run that has no room for all of its own keeps those first in the file, whenever they came.
+  is_overloaded = before.loads[job] > past.timetable.jobs[job].room()
   rack.sorted_by(canoe => {
     rank = Int(standing(before.itineraries[canoe], job, start.time, now))
-    arrival = past.itineraries[canoe].last_arrival()
+    arrival = if is_overloaded { none } else { past.itineraries[canoe].last_arrival() }
 
     // A canoe that has never been out has waited longest.
     (rank, arrival is not none, arrival else start.time)

@@ -813,11 +813,6 @@ test "a canceled run can't be hitched" {
     == "canoes: line 13: link was canceled"
 }
 
-test "a run can't have left on a trailer that's too small for its load" {
-  expect mistake_after_relay(["on 2027-06-08 07:01", "hitch fetch Cart"])
-    == "canoes: line 13: fetch has left with 2 canoes, and Cart only holds 1"
-}
-
 const two_at_brule = """
   landing Sawbill
   landing Brule K1 K2
@@ -977,4 +972,56 @@ test "after a late cancel, parties that have left are served in turn, and none g
 test "a party that has left can't be canceled, even if a late cancel took all its canoes" {
   expect mistake_after_relay(["on 2027-06-09 08:01", "cancel fetch", "cancel Berg"])
     == "canoes: line 14: Berg has already left"
+}
+
+test "a run that went with a smaller trailer flags the party that was promised its canoes" {
+  changes = """
+    keep Sawbill 2 2027-06-08 00:00 to 2027-06-30 00:00
+    on 2027-06-08 10:00
+    book Berg 2 Sawbill 2027-06-09 08:00 to Sawbill 2027-06-11 16:00
+    on 2027-06-08 18:00
+    hitch fetch Cart
+    """
+  expect output("compare", [two_at_brule, fetch, changes]) == """
+    line 9: book Berg 2 Sawbill 2027-06-09 08:00 to Sawbill 2027-06-11 16:00
+      ONLY THE ITINERARIES accept Berg. The old book counts 0 free at Sawbill, but 2 can be promised.
+      On 2027-06-09 08:00:
+        K1 K2: at Sawbill, brought by run fetch on 2027-06-08 08:30
+
+    line 11: hitch fetch Cart
+      FLAGGED: Berg is short 1 of 2 canoes at Sawbill.
+      On 2027-06-09 08:00:
+        K2: at Brule
+
+    Both accept: 0
+    Both refuse: 0
+    Only the old book accepts: 0
+    Only the itineraries accept: 1 (Berg)
+    Still flagged: 1 (Berg)
+
+    """
+}
+
+test "a canoe that stayed behind isn't put back by a larger trailer, and a later run fetches it" {
+  season = """
+    landing Sawbill
+    landing Brule K1 K2 K3
+    landing Baker
+    trailer Rack 4
+    trailer Van 2
+    on 2027-06-01 09:00
+    {fetch}
+    run relay Rack Sawbill 2027-06-08 09:00 to Baker 2027-06-08 10:00
+    book Berg 3 Baker 2027-06-09 08:00 to Baker 2027-06-11 16:00
+    on 2027-06-08 18:00
+    run later Rack Brule 2027-06-08 19:00 to Baker 2027-06-08 20:00
+    hitch fetch Van
+    hitch fetch Rack
+    """
+  expect output("trailers", [season]) == """
+    fetch  Rack  Brule 2027-06-08 07:00    to Sawbill 2027-06-08 08:30  2 of 4  K1 K2
+    relay  Rack  Sawbill 2027-06-08 09:00  to Baker 2027-06-08 10:00    2 of 4  K1 K2
+    later  Rack  Brule 2027-06-08 19:00    to Baker 2027-06-08 20:00    1 of 4  K3
+
+    """
 }

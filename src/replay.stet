@@ -2,8 +2,8 @@
 // Each goes on from its own answers, as it would if it ran the outfit alone.
 import ./book { Book, Booking }
 import ./changes {
-  Flag, TrailerTooSmall, adds, cancels, flags_each_change, has_changed, hitches, keeps_past,
-  moves_end, only_restocks, only_unloads,
+  Flag, adds, cancels, flags_each_change, has_changed, hitches, keeps_past, moves_end,
+  only_restocks, only_unloads,
 }
 import ./hindsight { no_run_gains }
 import ./itinerary { Leg, Place, Repair, is_in_repair }
@@ -89,14 +89,14 @@ spec fn carries_out(entry: Entry, before: Plan, after: Plan) -> Bool {
 
 // Whether what had left when the entry came in still has its canoes. A return can reach back to
 // when its party was due, but takes no canoe that it could replace, and adds none to a run. A
-// cancel can reach back to when its run was to leave.
+// cancel or a hitch can reach back to when its run was to leave.
 spec fn leaves_past_alone(entry: Entry, before: Plan, after: Plan) -> Bool {
   if entry.change is :change_return(party, _)
       and before.timetable.jobs.find_where(job => job.name == party) is some(trip) {
     keeps_past(min(entry.now, before.timetable.jobs[trip].route.to.time), before, after)
       and only_forced_losses(entry.now, before, after)
       and no_run_gains(entry.now, before, after)
-  } else if entry.change is :cancel(name)
+  } else if entry.change is :cancel(name) | :hitch(name, _)
       and before.timetable.jobs.find_where(job => job.name == name) is some(run)
       and before.timetable.jobs[run].purpose is :run(_) {
     only_unloads(run, entry.now, before, after)
@@ -300,15 +300,8 @@ fn Desk.apply(edit self, entry: Entry) -> List<Flag> {
     }
     :hitch(name, trailer) => {
       run = @outcome.plan.timetable.find(name) else panic("a run is never refused")
-      changes.hitch(edit @outcome.plan, entry.now, run, trailer) catch e {
-        fail match e {
-          TrailerBusy(busy) => double_booked(entry, name, trailer, busy)
-          TrailerTooSmall(gone) => Mistake {
-            line: entry.line,
-            message: "{name} has left with {gone.load} canoes, "
-              + "and {trailer.name} only holds {trailer.capacity}",
-          }
-        }
+      changes.hitch(edit @outcome.plan, entry.now, run, trailer) catch busy {
+        fail double_booked(entry, name, trailer, busy)
       }
     }
     :cancel(name) => {

@@ -1,7 +1,7 @@
 // Runs random changes at a tiny outfitter, and compares each plan with a search of every way that
 // the canoes could go. The search uses none of the planner's code.
 import random
-import ./changes { Flag, TrailerTooSmall }
+import ./changes { Flag }
 import ./helpers { hour, keeping, route, stop }
 import ./plan { Canoe, Plan }
 import ./route as routes { Route, Stop }
@@ -154,21 +154,18 @@ fn add_run(edit world: World, edit plan: Plan, edit rng: random.Rng) -> List<Fla
   changes.add_run(edit plan, hour(world.now), "run", trailer, job.route)
 }
 
-// Gives some run a trailer of another size, or the same. One that has left has to fit on it.
-fn hitch(edit world: World, edit plan: Plan, edit rng: random.Rng) -> List<Flag> {
+fn hitch(edit world: World, edit plan: Plan, run: Size, capacity: Int) -> List<Flag> {
+  world.jobs[run].room = capacity
+  changes.hitch(edit plan, hour(world.now), run, Trailer { name: "spare {run}", capacity })
+}
+
+// Gives some run a trailer of another size, or the same.
+fn flat(edit world: World, edit plan: Plan, edit rng: random.Rng) -> List<Flag> {
   runs = List
     .filled_by(world.jobs.size, job => job)
     .filter(job => not world.jobs[job].is_trip and world.jobs[job].room > 0)
   run = rng.choice(runs) else return []
-  trailer = Trailer { name: "spare {run}", capacity: 1 + rng.below(3) }
-  load = load_on(past_of(world, plan), run)
-  if load > trailer.capacity {
-    expect changes.hitch(edit plan, hour(world.now), run, trailer) fails TrailerTooSmall { load }
-    return []
-  }
-
-  world.jobs[run].room = trailer.capacity
-  changes.hitch(edit plan, hour(world.now), run, trailer)
+  hitch(edit world, edit plan, run, 1 + rng.below(3))
 }
 
 fn cancel(edit world: World, edit plan: Plan, job: Size) -> List<Flag> {
@@ -265,15 +262,15 @@ fn was_expected(belief: Belief, past: Past, canoe: Size, job: Int) -> Bool {
   ends.any(end => end.landing == start.landing and end.time <= start.time)
 }
 
-// Each job in turn makes up its number: with its own canoes, then with those that nothing has left
-// with since, and then with any. Among each of those, the longest waiting goes first.
+// Each job in turn makes up its number: with its own canoes in the file's order, then with those
+// that nothing has left with since, and then with any. Among those, the longest waiting goes first.
 fn served_in_turn(world: World, belief: Belief, take past: Past) -> Past {
   gone = jobs_gone(world)
   for turn, job in gone {
     canoes = List
       .filled_by(past.size, canoe => canoe)
       .sorted_by(canoe => end_of(world, canoe, past[canoe]).time)
-    own = canoes.filter(canoe => belief.past[canoe].has(job))
+    own = canoes.filter(canoe => belief.past[canoe].has(job)).sorted()
     spares = canoes.filter(canoe => not gone[turn..].any(later => belief.past[canoe].has(later)))
     for canoe in own + spares + canoes {
       if load_on(past, job) < belief.had[job] and could_go(world, past, canoe, job) {
@@ -377,11 +374,12 @@ fn expect_fair_trades(world: World, had: [Int], past: Past) {
 type Step =
   | book
   | add_run
-  | hitch
+  | flat
   | upset
   | repair
   | keep
   | cancel(job: Size)
+  | hitch(run: Size, capacity: Int)
   | come_back(trip: Size, to: Stop)
 
 fn take_step(edit world: World, edit plan: Plan, edit rng: random.Rng, step: Step) {
@@ -390,11 +388,12 @@ fn take_step(edit world: World, edit plan: Plan, edit rng: random.Rng, step: Ste
   flags = match step {
     :book => book(edit world, edit plan, edit rng)
     :add_run => add_run(edit world, edit plan, edit rng)
-    :hitch => hitch(edit world, edit plan, edit rng)
+    :flat => flat(edit world, edit plan, edit rng)
     :upset => upset(edit world, edit plan, edit rng)
     :repair => repair(edit world, edit plan, edit rng)
     :keep => keep(edit world, edit plan, edit rng)
     :cancel(job) => cancel(edit world, edit plan, job)
+    :hitch(run, capacity) => hitch(edit world, edit plan, run, capacity)
     :come_back(trip, to) => come_back(edit world, edit plan, trip, to)
   }
 
@@ -472,12 +471,12 @@ fn run_season_of_flats(edit rng: random.Rng, keeps: Size) {
   for _ in 0..keeps { take_step(edit world, edit plan, edit rng, :keep) }
   for _ in 0..40 {
     if rng.below(4) == 0 { world.now += 1 }
-    step: Step = if rng.below(5) < 2 { :hitch } else { random_step(world, edit rng) }
+    step: Step = if rng.below(5) < 2 { :flat } else { random_step(world, edit rng) }
     take_step(edit world, edit plan, edit rng, step)
   }
 }
 
-test "after a hitch, the plan is the best there is, and what has left is as it was" (seed: u64) {
+test "after a hitch, the plan is the best there is, and what has left keeps what fits" (seed: u64) {
   var rng = random.new(seed)
   for keeps in 0..3 { run_season_of_flats(edit rng, keeps) }
 }
@@ -578,7 +577,9 @@ fn run_breakdowns(edit rng: random.Rng) {
     world.now += rng.below(3)
     loaded = jobs_gone(world).filter(job => not world.jobs[job].is_trip and plan.loads[job] > 0)
     step: Step = match rng.below(6) {
-      0..=3 if rng.choice(loaded) is some(run) => :cancel(run)
+      0 | 1 if rng.choice(loaded.filter(job => plan.loads[job] > 1)) is some(run) =>
+        :hitch(run, plan.loads[run] - 1)
+      2 | 3 if rng.choice(loaded) is some(run) => :cancel(run)
       4 => :repair
       else => :upset
     }
