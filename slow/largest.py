@@ -8,7 +8,7 @@ sys.dont_write_bytecode = True
 sys.path.insert(0, os.path.join(os.path.dirname(os.path.abspath(__file__)), "..", "test"))
 from audit import audit
 from stock import check_stock, until
-from summers import stocked, summer, with_flats, written_up_late
+from summers import stocked, summer, with_breakdowns, with_flats, written_up_late
 from whereabouts import look_back
 
 with tempfile.TemporaryDirectory() as folder:
@@ -22,3 +22,4 @@ with tempfile.TemporaryDirectory() as folder:
     audit(lines)
     check_stock(until(lines, 40))
     audit(with_flats(lines, 1, flats=400))
+    audit(with_breakdowns(lines, 1, count=400))

@@ -98,8 +98,23 @@ def with_flats(lines, seed, flats):
         start = datetime.fromisoformat(f"{day} {time}")
         heard = f"on {when(start + timedelta(hours=rng.randint(-300, 48)))}"
         clock = max(index for index in clocks if lines[index] <= heard)
-        # Only the large spare is sure to hold what has already left.
+        # What has already left stays as it was. `with_breakdowns` upsets it.
         has_left = lines[clock] > f"on {when(start)}"
         spare = "Large" if has_left else rng.choice(["Small", "Small", "Large", ""])
         added.setdefault(max(clock, entered), []).append(f"hitch {run} {spare}{trailer}")
+    return [each for index, line in enumerate(lines) for each in [line, *added.get(index, [])]]
+
+
+def with_breakdowns(lines, seed, count):
+    """The same summer, but `count` runs turn out not to have gone, or to have gone with a cart."""
+    rng = random.Random(seed)
+    clocks = [index for index, line in enumerate(lines) if line.startswith("on ")]
+    split = [line.split() for line in lines]
+    changed = {words[1] for words in split if words[0] in ("cancel", "hitch")}
+    runs = [words for words in split if words[0] == "run" and words[1] not in changed]
+    added = {index: [f"trailer Cart{words[1]} 1"] for index, words in enumerate(split) if words[0] == "trailer"}
+    for _, run, trailer, _, day, time, *_ in rng.sample(runs, count):
+        heard = datetime.fromisoformat(f"{day} {time}") + timedelta(hours=rng.choice([1, 12, 12, 400]))
+        clock = next((index for index in clocks if lines[index] >= f"on {when(heard)}"), clocks[-1])
+        added.setdefault(clock, []).append(rng.choice([f"cancel {run}", f"hitch {run} Cart{trailer}"]))
     return [each for index, line in enumerate(lines) for each in [line, *added.get(index, [])]]
