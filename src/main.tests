@@ -1025,3 +1025,36 @@ test "a canoe that stayed behind isn't put back by a larger trailer, and a later
 
     """
 }
+
+test "a canoe is given back though a party that booked first goes without either way" {
+  season = """
+    landing Sawbill K1 K2
+    landing Brule
+    trailer Rack 4
+    on 2027-06-01 09:00
+    {fetch}
+    book Olson 2 Sawbill 2027-06-02 08:00 to Sawbill 2027-06-03 16:00
+    book Berg 1 Sawbill 2027-06-04 08:00 to Brule 2027-06-07 16:00
+    on 2027-06-03 12:00
+    return Olson Brule 2027-06-04 12:00
+    repair K2 until 2027-06-10 00:00
+    book Aho 1 Brule 2027-06-10 08:00 to Brule 2027-06-10 18:00
+    book Dahl 1 Sawbill 2027-06-09 08:00 to Sawbill 2027-06-11 16:00
+    on 2027-06-04 09:00
+    return Olson Sawbill 2027-06-04 07:00
+    book Lund 1 Sawbill 2027-06-05 08:00 to Sawbill 2027-06-05 18:00
+    """
+  expect output("bookings", [season]) == """
+    Olson  Sawbill 2027-06-02 08:00  to Sawbill 2027-06-04 07:00  2 of 2           K1 K2
+    Berg   Sawbill 2027-06-04 08:00  to Brule 2027-06-07 16:00    1 of 1           K1
+    Dahl   Sawbill 2027-06-09 08:00  to Sawbill 2027-06-11 16:00  1 of 1           K1
+    Aho    Brule 2027-06-10 08:00    to Brule 2027-06-10 18:00    0 of 1, FLAGGED
+
+    """
+  expect output("trailers", [season]).ends_with("1 of 4  K1\n")
+  expect output("compare", [season]).contains("""
+    line 14: return Olson Sawbill 2027-06-04 07:00
+      CLEARED: Berg is no longer short.
+      FLAGGED: Aho is short 1 of 1 canoe at Brule.
+    """)
+}
