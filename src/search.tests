@@ -121,9 +121,14 @@ fn merit(world: World, had: [Int], past: Past, loads: [Int]) -> List<Int> {
 
 fn loads_of(plan: Plan) -> List<Int> { plan.loads.map(load => Int(load)) }
 
-fn best_loads(world: World, had: [Int], past: Past) -> List<Int> {
-  possible_loads(world, past).max_by(loads => merit(world, had, past, loads))
-    else panic("all can stay put")
+// Every list of loads that leaves each party what it had and would keep with `others`.
+fn harmless_loads(world: World, had: [Int], past: Past, others: [Int]) -> List<List<Int>> {
+  possible_loads(world, past).filter(loads => not costs_a_party(world, had, loads, others))
+}
+
+fn best_loads(world: World, had: [Int], past: Past, others: [Int] = []) -> List<Int> {
+  harmless_loads(world, had, past, others).max_by(loads => merit(world, had, past, loads))
+    else panic("some way is known to cost nobody")
 }
 
 fn random_route(world: World, edit rng: random.Rng) -> Route {
@@ -195,9 +200,12 @@ fn come_back(edit world: World, edit plan: Plan, trip: Size, to: Stop) -> List<F
 }
 
 fn repair(edit world: World, edit plan: Plan, edit rng: random.Rng) -> List<Flag> {
-  canoe = rng.below(world.boats.size)
+  mend(edit world, edit plan, rng.below(world.boats.size), world.now + rng.below(6))
+}
+
+fn mend(edit world: World, edit plan: Plan, canoe: Size, until: Int) -> List<Flag> {
   edit boat = world.boats[canoe]
-  boat.mended_at = world.now + rng.below(6)
+  boat.mended_at = until
   boat.hours_in_repair.retain(time => time < hour(world.now))
   for hours in world.now..boat.mended_at { _ = boat.hours_in_repair.add(hour(hours)) }
   changes.repair(edit plan, hour(world.now), canoe, hour(boat.mended_at))
@@ -213,12 +221,13 @@ fn keep(edit world: World, edit plan: Plan, edit rng: random.Rng) -> List<Flag> 
   []
 }
 
-fn expect_best_plan(world: World, before: Plan, plan: Plan, flags: [Flag]) {
-  had = loads_of(before)
+// `others` are the loads to compare with if canoes were given back, and otherwise empty.
+fn expect_best_plan(world: World, had: [Int], others: [Int], plan: Plan, flags: [Flag]) {
   loads = loads_of(plan)
   past = past_of(world, plan)
   expect possible_loads(world, past).has(loads)
-  expect merit(world, had, past, loads) == merit(world, had, past, best_loads(world, had, past))
+  best = best_loads(world, had, past, others)
+  expect merit(world, had, past, loads) == merit(world, had, past, best)
 
   var expected = List<Flag>()
   for index, load in had {
@@ -307,8 +316,40 @@ fn pasts_with(world: World, belief: Belief, take past: Past, canoe: Size, job: I
 // Whether a party goes without a canoe that it had, and that it would have kept with `others`.
 fn costs_a_party(world: World, had: [Int], loads: [Int], others: [Int]) -> Bool {
   List
-    .filled_by(had.size, job => job)
+    .filled_by(others.size, job => job)
     .any(job => world.jobs[job].is_trip and loads[job] < min(had[job], others[job]))
+}
+
+// Every past on the way from `plain` to this one, in which less has been given back.
+fn stages(plain: Past, past: Past) -> List<Past> {
+  var found: List<Past> = [plain]
+  for canoe, jobs in past {
+    for stage in copy found {
+      for size in plain[canoe].size + 1..=jobs.size {
+        var further = copy stage
+        further[canoe] = jobs[..size]
+        found.push(further)
+      }
+    }
+  }
+
+  found.filter(stage => stage != past)
+}
+
+// How many of its canoes each party would also have with less given back. Only for those does it go
+// ahead of a party that booked first.
+fn kept_anyway(world: World, belief: Belief, plan: Plan) -> List<Int> {
+  (had, plain) = (belief.had, plain_past(world, belief))
+  without_gifts = best_loads(world, had, plain)
+  var kept: List<Int> = List.filled(had.size, 0)
+  for stage in stages(plain, past_of(world, plan)) {
+    served = served_in_turn(world, belief, stage)
+    ways = harmless_loads(world, had, served, without_gifts)
+    best = ways.max_by(loads => merit(world, had, served, loads)) else continue
+    for job, load in best { kept[job] = max(kept[job], min(load, plan.loads[job])) }
+  }
+
+  kept
 }
 
 fn expect_true_past(world: World, belief: Belief, plan: Plan) {
@@ -331,12 +372,12 @@ fn expect_true_past(world: World, belief: Belief, plan: Plan) {
         passed_over.truncate(gone.find(job) else panic("it has left"))
       }
 
-      // It isn't left lying, or given to a later job, when one could have had it at no cost, and
-      // without passing over a job that has lost one.
+      // It isn't left lying, or given to a later job, if there's any way for one to have had it at
+      // no cost, and without passing over a job that has lost one.
       for other in passed_over.flat_map(job => pasts_with(world, belief, shorter, canoe, job)) {
         served = served_in_turn(world, belief, other)
         expect loses_needlessly(world, had, served)
-          or costs_a_party(world, had, best_loads(world, had, served), loads)
+          or harmless_loads(world, had, served, loads).is_empty()
       }
     }
   }
@@ -383,7 +424,6 @@ type Step =
   | come_back(trip: Size, to: Stop)
 
 fn take_step(edit world: World, edit plan: Plan, edit rng: random.Rng, step: Step) {
-  before = copy plan
   belief = Belief { world, past: past_of(world, plan), had: loads_of(plan) }
   flags = match step {
     :book => book(edit world, edit plan, edit rng)
@@ -397,12 +437,14 @@ fn take_step(edit world: World, edit plan: Plan, edit rng: random.Rng, step: Ste
     :come_back(trip, to) => come_back(edit world, edit plan, trip, to)
   }
 
-  expect_best_plan(world, before, plan, flags)
+  is_return =
+    world.jobs[..belief.had.size].map(job => job.route) != belief.world.jobs.map(job => job.route)
+  others = if is_return { kept_anyway(world, belief, plan) } else { List<Int>() }
+  expect_best_plan(world, belief.had, others, plan, flags)
 
   // The past is only rewritten by a changed return, or for a run that can't have taken its canoes.
   past = past_of(world, plan)
-  if world.jobs[..belief.had.size].map(job => job.route)
-      != belief.world.jobs.map(job => job.route) {
+  if is_return {
     expect_fair_trades(world, belief.had, past)
     expect_true_past(world, belief, plan)
   } else if jobs_gone(world).any(job => belief.had[job] > world.jobs[job].room) {
@@ -525,6 +567,13 @@ test "giving canoes back comes before stock" (seed: u64) {
   for _ in 0..3 { run_false_alarm(edit rng, keeps: 3) }
 }
 
+// Asks for the trip without a search to check the answer.
+fn offer(edit world: World, edit plan: Plan, trip: Job) {
+  if changes.book(edit plan, hour(world.now), "party", trip.room, trip.route) is :accepted(_) {
+    world.jobs.push(trip)
+  }
+}
+
 // There are too many ways to serve so crowded a day to search them all before any of it has left.
 fn book_full_day(edit world: World, edit plan: Plan, edit rng: random.Rng) {
   for _ in 0..40 {
@@ -532,8 +581,8 @@ fn book_full_day(edit world: World, edit plan: Plan, edit rng: random.Rng) {
     trip = Job { is_trip: true, room: 1 + rng.below(2), route: random_route(world, edit rng) }
     if rng.below(8) == 0 {
       _ = add_run(edit world, edit plan, edit rng)
-    } else if changes.book(edit plan, hour(0), "party", trip.room, trip.route) is :accepted(_) {
-      world.jobs.push(trip)
+    } else {
+      offer(edit world, edit plan, trip)
     }
   }
 }
@@ -591,4 +640,42 @@ fn run_breakdowns(edit rng: random.Rng) {
 test "what has left is served again when a run turns out not to have taken its canoes" (seed: u64) {
   var rng = random.new(seed)
   for _ in 0..5 { run_breakdowns(edit rng) }
+}
+
+// Olson is said to be bound for another landing, so parties leave without his canoes, and others
+// book them from there. He came home after all, and some of those go without either way.
+fn run_wrong_lake(edit rng: random.Rng) {
+  canoes = 2 + rng.below(2)
+  var (world, plan) = opening(List.filled(canoes, Size(0)))
+  offer(edit world, edit plan, Job { is_trip: true, room: canoes, route: route(0, 0, 0, 1) })
+  var from: Size = 0
+  for start in 1..2 + rng.below(3) {
+    early = route(from, start, rng.below(world.landings), start + 1)
+    offer(edit world, edit plan, Job { is_trip: true, room: 1 + rng.below(2), route: early })
+    from = early.to.landing
+  }
+
+  world.now = 1
+  _ = come_back(edit world, edit plan, 0, stop(1, 4))
+  if rng.below(4) == 0 { world.now = 4 }
+  _ = mend(edit world, edit plan, rng.below(canoes), 7)
+  world.now = 4
+  fetch = route(1, 4, 0, 5)
+  world.jobs.push(Job { is_trip: false, room: 2, route: fetch })
+  _ = changes.add_run(edit plan, hour(4), "fetch", Trailer { name: "Rack", capacity: 2 }, fetch)
+
+  // The damaged canoe is too late for most of the parties at home, and in time for the others.
+  for _ in 0..max_jobs - world.jobs.size {
+    put_in = rng.below(2)
+    start = 5 + 2 * put_in + rng.below(3)
+    late = route(put_in, start, rng.below(world.landings), start + 1 + rng.below(8))
+    offer(edit world, edit plan, Job { is_trip: true, room: 1, route: late })
+  }
+
+  take_step(edit world, edit plan, edit rng, :come_back(0, stop(0, 1)))
+}
+
+test "a canoe is given back if there's any way for that to cost nobody" (seed: u64) {
+  var rng = random.new(seed)
+  for _ in 0..20 { run_wrong_lake(edit rng) }
 }
