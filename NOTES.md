@@ -41,7 +41,7 @@ None.
 - A run that's hitched by the minute that it leaves is loaded for its new trailer. One that has left keeps as many of its canoes as the new trailer holds, those first in the file, and the rest stayed behind. A larger trailer gains it none.
 - A run that's canceled after its time never went. Its canoes stayed where they were, and its trailer is free at those times.
 - When a `cancel` or a `hitch` takes canoes off a run that has left, the parties and runs that have left since are served again, as after a `return`. No canoe is given back, so a party that had left short gains nothing, even if those canoes were lying at its landing.
-- When there aren't enough canoes for the parties that haven't left, the one that booked last goes without.
+- When there aren't enough canoes for the parties that haven't left, the one that booked last goes without, but never because a canoe was given back.
 - A party that's short of canoes is projected to leave with those that it has, and later bookings may count on their arriving. If it stays home, cancel it, which flags those bookings.
 - A flagged booking stays in the book. It gets canoes back when that costs no other party one, and each change in its shortfall is reported. Once it has left, only a `return` can give it any, so it gains nothing from a `cancel`.
 - A party brings all of its canoes back together. For one that never showed up, enter a `return` to its put-in just after it was due to leave.
@@ -53,7 +53,7 @@ None.
 - A `return` may put canoes at a landing sooner than they were expected there, or where they weren't expected at all. Once what has left has been served again, a party that has left that landing short gets them, up to what it booked, if all of this is true:
   - They weren't expected there by the minute that it left, and now they were there by that minute. Canoes that were due there by then count as expected, even if they were to have gone on again, so it gains nothing from a late canoe that missed its trailer. This is asked of each canoe, so one that came in another's place can be unexpected.
   - They weren't waiting for repair at that minute, and have gone on nothing else since.
-  - It costs no other party a canoe that it had and would otherwise keep. A flagged party that hasn't left yet gets what's left over.
+  - It costs nobody, which means that there's some way to leave every party the number that it had and would otherwise keep. A party that hasn't left, and that was flagged already or that this line leaves short anyway, gets what's left over, even if it booked first.
 - Such parties are served in the order that they left, and on a tie, in the order that they booked. A canoe can go on from one to the next. The cost is judged for one canoe at a time, and counts on those later parties if they'd bring it to where it's needed. Each party gets the canoes that had waited longest, among those that cost nobody one. If such a canoe then reaches a party or trailer that has lost one to this line, that takes it, and the cost is judged with it gone.
 - A damaged canoe finishes the leg that it's on, and is mended where it lands. Another `repair` before it's ready changes that time. The old book takes it off the count at its home.
 - If the plan has a canoe leaving before a `repair` line's minute and landing after it, `compare` prints a CHECK under that line, before any flags. It gives the party or the trailer and run, and where and when it's due, as they stood at that line. The plan is the same with or without it.

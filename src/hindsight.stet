@@ -157,8 +157,9 @@ pub fn serve_again(edit past: Plan, now: Moment, before: Plan) {
   }
 }
 
-// The whole plan that follows from a past, if no more canoes are given back.
-pub fn plan_after(past: Plan, now: Moment, before: Plan) -> Plan {
+// The whole plan that follows from a past, if no more canoes are given back. Parties first get
+// those that they had and have in `kept_anyway`, if there's any way to do that.
+pub fn plan_after(past: Plan, now: Moment, before: Plan, kept_anyway: [Size] = []) -> Plan {
   claim result.timetable == past.timetable, has_same_canoes(result, past), builds_on(result, past)
   claim if no_run_gains(now, before, past) { no_run_gains(now, before, result) }
   claim if nothing_gains(now, before, past) { nothing_gains(now, before, result) }
@@ -166,15 +167,15 @@ pub fn plan_after(past: Plan, now: Moment, before: Plan) -> Plan {
 
   var plan = copy past
   serve_again(edit plan, now, before)
-  loading.load_coming_jobs(edit plan, now, before.loads)
+  loading.load_coming_jobs(edit plan, now, before.loads, kept_anyway)
   plan
 }
 
 // A past, and the whole plan that follows from it.
 type Draft { past: Plan, plan: Plan }
 
-fn Draft.new(take past: Plan, now: Moment, before: Plan) -> Draft {
-  plan = plan_after(past, now, before)
+fn Draft.new(take past: Plan, now: Moment, before: Plan, kept_anyway: [Size] = []) -> Draft {
+  plan = plan_after(past, now, before, kept_anyway)
   Draft { past, plan }
 }
 
@@ -303,7 +304,7 @@ fn Search.past_with(self, canoe: Size, changed: Itinerary) -> Plan {
 fn Search.redrafted(self, canoe: Size, changed: Itinerary) -> Draft? {
   claim if result is some(found) { @is_sound(found) }
 
-  next = Draft(@past_with(canoe, changed), @now, @before)
+  next = Draft(@past_with(canoe, changed), @now, @before, @draft.plan.loads)
   if has_needless_loss(@now, @before, next.plan) { return none }
   if costs_nobody(@before, @draft.plan, next.plan) { next } else { none }
 }

@@ -139,8 +139,14 @@ fn Network.new(plan: Plan, now: Moment, earlier_loads: [Size]) -> Network {
 }
 
 // Adds the jobs that haven't left to a plan that has those that have. `earlier_loads` are from
-// before the latest change, and lack an entry for a job that it added.
-pub fn load_coming_jobs(edit plan: Plan, now: Moment, earlier_loads: [Size]) {
+// before the latest change, and lack an entry for a job that it added. `kept_anyway` are the loads
+// that there would be without the latest canoe that was given back, or empty if none was.
+pub fn load_coming_jobs(
+  edit plan: Plan,
+  now: Moment,
+  earlier_loads: [Size],
+  kept_anyway: [Size] = [],
+) {
   claim plan.timetable == old plan.timetable, has_same_canoes(plan, old plan)
   claim builds_on(plan, old plan), leaves_no_more_behind(now, plan, old plan)
   claim every index, job in plan.timetable.jobs {
@@ -149,6 +155,12 @@ pub fn load_coming_jobs(edit plan: Plan, now: Moment, earlier_loads: [Size]) {
 
   Network { arcs, job_arcs, node_count, .. } = Network(plan, now, earlier_loads)
   var flow = Flow(node_count, arcs)
+
+  // Giving a canoe back mustn't cost a party one, even for the sake of a party that booked earlier.
+  for index, kept in kept_anyway {
+    arc = job_arcs.get(index) else continue
+    flow.hold(arc, min(min(earlier_loads[index], kept), plan.timetable.jobs[index].need()))
+  }
 
   // In the order that they booked, parties keep the canoes they had, and a new one asks for all of
   // its own. Only then do those that were short get more, so that mending one flag raises no other.
