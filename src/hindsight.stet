@@ -174,8 +174,8 @@ pub fn plan_after(past: Plan, now: Moment, before: Plan, kept_anyway: [Size] = [
 // A past, and the whole plan that follows from it.
 type Draft { past: Plan, plan: Plan }
 
-fn Draft.new(take past: Plan, now: Moment, before: Plan, kept_anyway: [Size] = []) -> Draft {
-  plan = plan_after(past, now, before, kept_anyway)
+fn Draft.new(take past: Plan, now: Moment, before: Plan) -> Draft {
+  plan = plan_after(past, now, before)
   Draft { past, plan }
 }
 
@@ -304,7 +304,15 @@ fn Search.past_with(self, canoe: Size, changed: Itinerary) -> Plan {
 fn Search.redrafted(self, canoe: Size, changed: Itinerary) -> Draft? {
   claim if result is some(found) { @is_sound(found) }
 
-  next = Draft(@past_with(canoe, changed), @now, @before, @draft.plan.loads)
+  var next = Draft(@past_with(canoe, changed), @now, @before)
+
+  // Booking order may have favored a party that would go without anyway, at another's cost. Only
+  // then is it set aside, since that can break the trailers' ties differently.
+  if not costs_nobody(@before, @draft.plan, next.plan)
+      and not costs_nobody(@before, next.plan, @draft.plan) {
+    next.plan = plan_after(next.past, @now, @before, @draft.plan.loads)
+  }
+
   if has_needless_loss(@now, @before, next.plan) { return none }
   if costs_nobody(@before, @draft.plan, next.plan) { next } else { none }
 }
