@@ -1,7 +1,7 @@
 # Notes
 
 ## Open questions
-None.
+- Is a party "left short anyway" if a `return` takes its canoe, but one that's given back then reaches it? Say that Berg's given-back canoe lands at Brule, where Aho needs it tomorrow, and Moen has already left Brule short. For now Aho keeps it, since each gift is judged with the earlier ones made, and giving it on to Moen would cost Aho (rule 8). The other choice is to give it to Moen, who may really have taken it, and flag Aho.
 
 ## Rules that must always hold
 1. A canoe is promised only if it can be at the landing in time.

@@ -24,7 +24,7 @@ This is part of what `tmp/main compare samples/week.txt` prints:
       On 2027-06-09 08:00:
         K1 K2: at Brule, brought by Olson on 2027-06-08 12:00
 
-The totals at its end name every party that either side refuses, as in `Both refuse: 2 (Berg2, Aho)`, and those that are still flagged.
+The totals at its end name every party that one side or both refuse, as in `Both refuse: 2 (Berg2, Aho)`, and those that are still flagged.
 
 `stock` starts at the last `on` line's time, and shows where another run would help:
 
@@ -78,24 +78,24 @@ Of each kind of line:
 - `run`: The run is added as it was given.
 - `cancel`: The booking or run is marked as canceled, and has no canoes.
 - `return`: The trip ends at the new time and landing, and its party keeps the canoes that it left with.
-- `repair`: The canoe is out of service until it's ready. That it's back in service then is only tested.
+- `repair`: The canoe is out of service until it's ready. That it's back in service then is only tested. The line gets a CHECK just if the plan has the canoe on a trip or run that left before that minute and lands after it.
 - `keep`: It sets what that landing keeps in those minutes, and in no others. No other kind of line changes what's kept.
 - `hitch`: The run gets that trailer. No landing or time changes, and no other run's trailer. Canoes that have yet to leave are planned again, so a smaller trailer can leave a party short.
-- The planner refuses a `run` or a `hitch` just when the trailer has another run that clashes with it, or the hitched run has left with more canoes than the trailer holds. Which runs count as clashing is only tested.
+- The planner refuses a `run` or a `hitch` just when the trailer has another run that clashes with it. Which runs count as clashing is only tested.
 
 Of every line:
 - It drops, cancels, moves or resizes no booking or run but the one that it names.
 - If it changes how many canoes an earlier booking has, that booking is flagged with the number missing, or cleared. No other booking is, and nor is one that's canceled.
 
 Of parties and runs that have left:
-- They keep the very canoes that they left with, except after a `return`. That can trade or take the canoes of those that left once its party had been due back.
-- After a `return`, one of them has fewer canoes than it had only if it took every canoe that was at its landing and fit to go, once those ahead of it had theirs.
-- No run gains a canoe from a `return`. No party or run gains one from a `keep` or a `hitch`.
+- They keep the very canoes that they left with, with two exceptions. A `return` can trade or take the canoes of those that left once its party had been due back. A `cancel` or a `hitch` that leaves a run no room for its load can do so from the minute that the run left.
+- After any of those, one of them has fewer canoes than it had only if it has no room for more, or took every canoe that was at its landing and fit to go, once those ahead of it had theirs.
+- No run gains a canoe from a `return`. No party or run gains one from a `keep`, a `cancel` or a `hitch`.
 
 Of a whole season:
 - The plan starts with every canoe at home, and nothing kept. Each line's change is made in turn, to the booking, run or canoe that it names.
-- A booking is reported as a disagreement just when one side accepts it and the other doesn't, and for the right side. Every other booking is counted as agreed on. Whether it's under "Both accept" or "Both refuse" is only tested.
-- The text that `compare` builds has a headline for each flag and each disagreement.
+- A booking is reported as a disagreement just when one side accepts it and the other doesn't, and for the right side. Every other booking is counted as agreed on, and its party is put with those that both refuse just when neither side accepts it. Printing the totals is only tested.
+- The text that `compare` builds has a headline for each flag, each CHECK and each disagreement.
 
 Where the proofs stop:
 - They're about the plan, which is only as true as the file.
@@ -117,11 +117,11 @@ After a `return`, a party that left short may be given canoes that turn out to h
 - The command panics if a run that has left would gain one.
 
 ## What's only tested
-- That a booking that hasn't left is refused or flagged only when it has to be, that trailers haul as little as they can, and that mending the flag of a party that hasn't left costs nobody a canoe. Also that after a `return`, each party and trailer that has left gets just the canoes that NOTES.md gives it, and that no `book`, `run`, `cancel` or `repair` line adds a canoe to what has left. Random small seasons, with hitches too, are compared with a search of every possible plan (`src/search.tests`).
+- That a booking that hasn't left is refused or flagged only when it has to be, that trailers haul as little as they can, and that mending the flag of a party that hasn't left costs nobody a canoe. Also that after a `return`, or a late `cancel` or `hitch`, each party and trailer that has left gets just the canoes that NOTES.md gives it, that a canoe is given back whenever there's a way for that to cost nobody, and that no `book`, `run` or `repair` line adds a canoe to what has left. Random small seasons, with hitches too, are compared with a search of every possible plan (`src/search.tests`).
 - That no party is refused or left short for stock that has yet to be hauled, and that the landings then lack as little as they can, with the fewest rides. The same search checks that. On made-up summers, `test/stock.py` checks that no rerouting would do better, and that until a run has left, parties get the same answers without the `keep` lines.
 - What `stock` prints. `test/stock.py` recounts every half hour from the itineraries, and limits the time.
 - That what `compare` reports for a line stays the same, whatever valid lines follow it. Random seasons are reported again after each line (`src/comparison.tests`).
-- Reading the file and finding its mistakes, the Python book and what it's told, and printing the reports. `test/audit.py` checks the built program's headlines, counts, totals and listings against its own recount of made-up summers, including one whose returns are all entered at its end. It also checks that no flag is printed without a change. `test/far_dates.py` does the same with dates thousands of years off, and limits the time. `test/flats.py` runs that audit with runs that are hitched before they leave and after.
-- Where a report says that the needed canoes would be, and how many can be promised to a refused party. `test/whereabouts.py` cuts a summer off after each reported line, and works both out from the itineraries as they stood then.
+- Reading the file and finding its mistakes, the Python book and what it's told, and printing the reports. `test/audit.py` checks the built program's headlines, counts, totals and listings against its own recount of made-up summers, including one whose returns are all entered at its end. It also checks that no flag is printed without a change. `test/far_dates.py` does the same with dates thousands of years off, and limits the time. `test/flats.py` runs that audit with runs that are hitched before they leave and after, and `test/breakdowns.py` with runs that are canceled or given a small trailer once they've left.
+- Where a report says that the needed canoes would be, how many can be promised to a refused party, and what a CHECK says. `test/whereabouts.py` cuts a summer off after each reported line and each repair, and works those out from the itineraries as they stood then.
 
-`slow/largest.py` runs that audit on 3,000 bookings, with and without `keep` and `hitch` lines. It checks the stock too, and the whereabouts in a sample of the findings.
+`slow/largest.py` runs that audit on 3,000 bookings, with and without `keep` and `hitch` lines and late cancels. It checks the stock too, and the whereabouts in a sample of the findings.

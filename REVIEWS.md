@@ -1,4 +1,5 @@
 # Reviews
+Each is of the commit that it names. The bug and gaps 1, 2, 6, 7 and 9 have since been settled, as NOTES.md and README.md say.
 
 ## 2027-01-08, of 371fc3d
 **No bug found.** There are five gaps for the owner to decide, below.
