@@ -1,24 +1,16 @@
 # Notes
 
-## Open questions
-- Is a party "left short anyway" if a `return` takes its canoe, but one that's given back then reaches it? Say that Berg's given-back canoe lands at Brule, where Aho needs it tomorrow, and Moen has already left Brule short. For now Aho keeps it, since each gift is judged with the earlier ones made, and giving it on to Moen would cost Aho (rule 8). The other choice is to give it to Moen, who may really have taken it, and flag Aho.
-
 ## Rules that must always hold
-1. A canoe is promised only if it can be at the landing in time.
-2. Every boat is in exactly one place, however canoes are traded, and however late a `cancel` or a `hitch` comes.
-3. No trailer carries more than it holds, for parties or for stock, even if it's hitched after the run has left.
+1. A canoe is promised only if it can be at the landing in time, and doesn't go out while it's waiting for repair.
+2. Every boat is in exactly one place, however late a line is entered.
+3. No trailer carries more than it holds, even if it's hitched after the run has left.
 4. A late `return`, `cancel` or `hitch` flags every booking that it leaves short of a boat, however canoes are traded.
-5. A new booking never costs another party a canoe, and is only refused if there's no way to serve it.
-6. A canoe that's waiting for repair doesn't go out.
-7. Every booking that only one of the two accepts is reported, and no other is.
-8. Giving canoes back to a flagged party costs no other party one.
-9. What `compare` reports for a line stays the same, whatever valid lines follow it. Only the totals change.
-10. After a `return`, a `cancel` or a `hitch`, a party or trailer that has left loses a canoe that it has room for only if there was no other at its landing for it to take.
-11. A trailer that has left never ends up with more canoes than it had. Nor does a party that has left, after a `cancel` or a `hitch`.
-12. No party is refused or left short for the sake of stock that a trailer has yet to haul.
-13. A `keep` line never changes how many canoes any party has, or anything that has left.
-14. A `hitch` changes no run's landings or times, and no other run's trailer.
-15. Hitching a trailer that holds at least as many as the last one costs no party a canoe.
+5. No party loses a canoe to a new booking, to giving canoes back, to a `keep`, or to a `hitch` of a trailer that holds at least as many as the last one. A `keep` gains no party one either, and changes nothing that has left.
+6. A booking is only refused if there's no way to serve it. No party is refused or left short for the sake of stock that a trailer has yet to haul.
+7. A party or run that has left loses a canoe that it has room for only if there was no other at its landing for it to take. Such a run never ends up with more canoes than it had, and such a party only does after a `return`.
+8. A `hitch` changes no run's landings or times, and no other run's trailer.
+9. Every booking that only one of the two sides accepts is reported, and no other is.
+10. What `compare` reports for a line stays the same, whatever valid lines follow it. Only the totals change.
 
 ## Other rules
 - Times are the outfitter's wall clock, with no time zones or clock changes.
@@ -55,6 +47,7 @@
   - They weren't waiting for repair at that minute, and have gone on nothing else since.
   - It costs nobody, which means that there's some way to leave every party the number that it had and would otherwise keep. A party that hasn't left, and that was flagged already or that this line leaves short anyway, gets what's left over, even if it booked first.
 - Such parties are served in the order that they left, and on a tie, in the order that they booked. A canoe can go on from one to the next. The cost is judged for one canoe at a time, and counts on those later parties if they'd bring it to where it's needed. Each party gets the canoes that had waited longest, among those that cost nobody one. If such a canoe then reaches a party or trailer that has lost one to this line, that takes it, and the cost is judged with it gone.
+- Each gift is judged with the earlier ones made. So if a `return` takes Aho's canoe before he leaves, and one that's given back then reaches him, he keeps it. It doesn't go on to another party that left short, at his cost.
 - A damaged canoe finishes the leg that it's on, and is mended where it lands. Another `repair` before it's ready changes that time. The old book takes it off the count at its home.
 - If the plan has a canoe leaving before a `repair` line's minute and landing after it, `compare` prints a CHECK under that line, before any flags. It gives the party or the trailer and run, and where and when it's due, as they stood at that line. The plan is the same with or without it.
 - The old book believes that a one-way trip's canoes are back where they started the morning after. It has no page for trailers, so runs go only to the itineraries, and so do `keep` and `hitch` lines.
