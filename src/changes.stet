@@ -1,10 +1,12 @@
 // What each kind of change does to the plan. What has left by `now` stands, unless the change
 // corrects it, and the rest is planned again. So `now` mustn't go back from one change to the next.
+import ./fairness {
+  can_be_made_up, keeps_past, keeps_promises, no_run_gains, only_forced_losses, only_unloads,
+}
 import ./hindsight
 import ./itinerary { Itinerary, Repair, is_in_repair }
 import ./keeps { Keep, overrules }
 import ./loading
-import ./losses
 import ./plan {
   Canoe, Plan, canoes_for, goes_on, has_no_more, has_same_canoes, is_booking, is_for, missing,
 }
@@ -86,15 +88,6 @@ pub spec fn hitches(run: Int, trailer: Trailer, before: Plan, after: Plan) -> Bo
   only_changes(run, before, after)
     and before.timetable.jobs.get(run) is some(planned)
     and after.timetable.jobs[run] == Job { ..planned, purpose: :run(trailer) }
-}
-
-// Whether each canoe still goes on every job that left with it before this time.
-pub spec fn keeps_past(time: Moment, before: Plan, after: Plan) -> Bool {
-  after.itineraries.size == before.itineraries.size and every index, canoe in before.itineraries {
-    every leg in canoe.legs {
-      if leg.route.from.time < time { goes_on(after.itineraries[index], leg.job) }
-    }
-  }
 }
 
 // Whether the timetable and the canoes only differ from the plan's in what happens from this time.
@@ -214,17 +207,6 @@ fn replanned(plan: Plan, now: Moment, take timetable: Timetable, canoes: [Canoe]
   var next = past_of(plan, now, timetable, canoes)
   loading.load_coming_jobs(edit next, now, plan.loads)
   next
-}
-
-// Whether a change to this job's room upsets what has left no more than it has to. What left before
-// the job keeps its canoes, and so does the rest if the job's still fit. Nothing that has left
-// gains a canoe, or loses one if another was there.
-pub spec fn only_unloads(job: Size, now: Moment, before: Plan, after: Plan) -> Bool {
-  after.timetable.jobs.get(job) is some(changed)
-    and hindsight.nothing_gains(now, before, after)
-    and losses.only_forced_losses(now, before, after)
-    and keeps_past(min(now, changed.route.from.time), before, after)
-    and (canoes_for(before, job) > changed.room() or keeps_past(now, before, after))
 }
 
 // The plan for a timetable in which this job's room has changed, perhaps after it left.
@@ -383,8 +365,8 @@ pub fn cancel(edit plan: Plan, now: Moment, job: Size) -> List<Flag> {
 
 // What has left once a return is taken into account, before any canoe is given back.
 fn corrected_past(plan: Plan, now: Moment, trip: Size, to: Stop) -> Plan {
-  claim hindsight.no_run_gains(now, plan, result)
-  claim losses.can_be_made_up(now, plan, result)
+  claim no_run_gains(now, plan, result)
+  claim can_be_made_up(now, plan, result)
   claim moves_end(trip, to, plan, result), has_same_canoes(result, plan)
   claim keeps_past(min(now, plan.timetable.jobs[trip].route.to.time), plan, result)
 
@@ -413,11 +395,11 @@ pub fn change_return(edit plan: Plan, now: Moment, trip: Size, to: Stop) -> List
   claim keeps_past(min(now, booked.route.to.time), old plan, plan)
 
   // Of the rest that have left, no run gains a canoe, and nothing loses one if another was there.
-  claim hindsight.no_run_gains(now, old plan, plan)
-  claim losses.only_forced_losses(now, old plan, plan)
+  claim no_run_gains(now, old plan, plan)
+  claim only_forced_losses(now, old plan, plan)
 
   // No party loses a canoe that it would have kept if none had been given back.
-  claim hindsight.keeps_promises(
+  claim keeps_promises(
     old plan,
     hindsight.plan_after(corrected_past(old plan, now, trip, to), now, old plan),
     plan,

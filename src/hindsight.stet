@@ -2,12 +2,13 @@
 //
 // A `past` is a plan with only the jobs that have left. `before` is the whole plan as it stood
 // before the change.
+import ./fairness {
+  can_be_made_up, costs_nobody, empties_rack, has_lost, has_needless_loss, keeps_its_turn,
+  keeps_promises, no_run_gains, nothing_gains, only_forced_losses,
+}
 import ./itinerary { Itinerary, Leg, Place, Repair }
 import ./loading
-import ./losses {
-  can_be_made_up, empties_rack, has_lost, has_needless_loss, keeps_its_turn, only_forced_losses,
-}
-import ./plan { Plan, builds_on, canoes_for, has_same_canoes, leaves_no_more_behind, saves_no_more }
+import ./plan { Plan, builds_on, has_same_canoes, leaves_no_more_behind, saves_no_more }
 import ./route { Stop }
 
 // A party is short of what it booked, and a run of what it had.
@@ -110,20 +111,6 @@ fn serve(edit past: Plan, job: Size, now: Moment, before: Plan) {
   }
 }
 
-// Whether no run that has left has more canoes than it had.
-pub spec fn no_run_gains(now: Moment, before: Plan, after: Plan) -> Bool {
-  after.loads.size == before.loads.size and every index, job in after.timetable.jobs {
-    if job.purpose is :run(_) and job.has_left(now) { after.loads[index] <= before.loads[index] }
-  }
-}
-
-// Whether no party or run that has left has more canoes than it had.
-pub spec fn nothing_gains(now: Moment, before: Plan, after: Plan) -> Bool {
-  after.loads.size == before.loads.size and every index, job in after.timetable.jobs {
-    if job.has_left(now) { after.loads[index] <= before.loads[index] }
-  }
-}
-
 // Brings each job that has left, in turn, up to as many canoes as it had, from whichever were at
 // its landing.
 pub fn serve_again(edit past: Plan, now: Moment, before: Plan) {
@@ -177,26 +164,6 @@ type Draft { past: Plan, plan: Plan }
 fn Draft.new(take past: Plan, now: Moment, before: Plan) -> Draft {
   plan = plan_after(past, now, before)
   Draft { past, plan }
-}
-
-// Whether `next` leaves each party the canoes that it had before the change and keeps in `plan`.
-pub spec fn keeps_promises(before: Plan, plan: Plan, next: Plan) -> Bool {
-  every job, booking in before.timetable.jobs {
-    if booking.purpose is :trip(_) {
-      canoes_for(next, job) >= min(canoes_for(before, job), canoes_for(plan, job))
-    }
-  }
-}
-
-fn costs_nobody(before: Plan, plan: Plan, next: Plan) -> Bool {
-  claim result == keeps_promises(before, plan, next)
-
-  for index, job in before.timetable.jobs {
-    kept = min(before.loads[index], plan.loads[index])
-    if job.purpose is :trip(_) and next.loads[index] < kept { return false }
-  }
-
-  true
 }
 
 // Whether a canoe that's at this start was already projected to be there by then, either lying

@@ -2,12 +2,10 @@
 // Each goes on from its own answers, as it would if it ran the outfit alone.
 import ./book { Book, Booking }
 import ./changes {
-  Flag, adds, cancels, flags_each_change, has_changed, hitches, keeps_past, moves_end,
-  only_restocks, only_unloads,
+  Flag, adds, cancels, flags_each_change, has_changed, hitches, moves_end, only_restocks,
 }
-import ./hindsight { no_run_gains }
+import ./fairness { keeps_past, no_run_gains, only_forced_losses, only_unloads }
 import ./itinerary { Leg, Place, Repair, is_in_repair }
-import ./losses { only_forced_losses }
 import ./plan { Canoe, Plan, canoes_for, missing }
 import ./route { Stop }
 import ./season { Entry, Mistake, Request, Season }
