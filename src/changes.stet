@@ -3,6 +3,7 @@
 import ./fairness {
   can_be_made_up, keeps_past, keeps_promises, no_run_gains, only_forced_losses, only_unloads,
 }
+import ./giving_back { give_back }
 import ./hindsight
 import ./itinerary { Itinerary, Repair, is_in_repair }
 import ./keeps { Keep, overrules }
@@ -405,7 +406,7 @@ pub fn change_return(edit plan: Plan, now: Moment, trip: Size, to: Stop) -> List
     plan,
   )
 
-  adopt(edit plan, hindsight.give_back(corrected_past(plan, now, trip, to), now, plan))
+  adopt(edit plan, give_back(corrected_past(plan, now, trip, to), now, plan))
 }
 
 // Takes a canoe out of service until it's ready. If it's already out, this changes that time.

@@ -1,18 +1,17 @@
-// What a change that's entered after the fact does for the parties and runs that have already left.
+// Serves the parties and runs that have left again, after a change that's entered after the fact.
 //
 // A `past` is a plan with only the jobs that have left. `before` is the whole plan as it stood
 // before the change.
 import ./fairness {
-  can_be_made_up, costs_nobody, empties_rack, has_lost, has_needless_loss, keeps_its_turn,
-  keeps_promises, no_run_gains, nothing_gains, only_forced_losses,
+  can_be_made_up, empties_rack, has_lost, keeps_its_turn, no_run_gains, nothing_gains,
+  only_forced_losses,
 }
-import ./itinerary { Itinerary, Leg, Place, Repair }
+import ./itinerary { Itinerary }
 import ./loading
 import ./plan { Plan, builds_on, has_same_canoes, leaves_no_more_behind, saves_no_more }
-import ./route { Stop }
 
 // A party is short of what it booked, and a run of what it had.
-fn is_short(past: Plan, job: Size, before: Plan) -> Bool {
+pub fn is_short(past: Plan, job: Size, before: Plan) -> Bool {
   past.shortfall(job) > 0 or past.loads[job] < before.loads[job]
 }
 
@@ -23,7 +22,7 @@ spec fn is_in_turn(plan: Plan, job: Int, next: Int) -> Bool {
 }
 
 // The jobs that left short of canoes, in the order that they left, and then that they were entered.
-fn left_short(past: Plan, now: Moment, before: Plan) -> List<Size> {
+pub fn left_short(past: Plan, now: Moment, before: Plan) -> List<Size> {
   claim every job: Size {
     if has_lost(now, before, past, job) { result.has(job) }
   }
@@ -156,193 +155,4 @@ pub fn plan_after(past: Plan, now: Moment, before: Plan, kept_anyway: [Size] = [
   serve_again(edit plan, now, before)
   loading.load_coming_jobs(edit plan, now, before.loads, kept_anyway)
   plan
-}
-
-// A past, and the whole plan that follows from it.
-type Draft { past: Plan, plan: Plan }
-
-fn Draft.new(take past: Plan, now: Moment, before: Plan) -> Draft {
-  plan = plan_after(past, now, before)
-  Draft { past, plan }
-}
-
-// Whether a canoe that's at this start was already projected to be there by then, either lying
-// there or brought by the same job.
-fn was_expected(canoe: Itinerary, projected: Itinerary, start: Stop) -> Bool {
-  due = projected.legs.first_where(leg => leg.job == canoe.legs.last()?.job)?.route.to
-  projected.place(start.time) == :at(start.landing)
-    or (due is some(stop) and stop.landing == start.landing and stop.time <= start.time)
-}
-
-// Two canoes of one kind can do the same for any job, so only one of them has to be tried.
-data Kind { legs: List<Leg>, repairs: List<Repair>, projected_at: Place, projected_legs: List<Leg> }
-
-// A search for a better draft that costs nobody a canoe. `plain` is the past with nothing given
-// back.
-type Search {
-  before: read Plan,
-  now: Moment,
-  plain: read Plan,
-  draft: read Draft,
-  tried: Set<(Kind, Size)> = Set(),
-}
-
-fn Search.kind(self, canoe: Size) -> Kind {
-  legs = @draft.past.itineraries[canoe].legs[@plain.itineraries[canoe].legs.size - 1..]
-  since = legs[0].route.from.time
-  projected = @before.itineraries[canoe]
-  Kind {
-    legs,
-    repairs: projected.repairs,
-    projected_at: projected.place(since),
-    projected_legs: projected.legs.filter(leg => since < leg.route.from.time < @now),
-  }
-}
-
-// The canoes that had been brought to this job's start, each with its itinerary up to then. They
-// include any that the draft gives to a later job. Those that had waited longest come first.
-fn Search.brought_for(self, job: Size) -> List<(Size, Itinerary)> {
-  start = @plain.timetable.jobs[job].route.from
-  var found = List<(Size, Itinerary)>()
-  for canoe, itinerary in @plain.itineraries {
-    if itinerary.last_arrival() is not some(arrival) or arrival > start.time { continue }
-    var so_far = itinerary
-    for leg in @draft.past.itineraries[canoe].legs[itinerary.legs.size..] {
-      if (leg.route.from.time, leg.job) <= (start.time, job) { _ = so_far.add(leg) }
-    }
-
-    if so_far.can_start(start) { found.push((canoe, so_far)) }
-  }
-
-  found.sorted_by(((_, so_far)) => so_far.last_arrival() else panic("a job brought it"))
-}
-
-fn load_without(plan: Plan, job: Size, canoe: Size) -> Int {
-  plan.loads[job] - plan.itineraries[canoe].legs.count(leg => leg.job == job)
-}
-
-// A job can have a canoe that was there for it in place of one that it lost, and a party also
-// because it wasn't expected.
-fn Search.may_have(self, job: Size, canoe: Size, so_far: Itinerary) -> Bool {
-  start = @plain.timetable.jobs[job].route.from
-  if not so_far.can_start(start) { return false }
-  others = load_without(@draft.past, job, canoe)
-  others < @before.loads[job]
-    or (others < @plain.timetable.jobs[job].need()
-      and not was_expected(so_far, @before.itineraries[canoe], start))
-}
-
-// A job that has lost a canoe, and has no other to take, doesn't leave this one to a later job.
-fn Search.must_have(self, job: Size, canoe: Size, so_far: Itinerary) -> Bool {
-  so_far.can_start(@plain.timetable.jobs[job].route.from)
-    and load_without(@draft.plan, job, canoe) < @before.loads[job]
-}
-
-spec fn Search.is_sound(self, next: Draft) -> Bool {
-  next.plan.timetable == @plain.timetable
-    and has_same_canoes(next.plan, @plain)
-    and builds_on(next.plan, @plain)
-    and keeps_promises(@before, @draft.plan, next.plan)
-    and only_forced_losses(@now, @before, next.plan)
-    and (no_run_gains(@now, @before, next.plan) or not no_run_gains(@now, @before, @plain))
-}
-
-// The draft's past, with other legs for this canoe.
-fn Search.past_with(self, canoe: Size, changed: Itinerary) -> Plan {
-  claim result.timetable == @plain.timetable, has_same_canoes(result, @plain)
-  claim builds_on(result, @plain)
-  claim if no_run_gains(@now, @before, @plain) { no_run_gains(@now, @before, result) }
-
-  var past = copy @plain
-  for index, drafted in @draft.past.itineraries {
-    legs = if index == canoe { changed.legs } else { drafted.legs }
-    for leg in legs[@plain.itineraries[index].legs.size..] {
-      if not (is_short(past, leg.job, @before) and past.send(index, leg.job)) {
-        panic("it was there for each job, and each was short")
-      }
-    }
-  }
-
-  past
-}
-
-// The draft with another past for this canoe, unless that costs someone a canoe, or passes over a
-// job that has lost one.
-fn Search.redrafted(self, canoe: Size, changed: Itinerary) -> Draft? {
-  claim if result is some(found) { @is_sound(found) }
-
-  var next = Draft(@past_with(canoe, changed), @now, @before)
-
-  // Booking order may have favored a party that would go without anyway, at another's cost. Only
-  // then is it set aside, since that can break the trailers' ties differently.
-  if not costs_nobody(@before, @draft.plan, next.plan)
-      and not costs_nobody(@before, next.plan, @draft.plan) {
-    next.plan = plan_after(next.past, @now, @before, @draft.plan.loads)
-  }
-
-  if has_needless_loss(@now, @before, next.plan) { return none }
-  if costs_nobody(@before, @draft.plan, next.plan) { next } else { none }
-}
-
-// Sends the canoe on from `so_far` with the first of these jobs. If that costs someone a canoe,
-// it tries going on with the others, since one of them may have brought it to where it's needed.
-fn Search.send(edit self, canoe: Size, so_far: Itinerary, jobs: [Size]) -> Draft? {
-  claim if result is some(found) { @is_sound(found) }
-  claim @plain == old @plain, @before == old @before, @draft == old @draft, @now == old @now
-
-  job = jobs[0]
-  if not @may_have(job, canoe, so_far) or not @tried.add((@kind(canoe), job)) { return none }
-  var longer = so_far
-  _ = longer.add(Leg { job: job, route: @plain.timetable.jobs[job].route })
-  if @redrafted(canoe, longer) is some(found) { return found }
-  for next in 1..jobs.size {
-    if @send(canoe, longer, jobs[next..]) is some(found) { return found }
-    if @must_have(jobs[next], canoe, longer) { break }
-  }
-
-  none
-}
-
-// Gives one more canoe to the first of these jobs that can have one, and says which that was.
-fn Search.give_one(edit self, jobs: [Size]) -> (Size, Draft)? {
-  claim if result is some((_, found)) { @is_sound(found) }
-  claim @plain == old @plain, @before == old @before, @draft == old @draft, @now == old @now
-
-  for index, job in jobs {
-    if not is_short(@draft.past, job, @before) { continue }
-    for (canoe, so_far) in @brought_for(job) {
-      if @send(canoe, so_far, jobs[index..]) is some(found) { return (index, found) }
-    }
-  }
-
-  none
-}
-
-// Gives the parties that left short the canoes that turn out to have been there for them, and
-// returns the whole plan.
-pub fn give_back(plain: Plan, now: Moment, before: Plan) -> Plan {
-  claim result.timetable == plain.timetable, has_same_canoes(result, plain)
-  claim builds_on(result, plain)
-  claim if no_run_gains(now, before, plain) { no_run_gains(now, before, result) }
-  claim if can_be_made_up(now, before, plain) { only_forced_losses(now, before, result) }
-
-  // No party loses a canoe that it would have kept if none had been given back.
-  claim keeps_promises(before, plan_after(plain, now, before), result)
-
-  jobs = left_short(plain, now, before)
-  var draft = Draft(plain, now, before), first = 0
-
-  // Each round serves one party better and leaves the earlier ones as they were, so this ends.
-  loop {
-    var search = Search { before, now, plain, draft }
-    if search.give_one(jobs[first..]) is some((passed_over, next)) {
-      draft = next
-      first += passed_over
-    } else if first > 0 {
-      // Where the later parties took their canoes may have freed one for an earlier party.
-      first = 0
-    } else {
-      return draft.plan
-    }
-  }
 }
