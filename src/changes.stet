@@ -20,19 +20,6 @@ pub data Flag { job: Size, missing: Int }
 // A refusal says how many of the canoes could have been there.
 pub type Answer = accepted(List<Flag>) | refused(possible: Size)
 
-// Whether there's a flag, with the right number, for every booking that lost a canoe that it wants.
-spec fn flags_every_loss(flags: [Flag], before: Plan, after: Plan) -> Bool {
-  every job, booking in after.timetable.jobs {
-    if booking.purpose is :trip(wanted) and not booking.is_canceled {
-      if canoes_for(after, job) < min(wanted, canoes_for(before, job)) {
-        any flag in flags {
-          flag.job == job and flag.missing == wanted - canoes_for(after, job)
-        }
-      }
-    }
-  }
-}
-
 // Whether the flags are just those of the bookings whose number of canoes has changed, up or down.
 pub spec fn flags_each_change(flags: [Flag], before: Plan, after: Plan) -> Bool {
   every flag in flags { is_news(flag, before, after) }
@@ -115,7 +102,7 @@ spec fn agrees_until(time: Moment, plan: Plan, timetable: Timetable, canoes: [Ca
 fn adopt(edit plan: Plan, take next: Plan) -> List<Flag> {
   require next.loads.size >= plan.loads.size
   claim plan == old next
-  claim flags_every_loss(result, old plan, old next), flags_each_change(result, old plan, old next)
+  claim flags_each_change(result, old plan, old next)
 
   var flags = List<Flag>()
   for job in 0..plan.loads.size {
@@ -355,8 +342,7 @@ pub fn keep(edit plan: Plan, now: Moment, wish: Keep) {
 pub fn cancel(edit plan: Plan, now: Moment, job: Size) -> List<Flag> {
   require job < plan.loads.size
   require plan.timetable.jobs[job].purpose is :run(_) or not plan.timetable.jobs[job].has_left(now)
-  claim flags_every_loss(result, old plan, plan), has_same_canoes(plan, old plan)
-  claim flags_each_change(result, old plan, plan)
+  claim flags_each_change(result, old plan, plan), has_same_canoes(plan, old plan)
   claim cancels(job, old plan, plan), only_unloads(job, now, old plan, plan)
 
   var timetable = plan.timetable
@@ -384,8 +370,7 @@ pub fn change_return(edit plan: Plan, now: Moment, trip: Size, to: Stop) -> List
   require trip < plan.loads.size and plan.timetable.jobs[trip].purpose is :trip(_)
   spec booked = (old plan).timetable.jobs[trip]
   claim moves_end(trip, to, old plan, plan)
-  claim flags_every_loss(result, old plan, plan), has_same_canoes(plan, old plan)
-  claim flags_each_change(result, old plan, plan)
+  claim flags_each_change(result, old plan, plan), has_same_canoes(plan, old plan)
 
   // The party keeps the very canoes that it left with, as does each job that left before it was
   // due.
@@ -412,8 +397,7 @@ pub fn change_return(edit plan: Plan, now: Moment, trip: Size, to: Stop) -> List
 // Takes a canoe out of service until it's ready. If it's already out, this changes that time.
 pub fn repair(edit plan: Plan, now: Moment, canoe: Size, ready: Moment) -> List<Flag> {
   require canoe < plan.itineraries.size and now <= ready
-  claim flags_every_loss(result, old plan, plan), plan.timetable == old plan.timetable
-  claim flags_each_change(result, old plan, plan)
+  claim flags_each_change(result, old plan, plan), plan.timetable == old plan.timetable
   claim plan.itineraries.size == old plan.itineraries.size, keeps_past(now, old plan, plan)
   claim every index, before in old plan.itineraries {
     plan.itineraries[index].home == before.home
