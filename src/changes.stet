@@ -1,7 +1,8 @@
 // What each kind of change does to the plan. What has left by `now` stands, unless the change
 // corrects it, and the rest is planned again. So `now` mustn't go back from one change to the next.
 import ./fairness {
-  can_be_made_up, keeps_past, keeps_promises, no_run_gains, only_forced_losses, only_unloads,
+  can_be_made_up, costs_nobody, keeps_past, keeps_promises, no_party_loses, no_run_gains,
+  only_forced_losses, only_unloads, promises,
 }
 import ./giving_back { give_back }
 import ./hindsight
@@ -214,19 +215,6 @@ fn resized(plan: Plan, now: Moment, job: Size, take timetable: Timetable) -> Pla
   hindsight.plan_after(past_of(plan, settled, timetable, canoes_of(plan)), now, plan)
 }
 
-// Whether each party in the earlier plan has at least as many canoes in the later one.
-fn no_party_loses(before: Plan, after: Plan) -> Bool {
-  claim result == every index, job in before.timetable.jobs {
-    if job.purpose is :trip(_) { canoes_for(after, index) >= canoes_for(before, index) }
-  }
-
-  for job, load in before.loads {
-    if before.timetable.jobs[job].purpose is :trip(_) and after.loads[job] < load { return false }
-  }
-
-  true
-}
-
 pub fn book(edit plan: Plan, now: Moment, party: Str, canoes: Count, route: Route) -> Answer {
   require now <= route.from.time
   spec booking = (old plan).timetable.jobs.size
@@ -240,18 +228,14 @@ pub fn book(edit plan: Plan, now: Moment, party: Str, canoes: Count, route: Rout
   claim if result is :accepted(flags) { flags_each_change(flags, old plan, plan) }
   claim if result is :refused(possible) { plan == old plan and possible < canoes }
   claim has_same_canoes(plan, old plan), keeps_past(now, old plan, plan)
-
-  // Nobody else loses a canoe.
-  claim every job, earlier in old plan.timetable.jobs {
-    if earlier.purpose is :trip(_) { canoes_for(plan, job) >= canoes_for(old plan, job) }
-  }
+  claim no_party_loses(old plan, plan)
 
   var timetable = plan.timetable
   timetable.add_trip(party, canoes, route)
   next = replanned(plan, now, timetable, canoes_of(plan))
   possible = next.loads[plan.loads.size]
   if possible < canoes { return :refused(possible) }
-  if not no_party_loses(plan, next) { panic("the loading serves earlier bookings first") }
+  if not costs_nobody(next, promises(plan)) { panic("the loading serves earlier bookings first") }
   :accepted(adopt(edit plan, next))
 }
 
@@ -294,9 +278,7 @@ pub fn hitch(edit plan: Plan, now: Moment, run: Size, trailer: Trailer) -> List<
 
   // A trailer that's no smaller costs no party a canoe.
   claim if planned.purpose is :run(last) and trailer.capacity >= last.capacity {
-    every index, job in old plan.timetable.jobs {
-      if job.purpose is :trip(_) { canoes_for(plan, index) >= canoes_for(old plan, index) }
-    }
+    no_party_loses(old plan, plan)
   }
 
   // It's refused just when the trailer has another run that it couldn't also make.
@@ -307,7 +289,8 @@ pub fn hitch(edit plan: Plan, now: Moment, run: Size, trailer: Trailer) -> List<
   var timetable = plan.timetable
   timetable.hitch(run, trailer)
   next = resized(plan, now, run, timetable)
-  if trailer.capacity >= plan.timetable.jobs[run].room() and not no_party_loses(plan, next) {
+  if trailer.capacity >= plan.timetable.jobs[run].room()
+      and not costs_nobody(next, promises(plan)) {
     panic("the earlier loads still fit")
   }
 

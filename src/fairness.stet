@@ -84,6 +84,13 @@ pub spec fn only_unloads(job: Size, now: Moment, before: Plan, after: Plan) -> B
     and (canoes_for(before, job) > changed.room() or keeps_past(now, before, after))
 }
 
+// Whether each party has at least as many canoes as it had.
+pub spec fn no_party_loses(before: Plan, after: Plan) -> Bool {
+  every job, booking in before.timetable.jobs {
+    if booking.purpose is :trip(_) { canoes_for(after, job) >= canoes_for(before, job) }
+  }
+}
+
 // Whether `next` leaves each party the canoes that it had before the change and keeps in `plan`.
 pub spec fn keeps_promises(before: Plan, plan: Plan, next: Plan) -> Bool {
   every job, booking in before.timetable.jobs {
@@ -93,13 +100,25 @@ pub spec fn keeps_promises(before: Plan, plan: Plan, next: Plan) -> Bool {
   }
 }
 
-pub fn costs_nobody(before: Plan, plan: Plan, next: Plan) -> Bool {
-  claim result == keeps_promises(before, plan, next)
+// Whether each job has at least the number of canoes that it's owed.
+pub spec fn provides(plan: Plan, owed: [Size]) -> Bool {
+  every job, canoes in owed { canoes_for(plan, job) >= canoes }
+}
 
-  for index, job in before.timetable.jobs {
-    kept = min(before.loads[index], plan.loads[index])
-    if job.purpose is :trip(_) and next.loads[index] < kept { return false }
+pub fn costs_nobody(plan: Plan, owed: [Size]) -> Bool {
+  claim result == provides(plan, owed)
+
+  for job, canoes in owed {
+    if plan.loads[job] < canoes { return false }
   }
 
   true
+}
+
+// How many canoes each job is promised. A party is promised those that it has, and a run none.
+pub fn promises(plan: Plan) -> List<Size> {
+  claim every after: Plan { provides(after, result) == no_party_loses(plan, after) }
+
+  jobs = plan.timetable.jobs
+  List.filled_by(jobs.size, job => if jobs[job].purpose is :trip(_) { plan.loads[job] } else { 0 })
 }

@@ -5,6 +5,7 @@
 // before the return.
 import ./fairness {
   can_be_made_up, costs_nobody, has_needless_loss, keeps_promises, no_run_gains, only_forced_losses,
+  promises, provides,
 }
 import ./hindsight { is_short, left_short, plan_after }
 import ./itinerary { Itinerary, Leg, Place, Repair }
@@ -119,22 +120,41 @@ fn Search.past_with(self, canoe: Size, changed: Itinerary) -> Plan {
   past
 }
 
+// What no gift may take away: the canoes that each party was promised and keeps in the draft.
+fn Search.owed(self) -> List<Size> {
+  claim every next: Plan {
+    provides(next, result) == keeps_promises(@before, @draft.plan, next)
+  }
+
+  promised = promises(@before)
+  List.filled_by(promised.size, job => min(promised[job], @draft.plan.loads[job]))
+}
+
+// Whether some party has a promised canoe in this plan that it goes without in the draft.
+fn Search.restores_a_promise(self, plan: Plan) -> Bool {
+  for job, promised in promises(@before) {
+    if @draft.plan.loads[job] < min(promised, plan.loads[job]) { return true }
+  }
+
+  false
+}
+
 // The draft with another past for this canoe, unless that costs someone a canoe, or passes over a
 // job that has lost one.
 fn Search.redrafted(self, canoe: Size, changed: Itinerary) -> Draft? {
   claim if result is some(found) { @is_sound(found) }
 
   var next = Draft(@past_with(canoe, changed), @now, @before)
+  owed = @owed()
 
   // Booking order may have favored a party that would go without anyway, at another's cost. Only
   // then is it set aside, since that can break the trailers' ties differently.
-  if not costs_nobody(@before, @draft.plan, next.plan)
-      and not costs_nobody(@before, next.plan, @draft.plan) {
+  if not costs_nobody(next.plan, owed) and @restores_a_promise(next.plan) {
     next.plan = plan_after(next.past, @now, @before, @draft.plan.loads)
   }
 
   if has_needless_loss(@now, @before, next.plan) { return none }
-  if costs_nobody(@before, @draft.plan, next.plan) { next } else { none }
+  if costs_nobody(next.plan, owed) { next } else { none }
 }
 
 // Sends the canoe on from `so_far` with the first of these jobs. If that costs someone a canoe,
