@@ -101,11 +101,11 @@ pub spec fn keeps_promises(before: Plan, plan: Plan, next: Plan) -> Bool {
 }
 
 // Whether each job has at least the number of canoes that it's owed.
-pub spec fn provides(plan: Plan, owed: [Size]) -> Bool {
+pub spec fn provides(plan: Plan, owed: [Int]) -> Bool {
   every job, canoes in owed { canoes_for(plan, job) >= canoes }
 }
 
-pub fn costs_nobody(plan: Plan, owed: [Size]) -> Bool {
+pub fn costs_nobody(plan: Plan, owed: [Int]) -> Bool {
   claim result == provides(plan, owed)
 
   for job, canoes in owed {
@@ -116,7 +116,7 @@ pub fn costs_nobody(plan: Plan, owed: [Size]) -> Bool {
 }
 
 // How many canoes each job is promised. A party is promised those that it has, and a run none.
-pub fn promises(plan: Plan) -> List<Size> {
+pub fn promises(plan: Plan) -> List<Int> {
   claim every after: Plan { provides(after, result) == no_party_loses(plan, after) }
 
   jobs = plan.timetable.jobs

@@ -7,18 +7,14 @@ import ./fairness {
   can_be_made_up, costs_nobody, has_needless_loss, keeps_promises, no_run_gains, only_forced_losses,
   promises, provides,
 }
-import ./hindsight { is_short, left_short, plan_after }
+import ./hindsight { is_short, left_short, plan_after, serve_again }
 import ./itinerary { Itinerary, Leg, Place, Repair }
+import ./loading
 import ./plan { Plan, builds_on, has_same_canoes }
 import ./route { Stop }
 
 // A past, and the whole plan that follows from it.
 type Draft { past: Plan, plan: Plan }
-
-fn Draft.new(take past: Plan, now: Moment, before: Plan) -> Draft {
-  plan = plan_after(past, now, before)
-  Draft { past, plan }
-}
 
 // Whether a canoe that's at this start was already projected to be there by then, either lying
 // there or brought by the same job.
@@ -121,7 +117,7 @@ fn Search.past_with(self, canoe: Size, changed: Itinerary) -> Plan {
 }
 
 // What no gift may take away: the canoes that each party was promised and keeps in the draft.
-fn Search.owed(self) -> List<Size> {
+fn Search.owed(self) -> List<Int> {
   claim every next: Plan {
     provides(next, result) == keeps_promises(@before, @draft.plan, next)
   }
@@ -139,22 +135,29 @@ fn Search.restores_a_promise(self, plan: Plan) -> Bool {
   false
 }
 
+// A whole plan that follows from this past and costs nobody a canoe, if there is one. The usual
+// plan is preferred, since serving what's owed first can break the trailers' ties differently.
+fn Search.plan_at_no_cost(self, past: Plan) -> Plan? {
+  owed = @owed()
+  usual = plan_after(past, @now, @before)
+  if costs_nobody(usual, owed) { return usual }
+
+  // Another order can only help if the usual one favored a party that would go without anyway.
+  if not @restores_a_promise(usual) { return none }
+  var reordered = copy past
+  serve_again(edit reordered, @now, @before)
+  loading.load_owed_first(edit reordered, @now, @before.loads, owed)
+  if costs_nobody(reordered, owed) { reordered } else { none }
+}
+
 // The draft with another past for this canoe, unless that costs someone a canoe, or passes over a
 // job that has lost one.
 fn Search.redrafted(self, canoe: Size, changed: Itinerary) -> Draft? {
   claim if result is some(found) { @is_sound(found) }
 
-  var next = Draft(@past_with(canoe, changed), @now, @before)
-  owed = @owed()
-
-  // Booking order may have favored a party that would go without anyway, at another's cost. Only
-  // then is it set aside, since that can break the trailers' ties differently.
-  if not costs_nobody(next.plan, owed) and @restores_a_promise(next.plan) {
-    next.plan = plan_after(next.past, @now, @before, @draft.plan.loads)
-  }
-
-  if has_needless_loss(@now, @before, next.plan) { return none }
-  if costs_nobody(next.plan, owed) { next } else { none }
+  past = @past_with(canoe, changed)
+  plan = try @plan_at_no_cost(past)
+  if has_needless_loss(@now, @before, plan) { none } else { Draft { past, plan } }
 }
 
 // Sends the canoe on from `so_far` with the first of these jobs. If that costs someone a canoe,
@@ -203,7 +206,7 @@ pub fn give_back(plain: Plan, now: Moment, before: Plan) -> Plan {
   claim keeps_promises(before, plan_after(plain, now, before), result)
 
   jobs = left_short(plain, now, before)
-  var draft = Draft(plain, now, before), first = 0
+  var draft = Draft { past: plain, plan: plan_after(plain, now, before) }, first = 0
 
   // Each round serves one party better and leaves the earlier ones as they were, so this ends.
   loop {

@@ -143,9 +143,8 @@ pub fn serve_again(edit past: Plan, now: Moment, before: Plan) {
   }
 }
 
-// The whole plan that follows from a past, if no more canoes are given back. Parties first get
-// those that they had and have in `kept_anyway`, if there's any way to do that.
-pub fn plan_after(past: Plan, now: Moment, before: Plan, kept_anyway: [Size] = []) -> Plan {
+// The whole plan that follows from a past, if no more canoes are given back.
+pub fn plan_after(past: Plan, now: Moment, before: Plan) -> Plan {
   claim result.timetable == past.timetable, has_same_canoes(result, past), builds_on(result, past)
   claim if no_run_gains(now, before, past) { no_run_gains(now, before, result) }
   claim if nothing_gains(now, before, past) { nothing_gains(now, before, result) }
@@ -153,6 +152,6 @@ pub fn plan_after(past: Plan, now: Moment, before: Plan, kept_anyway: [Size] = [
 
   var plan = copy past
   serve_again(edit plan, now, before)
-  loading.load_coming_jobs(edit plan, now, before.loads, kept_anyway)
+  loading.load_coming_jobs(edit plan, now, before.loads)
   plan
 }

@@ -138,15 +138,19 @@ fn Network.new(plan: Plan, now: Moment, earlier_loads: [Size]) -> Network {
   network
 }
 
-// Adds the jobs that haven't left to a plan that has those that have. `earlier_loads` are from
-// before the latest change, and lack an entry for a job that it added. `kept_anyway` are the loads
-// that there would be without the latest canoe that was given back, or empty if none was.
-pub fn load_coming_jobs(
-  edit plan: Plan,
-  now: Moment,
-  earlier_loads: [Size],
-  kept_anyway: [Size] = [],
-) {
+// How many canoes each job asks for. The jobs ask in the order that they were entered, and each
+// gets as many as it can without taking any that have been given out.
+type Round = List<Int>
+
+// Parties first keep the canoes that they had, and a new one asks for all of its own. Only then do
+// those that were short get more, so that mending one flag raises no other.
+fn usual_rounds(plan: Plan, earlier_loads: [Size]) -> List<Round> {
+  needs = plan.timetable.jobs.map(job => job.need())
+  had = List.filled_by(needs.size, job => min(earlier_loads.get(job) else needs[job], needs[job]))
+  [had, needs]
+}
+
+fn load_in_rounds(edit plan: Plan, now: Moment, earlier_loads: [Size], rounds: [Round]) {
   claim plan.timetable == old plan.timetable, has_same_canoes(plan, old plan)
   claim builds_on(plan, old plan), leaves_no_more_behind(now, plan, old plan)
   claim every index, job in plan.timetable.jobs {
@@ -155,22 +159,10 @@ pub fn load_coming_jobs(
 
   Network { arcs, job_arcs, node_count, .. } = Network(plan, now, earlier_loads)
   var flow = Flow(node_count, arcs)
-
-  // Giving a canoe back mustn't cost a party one, even for the sake of a party that booked earlier.
-  for index, kept in kept_anyway {
-    arc = job_arcs.get(index) else continue
-    flow.hold(arc, min(min(earlier_loads[index], kept), plan.timetable.jobs[index].need()))
-  }
-
-  // In the order that they booked, parties keep the canoes they had, and a new one asks for all of
-  // its own. Only then do those that were short get more, so that mending one flag raises no other.
-  for index, job in plan.timetable.jobs {
-    arc = job_arcs.get(index) else continue
-    flow.hold(arc, min(earlier_loads.get(index) else job.need(), job.need()))
-  }
-
-  for index, job in plan.timetable.jobs {
-    if job_arcs.get(index) is some(arc) { flow.hold(arc, job.need()) }
+  for round in rounds {
+    for job, canoes in round {
+      if job_arcs.get(job) is some(arc) { flow.hold(arc, canoes) }
+    }
   }
 
   // Stock only comes in now, when each party holds all that it can get. With nothing kept, either
@@ -184,4 +176,19 @@ pub fn load_coming_jobs(
       panic("the flow only moves canoes that are there")
     }
   }
+}
+
+// Adds the jobs that haven't left to a plan that has those that have. `earlier_loads` are from
+// before the latest change, and lack an entry for a job that it added.
+pub fn load_coming_jobs(edit plan: Plan, now: Moment, earlier_loads: [Size]) {
+  rounds = usual_rounds(plan, earlier_loads)
+  load_in_rounds(edit plan, now, earlier_loads, rounds)
+}
+
+// Does the same, but no party gets more than it's owed until the others have what they're owed,
+// even if it booked first.
+pub fn load_owed_first(edit plan: Plan, now: Moment, earlier_loads: [Size], owed: [Int]) {
+  var rounds = usual_rounds(plan, earlier_loads)
+  rounds.insert(0, owed)
+  load_in_rounds(edit plan, now, earlier_loads, rounds)
 }
