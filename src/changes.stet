@@ -1,19 +1,17 @@
 // What each kind of change does to the plan. What has left by `now` stands, unless the change
 // corrects it, and the rest is planned again. So `now` mustn't go back from one change to the next.
 import ./fairness {
-  can_be_made_up, costs_nobody, keeps_past, keeps_promises, no_party_loses, no_run_gains,
-  only_forced_losses, only_unloads, promises,
+  costs_nobody, keeps_past, keeps_promises, no_party_loses, no_run_gains, only_forced_losses,
+  only_unloads, promises,
 }
 import ./giving_back { give_back }
 import ./hindsight
-import ./itinerary { Itinerary, Repair, is_in_repair }
+import ./itinerary { Repair, is_in_repair }
 import ./keeps { Keep, overrules }
-import ./loading
-import ./plan {
-  Canoe, Plan, canoes_for, goes_on, has_no_more, has_same_canoes, is_booking, is_for, missing,
-}
+import ./plan { Plan, canoes_for, goes_on, has_same_canoes, is_booking, missing }
+import ./replan
 import ./route { Route, Stop }
-import ./timetable { Count, Job, Timetable, Trailer, clash }
+import ./timetable { Count, Job, Trailer, clash }
 
 // A booking whose shortfall has changed. If no canoes are missing, an earlier flag is cleared.
 pub data Flag { job: Size, missing: Int }
@@ -79,26 +77,6 @@ pub spec fn hitches(run: Int, trailer: Trailer, before: Plan, after: Plan) -> Bo
     and after.timetable.jobs[run] == Job { ..planned, purpose: :run(trailer) }
 }
 
-// Whether the timetable and the canoes only differ from the plan's in what happens from this time.
-spec fn agrees_until(time: Moment, plan: Plan, timetable: Timetable, canoes: [Canoe]) -> Bool {
-  timetable.jobs.size >= plan.timetable.jobs.size
-    and canoes.size == plan.itineraries.size
-    and every index, job in plan.timetable.jobs {
-      if job.route.from.time < time {
-        timetable.jobs[index].room() >= plan.loads[index]
-          and timetable.jobs[index].route.from == job.route.from
-          and (timetable.jobs[index].route.to == job.route.to or time <= job.route.to.time)
-      }
-    }
-    and every index, canoe in plan.itineraries {
-      canoes[index].home == canoe.home and every leg in canoe.legs {
-        every repair in canoes[index].repairs {
-          not (repair.reported <= leg.route.from.time < min(repair.ready, time))
-        }
-      }
-    }
-}
-
 // Puts the new plan in place of the old one, and returns the flags that this raises or clears.
 fn adopt(edit plan: Plan, take next: Plan) -> List<Flag> {
   require next.loads.size >= plan.loads.size
@@ -114,105 +92,6 @@ fn adopt(edit plan: Plan, take next: Plan) -> List<Flag> {
 
   plan = next
   flags
-}
-
-fn canoes_of(plan: Plan) -> List<Canoe> {
-  plan.itineraries.map(canoe => Canoe { home: canoe.home, repairs: canoe.repairs })
-}
-
-// Whether `again` has only jobs that `first` had, and all of those that left before this time.
-spec fn is_redone(time: Moment, first: Itinerary, again: Itinerary) -> Bool {
-  every leg in again.legs { goes_on(first, leg.job) } and every leg in first.legs {
-    if leg.route.from.time < time { goes_on(again, leg.job) }
-  }
-}
-
-// A plan with only the jobs that left before `settled`, which is as far as the change reaches back.
-fn past_of(plan: Plan, settled: Moment, take timetable: Timetable, canoes: [Canoe]) -> Plan {
-  proved require agrees_until(settled, plan, timetable, canoes)
-  claim result.timetable == old timetable, is_for(result, canoes)
-  claim keeps_past(settled, plan, result)
-  claim every canoe in result.itineraries {
-    every leg in canoe.legs { leg.route.from.time < settled }
-  }
-
-  claim every index, job in plan.timetable.jobs {
-    if job.has_left(settled) { canoes_for(result, index) >= canoes_for(plan, index) }
-  }
-
-  claim every job in 0..result.loads.size { canoes_for(result, job) <= canoes_for(plan, job) } by {
-    has_no_more(result.itineraries, plan.itineraries, job)
-  }
-
-  var past = Plan(timetable, canoes)
-  for canoe, itinerary in plan.itineraries {
-    invariant every later in canoe..canoes.size { past.itineraries[later].legs.is_empty() }
-
-    // The canoes are sent one at a time, and those that are done have their settled legs again.
-    invariant every done in 0..canoe {
-      is_redone(settled, plan.itineraries[done], past.itineraries[done])
-    }
-
-    for count, leg in itinerary.legs {
-      invariant every done in 0..canoe {
-        is_redone(settled, plan.itineraries[done], past.itineraries[done])
-      }
-
-      invariant every sent in past.itineraries[canoe].legs { goes_on(itinerary, sent.job) }
-      invariant every index in 0..count {
-        if itinerary.legs[index].route.from.time < settled {
-          index < past.itineraries[canoe].legs.size
-            and past.itineraries[canoe].legs[index].job == itinerary.legs[index].job
-        }
-      }
-
-      invariant past.itineraries[canoe].legs.size <= count
-
-      // A settled leg can be sent: the canoe has come the same way, and no other has its place.
-      prove if leg.route.from.time < settled {
-        past.loads[leg.job] < past.timetable.jobs[leg.job].room()
-          and past.itineraries[canoe].can_start(leg.route.from)
-      } by {
-        prove past.itineraries[canoe].legs.size == count
-        prove not goes_on(past.itineraries[canoe], leg.job)
-        has_no_more(past.itineraries, plan.itineraries, leg.job)
-      }
-
-      if past.timetable.jobs[leg.job].has_left(settled) { _ = past.send(canoe, leg.job) }
-    }
-  }
-
-  past
-}
-
-fn replanned(plan: Plan, now: Moment, take timetable: Timetable, canoes: [Canoe]) -> Plan {
-  proved require agrees_until(now, plan, timetable, canoes)
-  claim result.timetable == old timetable, is_for(result, canoes)
-  claim keeps_past(now, plan, result)
-  claim every index, job in plan.timetable.jobs {
-    if job.has_left(now) { result.loads[index] == plan.loads[index] }
-  }
-
-  var next = past_of(plan, now, timetable, canoes)
-  loading.load_coming_jobs(edit next, now, plan.loads)
-  next
-}
-
-// The plan for a timetable in which this job's room has changed, perhaps after it left.
-fn resized(plan: Plan, now: Moment, job: Size, take timetable: Timetable) -> Plan {
-  require job < plan.loads.size
-  proved require timetable.jobs.size == plan.timetable.jobs.size
-  proved require every index, planned in plan.timetable.jobs {
-    timetable.jobs[index].route == planned.route
-      and (index == job or timetable.jobs[index] == planned)
-  }
-
-  claim result.timetable == old timetable, has_same_canoes(result, plan)
-  claim only_unloads(job, now, plan, result)
-
-  changed = timetable.jobs[job]
-  settled = if plan.loads[job] > changed.room() { min(now, changed.route.from.time) } else { now }
-  hindsight.plan_after(past_of(plan, settled, timetable, canoes_of(plan)), now, plan)
 }
 
 pub fn book(edit plan: Plan, now: Moment, party: Str, canoes: Count, route: Route) -> Answer {
@@ -232,7 +111,7 @@ pub fn book(edit plan: Plan, now: Moment, party: Str, canoes: Count, route: Rout
 
   var timetable = plan.timetable
   timetable.add_trip(party, canoes, route)
-  next = replanned(plan, now, timetable, canoes_of(plan))
+  next = replan.from_now(plan, now, timetable, plan.canoes())
   possible = next.loads[plan.loads.size]
   if possible < canoes { return :refused(possible) }
   if not costs_nobody(next, promises(plan)) { panic("the loading serves earlier bookings first") }
@@ -257,7 +136,7 @@ pub fn add_run(
 
   var timetable = plan.timetable
   timetable.add_run(name, trailer, route)
-  adopt(edit plan, replanned(plan, now, timetable, canoes_of(plan)))
+  adopt(edit plan, replan.from_now(plan, now, timetable, plan.canoes()))
 }
 
 // Sends a run with another trailer. One that has left keeps as many of its canoes as fit.
@@ -288,7 +167,7 @@ pub fn hitch(edit plan: Plan, now: Moment, run: Size, trailer: Trailer) -> List<
 
   var timetable = plan.timetable
   timetable.hitch(run, trailer)
-  next = resized(plan, now, run, timetable)
+  next = replan.from_departure(plan, now, run, timetable)
   if trailer.capacity >= plan.timetable.jobs[run].room()
       and not costs_nobody(next, promises(plan)) {
     panic("the earlier loads still fit")
@@ -316,7 +195,7 @@ pub fn keep(edit plan: Plan, now: Moment, wish: Keep) {
 
   var timetable = plan.timetable
   timetable.add_keep(wish)
-  next = replanned(plan, now, timetable, canoes_of(plan))
+  next = replan.from_now(plan, now, timetable, plan.canoes())
   if not adopt(edit plan, next).is_empty() { panic("the parties already had all they could get") }
 }
 
@@ -330,22 +209,7 @@ pub fn cancel(edit plan: Plan, now: Moment, job: Size) -> List<Flag> {
 
   var timetable = plan.timetable
   timetable.cancel(job)
-  adopt(edit plan, resized(plan, now, job, timetable))
-}
-
-// What has left once a return is taken into account, before any canoe is given back.
-fn corrected_past(plan: Plan, now: Moment, trip: Size, to: Stop) -> Plan {
-  claim no_run_gains(now, plan, result)
-  claim can_be_made_up(now, plan, result)
-  claim moves_end(trip, to, plan, result), has_same_canoes(result, plan)
-  claim keeps_past(min(now, plan.timetable.jobs[trip].route.to.time), plan, result)
-
-  var timetable = plan.timetable
-  timetable.change_return(trip, to)
-  settled = min(now, plan.timetable.jobs[trip].route.to.time)
-  var past = past_of(plan, settled, timetable, canoes_of(plan))
-  hindsight.serve_again(edit past, now, plan)
-  past
+  adopt(edit plan, replan.from_departure(plan, now, job, timetable))
 }
 
 // A party that has left will be back, or came back, at another time or landing than was expected.
@@ -370,11 +234,17 @@ pub fn change_return(edit plan: Plan, now: Moment, trip: Size, to: Stop) -> List
   // No party loses a canoe that it would have kept if none had been given back.
   claim keeps_promises(
     old plan,
-    hindsight.plan_after(corrected_past(old plan, now, trip, to), now, old plan),
+    hindsight.plan_after(
+      replan.past_from_due_time(old plan, now, trip, plan.timetable),
+      now,
+      old plan,
+    ),
     plan,
   )
 
-  adopt(edit plan, give_back(corrected_past(plan, now, trip, to), now, plan))
+  var timetable = plan.timetable
+  timetable.change_return(trip, to)
+  adopt(edit plan, give_back(replan.past_from_due_time(plan, now, trip, timetable), now, plan))
 }
 
 // Takes a canoe out of service until it's ready. If it's already out, this changes that time.
@@ -398,7 +268,7 @@ pub fn repair(edit plan: Plan, now: Moment, canoe: Size, ready: Moment) -> List<
     }
   }
 
-  var canoes = canoes_of(plan)
+  var canoes = plan.canoes()
   edit repairs = canoes[canoe].repairs
   if repairs.find_where(earlier => earlier.reported <= now < earlier.ready) is some(unfinished) {
     repairs[unfinished].ready = ready
@@ -406,5 +276,5 @@ pub fn repair(edit plan: Plan, now: Moment, canoe: Size, ready: Moment) -> List<
     repairs.push(Repair { reported: now, ready })
   }
 
-  adopt(edit plan, replanned(plan, now, plan.timetable, canoes))
+  adopt(edit plan, replan.from_now(plan, now, plan.timetable, canoes))
 }

@@ -1,4 +1,6 @@
 import ./helpers { baker, brule, hour, route, sawbill, stop }
+import ./plan { Canoe }
+import ./timetable { Timetable }
 
 fn rack() -> Trailer { Trailer { name: "Rack", capacity: 2 } }
 

@@ -167,6 +167,10 @@ fn Plan.longest_waiting(self, start: Stop) -> Size? {
   best?.0
 }
 
+pub fn Plan.canoes(self) -> List<Canoe> {
+  @itineraries.map(canoe => Canoe { home: canoe.home, repairs: canoe.repairs })
+}
+
 pub fn Plan.canoes_on(self, job: Size) -> List<Size> {
   var canoes = List<Size>()
   for canoe, itinerary in @itineraries {
