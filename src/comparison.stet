@@ -1,7 +1,8 @@
 // The report of where the old book and the itineraries disagree, and of the flags that were raised.
-import ./replay { Event, Finding, Outcome, Sighting }
+import ./outcome { Event, Finding, Outcome }
 import ./route { Stop }
 import ./season { Season }
+import ./sightings { Sighting }
 import ./timetable { Job }
 import ./wording { when }
 

@@ -1,8 +1,8 @@
 // The plan as it stands after the last change, for the dock, the drivers and the front desk.
 import unicode
 import ./itinerary { Itinerary, Repair }
+import ./outcome { Outcome }
 import ./plan { Plan }
-import ./replay { Outcome }
 import ./route { Route, Stop }
 import ./season { Season }
 import ./wording { when }

@@ -1,4 +1,6 @@
+import ./itinerary { Place }
 import ./season as seasons
+import ./timetable { Job }
 
 // Olson takes both of Sawbill's canoes to Brule.
 const opening = """
