@@ -1,6 +1,6 @@
 // The report of where the old book and the itineraries disagree, and of the flags that were raised.
 import ./outcome { Event, Finding, Outcome }
-import ./route { Stop }
+import ./route { Route }
 import ./season { Season }
 import ./sightings { Sighting }
 import ./timetable { Job }
@@ -15,68 +15,70 @@ fn under_way(season: Season, job: Job) -> Text {
   "{carrier}, due at {wording.stop(season, job.route.to)}"
 }
 
-// A canoe that's lying at the right landing can still be spoken for, so that's said too.
-fn whereabouts(season: Season, jobs: [Job], seen: Sighting, wanted_at: Stop) -> Text {
-  var parts = List<Text>()
-  if seen.out_on is some(job) { parts.push(under_way(season, job)) }
-  if seen.place is :at(landing) {
-    parts.push("at {season.landings[landing]}")
-    if seen.came_by is some(leg) {
-      parts.push("brought by {title(jobs[leg.job])} on {when(leg.route.to.time)}")
-    }
-
-    if landing == wanted_at.landing and seen.repair is none and seen.next is some(leg) {
-      parts.push("needed for {title(jobs[leg.job])} on {when(leg.route.from.time)}")
-    }
-  }
-
-  if seen.repair is some(repair) { parts.push("in repair until {when(repair.ready)}") }
-  parts.join(", ")
-}
-
 fn title(job: Job) -> Text {
   if job.purpose is :run(_) { "run {job.name}" } else { job.name }
 }
 
-fn wanted_at(event: Event) -> Stop {
-  match event {
-    :only_old(request, _, _) | :only_new(request, _) => request.route.from
-    :flag(_, job) | :check(_, job) => job.route.from
+fn story(season: Season, seen: Sighting) -> Text {
+  var text = match seen.whereabouts {
+    :out_on(job) => under_way(season, job)
+    :at(landing, none) => "at {season.landings[landing]}"
+    :at(landing, some(job)) =>
+      "at {season.landings[landing]}, brought by {title(job)} on {when(job.route.to.time)}"
   }
+
+  if seen.needed_for is some(job) {
+    text += ", needed for {title(job)} on {when(job.route.from.time)}"
+  }
+
+  if seen.repair is some(repair) { text += ", in repair until {when(repair.ready)}" }
+  text
 }
 
+// Where the canoes would be when this trip starts. Those with the same story share a line.
+fn stories(season: Season, trip: Route, sightings: [Sighting]) -> Text {
+  if sightings.is_empty() { return "" }
+  var groups = Map<Text, List<Size>>()
+  for seen in sightings {
+    groups.get_or_insert(story(season, seen), []).push(seen.canoe)
+  }
+
+  var text = "  On {when(trip.from.time)}:\n"
+  for told, canoes in groups {
+    text += "    {wording.canoe_names(season, canoes)}: {told}\n"
+  }
+
+  text
+}
+
+fn put_in(season: Season, trip: Route) -> Text { season.landings[trip.from.landing] }
+
 fn headline(season: Season, event: Event) -> Text {
-  landing = season.landings[wanted_at(event).landing]
   match event {
     :only_old(request, counted, possible) => "ONLY THE OLD BOOK accepts {request.party}. "
-      + "It counts {counted} free at {landing}, but {possible} can be promised."
+      + "It counts {counted} free at {put_in(season, request.route)}, "
+      + "but {possible} can be promised."
     :only_new(request, counted) => "ONLY THE ITINERARIES accept {request.party}. "
-      + "The old book counts {counted} free at {landing}, but {request.canoes} can be promised."
+      + "The old book counts {counted} free at {put_in(season, request.route)}, "
+      + "but {request.canoes} can be promised."
     :flag(flag, booking) if flag.missing == 0 => "CLEARED: {booking.name} is no longer short."
     :flag(flag, booking) => "FLAGGED: {booking.name} is short {flag.missing} of "
-      + "{wording.canoes(booking.need())} at {landing}."
+      + "{wording.canoes(booking.need())} at {put_in(season, booking.route)}."
     :check(canoe, job) => "CHECK: {season.boats[canoe].name} is {under_way(season, job)}."
   }
 }
 
-// Canoes with the same story share a line. `jobs` is from the end of the season, so it's only good
-// for what no later line changes: their names, and which of them are runs.
-fn describe(season: Season, jobs: [Job], finding: Finding) -> Text {
+fn describe(season: Season, finding: Finding) -> Text {
   claim result.contains(headline(season, finding.event))
 
-  start = wanted_at(finding.event)
-  var groups = Map<Text, List<Size>>()
-  for seen in finding.sightings {
-    groups.get_or_insert(whereabouts(season, jobs, seen, start), []).push(seen.canoe)
+  details = match finding.event {
+    :only_old(request, _, _) | :only_new(request, _) =>
+      stories(season, request.route, finding.sightings)
+    :flag(_, booking) => stories(season, booking.route, finding.sightings)
+    :check(_, _) => ""
   }
 
-  var text = "  {headline(season, finding.event)}\n"
-  if not groups.is_empty() { text += "  On {when(start.time)}:\n" }
-  for story, canoes in groups {
-    text += "    {wording.canoe_names(season, canoes)}: {story}\n"
-  }
-
-  text
+  "  {headline(season, finding.event)}\n{details}"
 }
 
 fn summary(outcome: Outcome) -> Text {
@@ -126,7 +128,7 @@ pub fn report(season: Season, outcome: Outcome) -> Text {
 
       invariant every done in findings[..count] { text.contains(headline(season, done.event)) }
 
-      text += describe(season, outcome.plan.timetable.jobs, finding)
+      text += describe(season, finding)
     }
 
     text += "\n"

@@ -1,4 +1,4 @@
-import ./itinerary { Place }
+import ./route { Landing }
 import ./season as seasons
 import ./timetable { Job }
 
@@ -18,21 +18,25 @@ fn after(lines: [Str]) -> Outcome { replay(seasons.parse("{opening}\n{lines.join
 
 fn parties(outcome: Outcome) -> List<Text> { outcome.bookings.map(booking => booking.party) }
 
-fn places(finding: Finding) -> List<(Size, Place)> {
-  finding.sightings.map(seen => (seen.canoe, seen.place))
+// Each canoe that's shown, the landing that it's lying at, and who brought it there.
+fn places(finding: Finding) -> List<(Size, Landing, Text?)> {
+  finding.sightings.map(seen => {
+    :at(landing, brought_by) = seen.whereabouts else panic("the canoe is out")
+    (seen.canoe, landing, brought_by?.name)
+  })
 }
 
 test "only the old book promises canoes that are at the wrong lake" {
   outcome = after([berg])
   expect outcome.findings is [Finding { event: :only_old(_, 2, 0), .. }]
-  expect places(outcome.findings[0]) == [(0, :at(1)), (1, :at(1))]
+  expect places(outcome.findings[0]) == [(0, 1, "Olson"), (1, 1, "Olson")]
   expect parties(outcome) == ["Olson"]
 }
 
 test "only the itineraries know that those canoes can be rented where they are" {
   outcome = after([dahl])
   expect outcome.findings is [Finding { event: :only_new(_, 1), .. }]
-  expect outcome.findings[0].sightings.map(seen => seen.came_by?.job) == [0, 0, none]
+  expect places(outcome.findings[0]) == [(0, 1, "Olson"), (1, 1, "Olson"), (2, 1, none)]
   expect parties(outcome) == ["Olson", "Dahl"]
 }
 
@@ -65,7 +69,7 @@ test "a change goes to whichever side has the booking" {
 test "a flag shows the canoes that the party was going to get" {
   outcome = after([dahl, "on 2027-06-08 18:00", "return Olson Sawbill 2027-06-08 20:00"])
   expect outcome.findings[1].event is :flag(Flag { job: 1, missing: 2 }, Job { name: "Dahl", .. })
-  expect places(outcome.findings[1]) == [(0, :at(0)), (1, :at(0))]
+  expect places(outcome.findings[1]) == [(0, 0, "Olson"), (1, 0, "Olson")]
 }
 
 test "both sides hear of a repair" {
