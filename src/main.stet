@@ -39,7 +39,7 @@ fn report(command: Command) -> Text {
   }
 }
 
-fn main() -> u8 {
+pub fn main() -> u8 {
   options = cli.read<Options>("canoes") catch e { return cli.report(e) }
   text = report(options.command) catch e {
     return match e {

@@ -1,23 +1,10 @@
-// These tests run the real main, and the real Python book, on a fake disk.
-import system { FakeDisk, FakeEnv, FakeLog, FakeStdout }
+import ./command { mistake, output, run_main }
 
-const week_file: [u8] = embed "../samples/week.txt"
-
-with Env = FakeEnv.new(),
-  Fs, Disk = FakeDisk.new(),
-  Log = FakeLog.new(),
-  Stdout, Console = FakeStdout.new()
-
-// Runs a command on the sample week with more lines after it.
-fn exit_code(command: Str, more: [Str] = []) -> u8 {
-  Fs.files["season"] = concat([week_file, more.join("\n")])
-  Env.arguments = [command, "season"]
-  main()
-}
+const week_file: Str = embed "../samples/week.txt"
+const week = week_file.trim_end()
 
 test "compare shows each kind of disagreement, and a late return's flag" {
-  expect exit_code("compare") == 0
-  expect Stdout.out == """
+  expect output("compare", [week]) == """
     line 9: book Dahl 1 Sawbill 2027-06-10 08:00 to Sawbill 2027-06-10 18:00
       ONLY THE OLD BOOK accepts Dahl. It counts 1 free at Sawbill, but 0 can be promised.
       On 2027-06-10 08:00:
@@ -44,70 +31,63 @@ test "compare shows each kind of disagreement, and a late return's flag" {
 }
 
 test "compare shows canoes on a trailer, in repair or spoken for, and a flag that's cleared" {
-  more = [
-    "run extra Rack Brule 2027-06-08 13:00 to Sawbill 2027-06-08 14:30",
-    "repair K3 until 2027-06-09 12:00",
-    "return Olson Brule 2027-06-07 17:00",
-    "cancel fetch",
-    "book Aho 1 Sawbill 2027-06-08 14:00 to Sawbill 2027-06-08 18:00",
-  ]
-  expect exit_code("compare", more) == 0
-  expect Stdout.out.contains("14:30\n  CLEARED: Berg is no longer short.\n\n")
-  expect Stdout.out.contains("K1 K2: on Rack for run extra, due at Sawbill 2027-06-08 14:30\n")
-  expect Stdout.out.contains("Olson on 2027-06-07 17:00, in repair until 2027-06-09 12:00\n")
-  expect Stdout.out.ends_with("Still flagged: 0\n")
+  more = """
+    run extra Rack Brule 2027-06-08 13:00 to Sawbill 2027-06-08 14:30
+    repair K3 until 2027-06-09 12:00
+    return Olson Brule 2027-06-07 17:00
+    cancel fetch
+    book Aho 1 Sawbill 2027-06-08 14:00 to Sawbill 2027-06-08 18:00
+    """
+  printed = output("compare", [week, more])
+  expect printed.contains("14:30\n  CLEARED: Berg is no longer short.\n\n")
+  expect printed.contains("K1 K2: on Rack for run extra, due at Sawbill 2027-06-08 14:30\n")
+  expect printed.contains("Olson on 2027-06-07 17:00, in repair until 2027-06-09 12:00\n")
+  expect printed.ends_with("Still flagged: 0\n")
 }
 
 test "compare says who a canoe at the right landing is needed for" {
-  more = [
-    "return Olson Brule 2027-06-07 17:00",
-    "book Aho 1 Sawbill 2027-06-08 09:00 to Brule 2027-06-08 18:00",
-  ]
-  expect exit_code("compare", more) == 0
-  expect Stdout.out.contains(
+  more = """
+    return Olson Brule 2027-06-07 17:00
+    book Aho 1 Sawbill 2027-06-08 09:00 to Brule 2027-06-08 18:00
+    """
+  printed = output("compare", [week, more])
+  expect printed.contains(
     "K1 K2: at Sawbill, brought by run fetch on 2027-06-08 08:30, needed for Berg on 2027-06-09 08:00\n"
   )
 }
 
 test "a mistake in the file gives its line, and no report" {
-  expect exit_code("compare", ["run late Rack Brule 2027-06-08 08:00 to Sawbill 2027-06-08 10:00"])
-    == 1
-  expect Log.lines == ["canoes: line 14: Rack can't make both late and fetch"] and Stdout.out == ""
+  expect mistake([week, "run late Rack Brule 2027-06-08 08:00 to Sawbill 2027-06-08 10:00"])
+    == "canoes: line 14: Rack can't make both late and fetch"
 }
 
 test "a # in a canoe's name is a mistake, and not the start of a comment" {
-  Fs.files["season"] =
-    concat(["landing Brule K1 # K#2 was sold\nlanding Sawbill Canoe#1 Canoe#2\n"])
-  Env.arguments = ["itineraries", "season"]
-  expect main() == 1 and Stdout.out == ""
-  expect Log.lines
-    == ["canoes: line 2: a name can't contain `#`, and a comment needs a space before it"]
+  expect mistake(["landing Brule K1 # K#2 was sold\nlanding Sawbill Canoe#1 Canoe#2\n"])
+    == "canoes: line 2: a name can't contain `#`, and a comment needs a space before it"
 }
 
 test "a missing file or an unknown command exits with 2" {
-  expect exit_code("paddle") == 2
-  Env.arguments = ["compare", "missing"]
-  expect main() == 2
+  expect run_main(["paddle", "season"], [week]).code == 2
+  expect run_main(["compare", "missing"], [week]).code == 2
 }
 
 test "output that's lost exits with 3" {
-  Stdout.lost = true
-  expect exit_code("compare") == 3
-  expect Log.lines is [line] and line.starts_with("canoes: the output is incomplete: ")
+  exit = run_main(["compare", "season"], [week], loses_output: true)
+  expect exit.code == 3
+  expect exit.logged is [line] and line.starts_with("canoes: the output is incomplete: ")
 }
 
 // Two of Olson's canoes are coming back damaged, and the run that would miss them is replaced.
-const mishaps: List<Str> = [
-  "run extra Rack Brule 2027-06-08 13:00 to Sawbill 2027-06-08 14:30",
-  "repair K1 until 2027-06-09 12:00",
-  "repair K2 until 2027-06-09 12:00",
-  "run early Rack Sawbill 2027-06-07 19:00 to Brule 2027-06-07 20:30",
-  "cancel fetch",
-]
+const mishaps = """
+  run extra Rack Brule 2027-06-08 13:00 to Sawbill 2027-06-08 14:30
+  repair K1 until 2027-06-09 12:00
+  repair K2 until 2027-06-09 12:00
+  run early Rack Sawbill 2027-06-07 19:00 to Brule 2027-06-07 20:30
+  cancel fetch
+  """
 
 test "itineraries lists each canoe's trips, rides and repairs in order" {
-  expect exit_code("itineraries", mishaps) == 0
-  expect Stdout.out == """
+  expect output("itineraries", [week, mishaps]) == """
     K1 starts at Sawbill and ends at Brule
       Sawbill 2027-06-05 08:00  to Brule 2027-06-08 12:00  with Olson
       Brule 2027-06-08 12:00    to Brule 2027-06-09 12:00  in repair
@@ -124,8 +104,7 @@ test "itineraries lists each canoe's trips, rides and repairs in order" {
 }
 
 test "trailers lists the runs that weren't canceled, in order, with what they pick up" {
-  expect exit_code("trailers", mishaps) == 0
-  expect Stdout.out == """
+  expect output("trailers", [week, mishaps]) == """
     early  Rack  Sawbill 2027-06-07 19:00  to Brule 2027-06-07 20:30    0 of 2
     extra  Rack  Brule 2027-06-08 13:00    to Sawbill 2027-06-08 14:30  1 of 2  K3
 
@@ -133,22 +112,12 @@ test "trailers lists the runs that weren't canceled, in order, with what they pi
 }
 
 test "bookings lists what the Python book kept, and marks a party that's short" {
-  expect exit_code("bookings", mishaps) == 0
-  expect Stdout.out == """
+  expect output("bookings", [week, mishaps]) == """
     Olson  Sawbill 2027-06-05 08:00  to Brule 2027-06-08 12:00    3 of 3           K1 K2 K3
     Berg   Sawbill 2027-06-09 08:00  to Sawbill 2027-06-11 16:00  1 of 2, FLAGGED  K3
     Lund   Brule 2027-06-10 09:00    to Brule 2027-06-12 12:00    1 of 1           K1
 
     """
-}
-
-// What a command prints for this season file.
-fn output(command: Str, lines: [Str]) -> Text {
-  Fs.files["season"] = concat([lines.join("\n")])
-  Env.arguments = [command, "season"]
-  Stdout.out.clear()
-  expect main() == 0
-  Stdout.out.utf8_lossy()
 }
 
 test "a repair starts at once at a landing, and isn't listed if it's over before the canoe lands" {
@@ -636,17 +605,13 @@ test "a canoe is lying there from the minute that it lands until the one before 
 }
 
 test "a keep that starts in the past is a mistake" {
-  Fs.files["season"] = concat([
+  season = """
+    landing Sawbill K1 K2
+    on 2027-06-01 09:00
+    keep Sawbill 5 2027-06-01 09:00 to 2027-06-01 09:01
+    keep Sawbill 2 2027-06-01 08:59 to 2027-06-30 18:00
     """
-      landing Sawbill K1 K2
-      on 2027-06-01 09:00
-      keep Sawbill 5 2027-06-01 09:00 to 2027-06-01 09:01
-      keep Sawbill 2 2027-06-01 08:59 to 2027-06-30 18:00
-      """,
-  ])
-  Env.arguments = ["stock", "season"]
-  expect main() == 1 and Stdout.out == ""
-  expect Log.lines == ["canoes: line 4: the keep would start in the past"]
+  expect mistake([season]) == "canoes: line 4: the keep would start in the past"
 }
 
 test "a canoe that's waiting for repair isn't stock, and a keep may be huge and endless" {
@@ -786,16 +751,10 @@ test "a finding names the trailer that a run had at that line" {
   expect output("compare", lines).contains("K1: on Van for run fetch, due at Sawbill")
 }
 
-// What any command says of a mistake in these lines, which start at line 12.
-fn mistake_after_relay(lines: [Str]) -> Text {
-  Fs.files["season"] = concat([relay, "\non 2027-06-02 09:00\n", lines.join("\n")])
-  Env.arguments = [each("compare", "itineraries", "trailers", "bookings", "stock"), "season"]
-  expect main() == 1 and Stdout.out == ""
-  Log.lines.join("\n")
-}
-
 test "a trailer can be hitched to drive straight on, but not to be on two runs" {
-  expect mistake_after_relay([
+  expect mistake([
+    relay,
+    "on 2027-06-02 09:00",
     "run tour Van Sawbill 2027-06-08 08:30 to Baker 2027-06-08 10:00",
     "hitch tour Rack",
     "run last Cart Baker 2027-06-08 09:00 to Brule 2027-06-08 11:00",
@@ -804,12 +763,12 @@ test "a trailer can be hitched to drive straight on, but not to be on two runs" 
 }
 
 test "a booking can't be hitched" {
-  expect mistake_after_relay(["hitch Berg Van"])
+  expect mistake([relay, "on 2027-06-02 09:00", "hitch Berg Van"])
     == "canoes: line 12: Berg is a booking, and not a trailer run"
 }
 
 test "a canceled run can't be hitched" {
-  expect mistake_after_relay(["cancel link", "hitch link Cart"])
+  expect mistake([relay, "on 2027-06-02 09:00", "cancel link", "hitch link Cart"])
     == "canoes: line 13: link was canceled"
 }
 
@@ -970,8 +929,13 @@ test "after a late cancel, parties that have left are served in turn, and none g
 }
 
 test "a party that has left can't be canceled, even if a late cancel took all its canoes" {
-  expect mistake_after_relay(["on 2027-06-09 08:01", "cancel fetch", "cancel Berg"])
-    == "canoes: line 14: Berg has already left"
+  expect mistake([
+    relay,
+    "on 2027-06-02 09:00",
+    "on 2027-06-09 08:01",
+    "cancel fetch",
+    "cancel Berg",
+  ]) == "canoes: line 14: Berg has already left"
 }
 
 test "a run that went with a smaller trailer flags the party that was promised its canoes" {
