@@ -350,20 +350,20 @@ test "the flag falls on the party that found the rack empty" {
     """
 }
 
-// The same day with a third canoe, which Moen brings in at this time.
-fn changeover_with_moen(due: Str) -> Text {
-  moen = "book Moen 1 Sawbill 2027-06-05 10:00 to Sawbill 2027-06-06 {due}"
-  changeover.replace("K2", "K2 K3").replace("book Berg", "{moen}\nbook Berg")
-}
-
 test "the flag is passed down the line to a party that hasn't left" {
-  lines: List<Text> = [
-    changeover_with_moen("11:00"),
-    "book Fox 1 Sawbill 2027-06-06 15:00 to Sawbill 2027-06-08 16:00",
-    after_both_left,
-    "return Olson Sawbill 2027-06-07 09:00",
-  ]
-  expect output("bookings", lines) == """
+  season = """
+    landing Sawbill K1 K2 K3
+    on 2027-06-01 09:00
+    book Olson 1 Sawbill 2027-06-05 08:00 to Sawbill 2027-06-06 07:00
+    book Lund 1 Sawbill 2027-06-05 09:00 to Sawbill 2027-06-06 07:30
+    book Moen 1 Sawbill 2027-06-05 10:00 to Sawbill 2027-06-06 11:00
+    book Berg 1 Sawbill 2027-06-06 08:00 to Sawbill 2027-06-08 16:00
+    book Dahl 1 Sawbill 2027-06-06 12:00 to Sawbill 2027-06-08 16:00
+    book Fox 1 Sawbill 2027-06-06 15:00 to Sawbill 2027-06-08 16:00
+    on 2027-06-06 13:00
+    return Olson Sawbill 2027-06-07 09:00
+    """
+  expect output("bookings", [season]) == """
     Olson  Sawbill 2027-06-05 08:00  to Sawbill 2027-06-07 09:00  1 of 1           K1
     Lund   Sawbill 2027-06-05 09:00  to Sawbill 2027-06-06 07:30  1 of 1           K2
     Moen   Sawbill 2027-06-05 10:00  to Sawbill 2027-06-06 11:00  1 of 1           K3
@@ -375,8 +375,18 @@ test "the flag is passed down the line to a party that hasn't left" {
 }
 
 test "a canoe that nothing has left with goes before one that has waited longer" {
-  lines: List<Text> = [changeover_with_moen("07:45"), after_both_left, olson_came_at_ten]
-  expect output("bookings", lines) == """
+  season = """
+    landing Sawbill K1 K2 K3
+    on 2027-06-01 09:00
+    book Olson 1 Sawbill 2027-06-05 08:00 to Sawbill 2027-06-06 07:00
+    book Lund 1 Sawbill 2027-06-05 09:00 to Sawbill 2027-06-06 07:30
+    book Moen 1 Sawbill 2027-06-05 10:00 to Sawbill 2027-06-06 07:45
+    book Berg 1 Sawbill 2027-06-06 08:00 to Sawbill 2027-06-08 16:00
+    book Dahl 1 Sawbill 2027-06-06 12:00 to Sawbill 2027-06-08 16:00
+    on 2027-06-06 13:00
+    return Olson Sawbill 2027-06-06 10:00
+    """
+  expect output("bookings", [season]) == """
     Olson  Sawbill 2027-06-05 08:00  to Sawbill 2027-06-06 10:00  1 of 1  K1
     Lund   Sawbill 2027-06-05 09:00  to Sawbill 2027-06-06 07:30  1 of 1  K2
     Moen   Sawbill 2027-06-05 10:00  to Sawbill 2027-06-06 07:45  1 of 1  K3
@@ -869,17 +879,19 @@ test "naming the canoe that the plan has on the dock flags the party that was pr
   expect not mended.contains("CHECK") and mended.ends_with("flagged: 1 (Dahl)\n")
 }
 
-const fetch = "run fetch Rack Brule 2027-06-08 07:00 to Sawbill 2027-06-08 08:30"
-
 test "a run that never went is canceled that evening, and its make-up run takes its canoes" {
-  changes = """
+  season = """
+    landing Sawbill
+    landing Brule K1 K2
+    trailer Rack 4
+    on 2027-06-01 09:00
+    run fetch Rack Brule 2027-06-08 07:00 to Sawbill 2027-06-08 08:30
     book Berg 2 Sawbill 2027-06-09 08:00 to Sawbill 2027-06-11 16:00
     on 2027-06-08 18:00
     cancel fetch
     run again Rack Brule 2027-06-08 19:00 to Sawbill 2027-06-08 20:30
     """
-  outfit = two_at_brule.replace("trailer Cart 1\n", "")
-  expect output("compare", [outfit, fetch, changes]) == """
+  expect output("compare", [season]) == """
     line 6: book Berg 2 Sawbill 2027-06-09 08:00 to Sawbill 2027-06-11 16:00
       ONLY THE ITINERARIES accept Berg. The old book counts 0 free at Sawbill, but 2 can be promised.
       On 2027-06-09 08:00:
@@ -908,7 +920,7 @@ test "after a late cancel, parties that have left are served in turn, and none g
     landing Brule K2 K3
     trailer Rack 4
     on 2027-06-01 09:00
-    {fetch}
+    run fetch Rack Brule 2027-06-08 07:00 to Sawbill 2027-06-08 08:30
     book Lund 1 Sawbill 2027-06-05 08:00 to Sawbill 2027-06-08 08:45
     book Berg 1 Sawbill 2027-06-08 09:00 to Sawbill 2027-06-11 16:00
     book Dahl 1 Sawbill 2027-06-08 12:00 to Sawbill 2027-06-11 16:00
@@ -939,14 +951,20 @@ test "a party that has left can't be canceled, even if a late cancel took all it
 }
 
 test "a run that went with a smaller trailer flags the party that was promised its canoes" {
-  changes = """
+  season = """
+    landing Sawbill
+    landing Brule K1 K2
+    trailer Rack 4
+    trailer Cart 1
+    on 2027-06-01 09:00
+    run fetch Rack Brule 2027-06-08 07:00 to Sawbill 2027-06-08 08:30
     keep Sawbill 2 2027-06-08 00:00 to 2027-06-30 00:00
     on 2027-06-08 10:00
     book Berg 2 Sawbill 2027-06-09 08:00 to Sawbill 2027-06-11 16:00
     on 2027-06-08 18:00
     hitch fetch Cart
     """
-  expect output("compare", [two_at_brule, fetch, changes]) == """
+  expect output("compare", [season]) == """
     line 9: book Berg 2 Sawbill 2027-06-09 08:00 to Sawbill 2027-06-11 16:00
       ONLY THE ITINERARIES accept Berg. The old book counts 0 free at Sawbill, but 2 can be promised.
       On 2027-06-09 08:00:
@@ -974,7 +992,7 @@ test "a canoe that stayed behind isn't put back by a larger trailer, and a later
     trailer Rack 4
     trailer Van 2
     on 2027-06-01 09:00
-    {fetch}
+    run fetch Rack Brule 2027-06-08 07:00 to Sawbill 2027-06-08 08:30
     run relay Rack Sawbill 2027-06-08 09:00 to Baker 2027-06-08 10:00
     book Berg 3 Baker 2027-06-09 08:00 to Baker 2027-06-11 16:00
     on 2027-06-08 18:00
@@ -996,7 +1014,7 @@ test "a canoe is given back though a party that booked first goes without either
     landing Brule
     trailer Rack 4
     on 2027-06-01 09:00
-    {fetch}
+    run fetch Rack Brule 2027-06-08 07:00 to Sawbill 2027-06-08 08:30
     book Olson 2 Sawbill 2027-06-02 08:00 to Sawbill 2027-06-03 16:00
     book Berg 1 Sawbill 2027-06-04 08:00 to Brule 2027-06-07 16:00
     on 2027-06-03 12:00

@@ -44,13 +44,14 @@ test "nothing is reported when they agree" {
   outcome = after([
     "run fetch Rack Brule 2027-06-09 07:00 to Sawbill 2027-06-09 09:00",
     berg,
-    dahl.replace("Dahl 3", "Dahl 9223372036854775807"),
+    "book Dahl 9223372036854775807 Brule 2027-06-09 08:00 to Brule 2027-06-09 16:00",
   ])
   expect outcome.findings == [] and outcome.both_accept == 2 and outcome.both_refuse == ["Dahl"]
 }
 
 test "a change goes to whichever side has the booking" {
-  outcome = after([berg, dahl, "cancel Berg", "cancel Dahl", berg.replace("Berg", "Lund")])
+  lund = "book Lund 2 Sawbill 2027-06-10 08:00 to Sawbill 2027-06-11 16:00"
+  outcome = after([berg, dahl, "cancel Berg", "cancel Dahl", lund])
   expect outcome.findings[2].event is :only_old(Request { party: "Lund", .. }, 2, 0)
   expect parties(outcome) == ["Olson"]
 
