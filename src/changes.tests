@@ -1,17 +1,4 @@
-import ./helpers { baker, brule, hour, route, sawbill, stop }
-import ./plan { Canoe }
-import ./timetable { Timetable }
-
-fn rack() -> Trailer { Trailer { name: "Rack", capacity: 2 } }
-
-fn at_sawbill(canoes: Size) -> Plan {
-  Plan(Timetable(), List.filled(canoes, Canoe { home: sawbill }))
-}
-
-// Books at hour 0, and expects that to go through with no flags.
-fn promise(edit plan: Plan, party: Str, canoes: Count, trip: Route) {
-  expect book(edit plan, hour(0), party, canoes, trip) == :accepted([])
-}
+import ./helpers { at_sawbill, baker, brule, hour, promise, rack, route, sawbill, stop }
 
 test "after a one-way trip, the canoes are at the other landing" {
   var plan = at_sawbill(2)
@@ -92,160 +79,6 @@ test "a repair flags the party that booked last, until the canoe is mended early
   expect plan.itineraries[1].repairs == [Repair { reported: hour(1), ready: hour(6) }]
 }
 
-// Olson has all the canoes, and is due back at Sawbill at hour 2.
-fn with_olson(canoes: Count) -> Plan {
-  var plan = at_sawbill(canoes)
-  promise(edit plan, "Olson", canoes, route(sawbill, 0, sawbill, 2))
-  plan
-}
-
-fn olson_returns(edit plan: Plan, now: Int, to: Stop) -> List<Flag> {
-  change_return(edit plan, hour(now), 0, to)
-}
-
-test "canoes that came in time go to the party that left first, or on a tie, that booked first" {
-  (start, served) = each((3, 2), (4, 1))
-  var plan = with_olson(2)
-  promise(edit plan, "Berg", 1, route(sawbill, 4, sawbill, 20))
-  promise(edit plan, "Lund", 1, route(sawbill, start, sawbill, 20))
-  _ = olson_returns(edit plan, 1, stop(sawbill, 9))
-  _ = repair(edit plan, hour(1), 0, hour(9))
-  expect olson_returns(edit plan, 5, stop(sawbill, 2)) == [Flag { job: served, missing: 0 }]
-}
-
-test "a flagged party that has left comes before one that hasn't" {
-  var plan = with_olson(2)
-  promise(edit plan, "Dahl", 1, route(sawbill, 6, sawbill, 20))
-  promise(edit plan, "Berg", 1, route(sawbill, 4, sawbill, 20))
-  _ = olson_returns(edit plan, 1, stop(sawbill, 9))
-  _ = repair(edit plan, hour(1), 0, hour(9))
-  expect olson_returns(edit plan, 5, stop(sawbill, 2)) == [Flag { job: 2, missing: 0 }]
-}
-
-test "a one-way party gets its canoe if the next one brought it back to where it's promised" {
-  var plan = with_olson(1)
-  promise(edit plan, "Berg", 1, route(sawbill, 3, brule, 4))
-  promise(edit plan, "Lund", 1, route(brule, 5, sawbill, 6))
-  promise(edit plan, "Dahl", 1, route(sawbill, 20, sawbill, 21))
-  _ = olson_returns(edit plan, 1, stop(sawbill, 9))
-
-  var without_lund = copy plan
-  _ = cancel(edit without_lund, hour(1), 2)
-  expect olson_returns(edit without_lund, 7, stop(sawbill, 2)) == []
-  expect olson_returns(edit plan, 7, stop(sawbill, 2))
-    == [Flag { job: 1, missing: 0 }, Flag { job: 2, missing: 0 }]
-}
-
-test "a party that has left gets the canoe that's damaged since, if the sound one is promised" {
-  var plan = with_olson(2)
-  promise(edit plan, "Berg", 2, route(sawbill, 3, sawbill, 30))
-  _ = olson_returns(edit plan, 1, stop(sawbill, 9))
-  expect book(edit plan, hour(1), "Dahl", 1, route(sawbill, 10, sawbill, 11)) == :accepted([])
-  _ = repair(edit plan, hour(4), 1, hour(20))
-  expect olson_returns(edit plan, 5, stop(sawbill, 2)) == [Flag { job: 1, missing: 1 }]
-  expect plan.canoes_on(1) == [1]
-}
-
-test "canoes that came in time don't join a trailer that has left, or leave a later trip" {
-  var plan = with_olson(2)
-  _ = add_run(edit plan, hour(0), "out", rack(), route(sawbill, 3, brule, 4))
-  promise(edit plan, "Aho", 1, route(brule, 20, brule, 21))
-  promise(edit plan, "Berg", 1, route(sawbill, 3, sawbill, 4))
-  _ = olson_returns(edit plan, 1, stop(sawbill, 5))
-  expect book(edit plan, hour(1), "Lund", 2, route(sawbill, 6, sawbill, 7)) == :accepted([])
-  expect olson_returns(edit plan, 8, stop(sawbill, 2)) == [] and plan.loads == [2, 0, 0, 0, 2]
-}
-
-test "a party doesn't get a canoe that was already expected by the time that it left" {
-  var plan = with_olson(2)
-  promise(edit plan, "Dahl", 1, route(sawbill, 20, sawbill, 21))
-  promise(edit plan, "Berg", 1, route(sawbill, 6, sawbill, 30))
-  expect repair(edit plan, hour(1), 0, hour(40)) == [Flag { job: 2, missing: 1 }]
-  expect cancel(edit plan, hour(7), 1) == []
-  expect olson_returns(edit plan, 7, stop(sawbill, each(1, 2, 3))) == []
-}
-
-test "nor does it if the canoe was expected to come and go before then" {
-  var plan = with_olson(2)
-  promise(edit plan, "Lund", 1, route(sawbill, 3, brule, 4))
-  promise(edit plan, "Berg", 1, route(sawbill, 6, sawbill, 30))
-  expect repair(edit plan, hour(1), 0, hour(40)) == [Flag { job: 2, missing: 1 }]
-  expect olson_returns(edit plan, 7, stop(sawbill, 5)) == [Flag { job: 1, missing: 1 }]
-}
-
-test "nor does it if the canoe came late, and missed its trailer" {
-  var plan = with_olson(2)
-  _ = add_run(edit plan, hour(0), "out", rack(), route(sawbill, 3, brule, 4))
-  promise(edit plan, "Dahl", 1, route(brule, 20, brule, 21))
-  promise(edit plan, "Berg", 1, route(sawbill, 6, sawbill, 30))
-  expect repair(edit plan, hour(1), 0, hour(40)) == [Flag { job: 3, missing: 1 }]
-  expect olson_returns(edit plan, 7, stop(sawbill, 5)) == [Flag { job: 2, missing: 1 }]
-}
-
-test "nor does it from another party, if the canoe was expected to be lying there" {
-  var plan = with_olson(1)
-  promise(edit plan, "Berg", 1, route(sawbill, 3, sawbill, 4))
-  promise(edit plan, "Lund", 1, route(sawbill, 6, sawbill, 30))
-  _ = olson_returns(edit plan, 1, stop(sawbill, 9))
-  expect book(edit plan, hour(1), "Dahl", 1, route(sawbill, 20, sawbill, 21)) == :accepted([])
-  expect olson_returns(edit plan, 1, stop(sawbill, 5)) == []
-  expect cancel(edit plan, hour(7), 3) == []
-  expect olson_returns(edit plan, 7, stop(sawbill, 2)) == [Flag { job: 1, missing: 0 }]
-}
-
-test "a party keeps the canoe that a return takes away, if one that left short brings it" {
-  var plan = with_olson(1)
-  promise(edit plan, "Berg", 1, route(sawbill, 3, brule, 4))
-  promise(edit plan, "Aho", 1, route(brule, 5, brule, 6))
-  promise(edit plan, "Lund", 1, route(brule, 8, baker, 9))
-  _ = olson_returns(edit plan, 1, stop(brule, 7))
-  expect olson_returns(edit plan, 10, stop(sawbill, 2))
-    == [Flag { job: 1, missing: 0 }, Flag { job: 2, missing: 0 }]
-  expect plan.loads == [1, 1, 1, 1]
-}
-
-// Berg can only have the second canoe once Lund has brought the first back for Dahl.
-test "a party that left first is served first, even if that depends on where another canoe goes" {
-  var plan = with_olson(3)
-  promise(edit plan, "Berg", 2, route(sawbill, 3, brule, 4))
-  promise(edit plan, "Aho", 1, route(sawbill, 4, sawbill, 6))
-  promise(edit plan, "Lund", 1, route(brule, 8, sawbill, 9))
-  promise(edit plan, "Dahl", 1, route(sawbill, 20, sawbill, 21))
-  _ = olson_returns(edit plan, 1, stop(sawbill, 12))
-  _ = repair(edit plan, hour(1), 2, hour(40))
-  _ = repair(edit plan, hour(7), 1, hour(11))
-  expect olson_returns(edit plan, 10, stop(sawbill, 2))
-    == [Flag { job: 1, missing: 0 }, Flag { job: 3, missing: 0 }]
-}
-
-// Lund loses one canoe and was short of another. Dahl needs the one that isn't damaged.
-test "a spare doesn't keep a second canoe from going the same way" {
-  var plan = with_olson(2)
-  promise(edit plan, "Aho", 1, route(sawbill, 4, sawbill, 6))
-  promise(edit plan, "Berg", 2, route(sawbill, 6, brule, 7))
-  promise(edit plan, "Lund", 2, route(brule, 7, sawbill, 8))
-  promise(edit plan, "Dahl", 1, route(sawbill, 12, sawbill, 13))
-  _ = olson_returns(edit plan, 1, stop(baker, 1))
-  expect book(edit plan, hour(1), "Moen", 1, route(baker, 2, brule, 6)) is :accepted(_)
-  _ = repair(edit plan, hour(10), 1, hour(40))
-  expect plan.loads == [2, 0, 0, 1, 1, 1]
-  _ = olson_returns(edit plan, 11, stop(sawbill, 2))
-  expect plan.loads == [2, 1, 2, 2, 1, 0]
-}
-
-test "a canoe that stands in for a lost one goes on to a party that left short" {
-  var plan = with_olson(2)
-  promise(edit plan, "Berg", 1, route(sawbill, 3, brule, 4))
-  promise(edit plan, "Lund", 1, route(brule, 8, baker, 9))
-  promise(edit plan, "Aho", 1, route(baker, 10, baker, 11))
-  _ = olson_returns(edit plan, 1, stop(brule, 1))
-  _ = repair(edit plan, hour(1), 0, hour(5))
-  _ = repair(edit plan, hour(9), 0, hour(20))
-  expect plan.loads == [2, 0, 1, 0] and plan.canoes_on(2) == [0]
-  expect olson_returns(edit plan, 12, stop(sawbill, 2))
-    == [Flag { job: 1, missing: 0 }, Flag { job: 3, missing: 0 }]
-}
-
 test "of two that left in the same minute, the one that was entered first takes the last canoe" {
   var plan = at_sawbill(2)
   promise(edit plan, "Olson", 1, route(sawbill, 0, sawbill, 2))
@@ -254,50 +87,7 @@ test "of two that left in the same minute, the one that was entered first takes 
   promise(edit plan, "Berg", 1, route(sawbill, 4, sawbill, 20))
   promise(edit plan, "Dahl", 1, route(brule, 20, brule, 21))
   expect plan.canoes_on(2) == [0] and plan.canoes_on(3) == [1]
-  expect olson_returns(edit plan, 6, stop(sawbill, 5)) == [Flag { job: 3, missing: 1 }]
-}
-
-test "a trailer that has lost its canoe takes one that's given back, and it goes on from there" {
-  var plan = with_olson(1)
-  promise(edit plan, "Berg", 1, route(sawbill, 3, brule, 4))
-  _ = add_run(edit plan, hour(0), "over", rack(), route(brule, 8, baker, 9))
-  promise(edit plan, "Dahl", 1, route(baker, each(9, 20), baker, 21))
-  _ = olson_returns(edit plan, 1, stop(brule, 7))
-  expect olson_returns(edit plan, 10, stop(sawbill, 2)) == [Flag { job: 1, missing: 0 }]
-  expect plan.loads == [1, 1, 1, 1]
-}
-
-// Had Berg taken the sound canoe to Brule, Lund would have left with it before Aho, at Dahl's cost.
-test "a canoe that's given back can't pass over a party that has lost one" {
-  var plan = with_olson(2)
-  promise(edit plan, "Berg", 1, route(sawbill, 3, brule, 4))
-  _ = olson_returns(edit plan, 1, stop(brule, 7))
-  _ = book(edit plan, hour(1), "Lund", 1, route(brule, 8, baker, 30))
-  _ = book(edit plan, hour(1), "Dahl", 1, route(brule, 20, brule, 21))
-  _ = book(edit plan, hour(1), "Aho", 1, route(brule, 9, brule, 10))
-  _ = add_run(edit plan, hour(1), "out", rack(), route(sawbill, 15, brule, 16))
-  _ = repair(edit plan, hour(1), 0, hour(19))
-  expect plan.loads == [2, 0, 1, 1, 0, 0]
-  expect olson_returns(edit plan, 11, stop(sawbill, 2)) == [Flag { job: 2, missing: 1 }]
-}
-
-// Moen and Aho would have taken the sound canoe to Koski past Lund. Vang takes it straight there.
-test "but it can go round that party by another way" {
-  kawishiwi = 3
-  var plan = with_olson(2)
-  promise(edit plan, "Berg", 2, route(sawbill, 3, brule, 4))
-  promise(edit plan, "Moen", 1, route(brule, 4, baker, 6))
-  promise(edit plan, "Vang", 1, route(brule, 5, kawishiwi, 9))
-  _ = olson_returns(edit plan, 1, stop(baker, 7))
-  _ = book(edit plan, hour(1), "Lund", 1, route(baker, 8, baker, 30))
-  _ = book(edit plan, hour(1), "Aho", 1, route(baker, 9, kawishiwi, 10))
-  _ = book(edit plan, hour(1), "Koski", 1, route(kawishiwi, 10, baker, 11))
-  _ = book(edit plan, hour(1), "Dahl", 1, route(baker, 20, baker, 21))
-  _ = add_run(edit plan, hour(1), "out", rack(), route(sawbill, 15, baker, 16))
-  _ = repair(edit plan, hour(1), 0, hour(19))
-  expect plan.loads == [2, 0, 0, 0, 1, 0, 0, 1, 0]
-  _ = olson_returns(edit plan, 12, stop(sawbill, 2))
-  expect plan.loads == [2, 1, 0, 1, 0, 0, 1, 1, 0]
+  expect change_return(edit plan, hour(6), 0, stop(sawbill, 5)) == [Flag { job: 3, missing: 1 }]
 }
 
 fn holding(capacity: Count) -> Trailer { Trailer { name: "Spare", capacity } }

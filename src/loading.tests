@@ -1,8 +1,6 @@
-import ./helpers { baker, brule, hour, route, sawbill }
+import ./helpers { baker, brule, hour, rack, route, sawbill }
 import ./plan { Canoe }
-import ./timetable { Timetable, Trailer }
-
-fn rack() -> Trailer { Trailer { name: "Rack", capacity: 2 } }
+import ./timetable { Timetable }
 
 // The loads for three canoes that start at Sawbill.
 fn loads(timetable: Timetable, earlier_loads: [Size] = []) -> List<Size> {

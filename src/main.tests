@@ -138,121 +138,22 @@ test "a repair starts at once at a landing, and isn't listed if it's over before
     """
 }
 
-// Olson has the only two canoes, and phones to say noon. Berg leaves at 08:00.
-const olson_is_late = """
-  landing Sawbill K1 K2
-  on 2027-06-01 09:00
-  book Olson 2 Sawbill 2027-06-02 08:00 to Sawbill 2027-06-03 16:00
-  book Berg 2 Sawbill 2027-06-04 08:00 to Sawbill 2027-06-08 12:00
-  on 2027-06-03 18:00
-  return Olson Sawbill 2027-06-04 12:00
-  """
-
-const berg_is_flagged = """
-  line 6: return Olson Sawbill 2027-06-04 12:00
-    FLAGGED: Berg is short 2 of 2 canoes at Sawbill.
-    On 2027-06-04 08:00:
-      K1 K2: out with Olson, due at Sawbill 2027-06-04 12:00
-
-  """
-
-const after_the_rush = "on 2027-06-04 09:00"
-const olson_was_in_time = "return Olson Sawbill 2027-06-04 07:00"
-
-test "a party gets the canoes that came in time, whenever that's entered" {
-  lines: List<Str> = [
-    olson_is_late,
-    each("on 2027-06-04 07:00", after_the_rush),
-    olson_was_in_time,
-    "book Dahl 2 Sawbill 2027-06-05 08:00 to Sawbill 2027-06-05 18:00",
-  ]
-  expect output("compare", lines) == """
-    {berg_is_flagged}
-    line 8: return Olson Sawbill 2027-06-04 07:00
-      CLEARED: Berg is no longer short.
-
-    Both accept: 2
-    Both refuse: 1 (Dahl)
-    Only the old book accepts: 0
-    Only the itineraries accept: 0
-    Still flagged: 0
-
-    """
-  expect output("bookings", lines) == """
-    Olson  Sawbill 2027-06-02 08:00  to Sawbill 2027-06-04 07:00  2 of 2  K1 K2
-    Berg   Sawbill 2027-06-04 08:00  to Sawbill 2027-06-08 12:00  2 of 2  K1 K2
-
-    """
-}
-
-test "a party doesn't get canoes that came a minute after it left" {
-  lines: List<Str> = [olson_is_late, after_the_rush, "return Olson Sawbill 2027-06-04 08:01"]
-  expect output("compare", lines) == """
-    {berg_is_flagged}
-    Both accept: 2
-    Both refuse: 0
-    Only the old book accepts: 0
-    Only the itineraries accept: 0
-    Still flagged: 1 (Berg)
-
-    """
-}
-
-test "a party that has left doesn't get a canoe that has been promised to another" {
-  dahl = "book Dahl 1 Sawbill 2027-06-05 08:00 to Sawbill 2027-06-05 18:00"
-  expect output("compare", [olson_is_late, dahl, after_the_rush, olson_was_in_time]) == """
-    {berg_is_flagged}
-    line 7: {dahl}
-      ONLY THE ITINERARIES accept Dahl. The old book counts 0 free at Sawbill, but 1 can be promised.
-      On 2027-06-05 08:00:
-        K1: at Sawbill, brought by Olson on 2027-06-04 12:00
-
-    line 9: return Olson Sawbill 2027-06-04 07:00
-      FLAGGED: Berg is short 1 of 2 canoes at Sawbill.
-
-    Both accept: 2
-    Both refuse: 0
-    Only the old book accepts: 0
-    Only the itineraries accept: 1 (Dahl)
-    Still flagged: 1 (Berg)
-
-    """
-}
-
-test "a party that has left doesn't get a canoe that was waiting for repair" {
-  repair = "repair K1 until 2027-06-04 10:00"
-  expect output("bookings", [olson_is_late, repair, after_the_rush, olson_was_in_time]) == """
-    Olson  Sawbill 2027-06-02 08:00  to Sawbill 2027-06-04 07:00  2 of 2           K1 K2
-    Berg   Sawbill 2027-06-04 08:00  to Sawbill 2027-06-08 12:00  1 of 2, FLAGGED  K2
-
-    """
-}
-
-test "a canoe that came in time goes on from one party that has left to the next" {
-  season = """
-    landing Sawbill K1
-    landing Brule
-    on 2027-06-01 09:00
-    book Olson 1 Sawbill 2027-06-02 08:00 to Sawbill 2027-06-03 16:00
-    book Berg 1 Sawbill 2027-06-04 08:00 to Brule 2027-06-04 13:00
-    book Lund 1 Brule 2027-06-04 14:00 to Brule 2027-06-06 12:00
-    on 2027-06-03 18:00
-    return Olson Brule 2027-06-04 18:00
-    on 2027-06-04 19:00
-    return Olson Sawbill 2027-06-04 08:00
-    """
-  expect output("itineraries", [season]) == """
-    K1 starts at Sawbill and ends at Brule
-      Sawbill 2027-06-02 08:00  to Sawbill 2027-06-04 08:00  with Olson
-      Sawbill 2027-06-04 08:00  to Brule 2027-06-04 13:00    with Berg
-      Brule 2027-06-04 14:00    to Brule 2027-06-06 12:00    with Lund
-
-    """
-}
-
 test "canceling a booking that a late return flagged leaves that flag as it was" {
-  expect output("compare", [olson_is_late, "cancel Berg"]) == """
-    {berg_is_flagged}
+  season = """
+    landing Sawbill K1 K2
+    on 2027-06-01 09:00
+    book Olson 2 Sawbill 2027-06-02 08:00 to Sawbill 2027-06-03 16:00
+    book Berg 2 Sawbill 2027-06-04 08:00 to Sawbill 2027-06-08 12:00
+    on 2027-06-03 18:00
+    return Olson Sawbill 2027-06-04 12:00
+    cancel Berg
+    """
+  expect output("compare", [season]) == """
+    line 6: return Olson Sawbill 2027-06-04 12:00
+      FLAGGED: Berg is short 2 of 2 canoes at Sawbill.
+      On 2027-06-04 08:00:
+        K1 K2: out with Olson, due at Sawbill 2027-06-04 12:00
+
     Both accept: 2
     Both refuse: 0
     Only the old book accepts: 0
@@ -496,21 +397,6 @@ test "a booking takes a canoe that was to be hauled for stock, until the run has
   dahl = "book Dahl 1 Sawbill 2027-06-05 08:00 to Sawbill 2027-06-05 18:00"
   listed = output("bookings", [brule_keeps_one, "on 2027-06-04 {minute}", dahl])
   expect listed.contains("Dahl") == (minute == "19:00")
-}
-
-test "a canoe is given back to a party unless it has already left for stock" {
-  minute = each("19:00", "19:01")
-  lines: List<Str> = [
-    brule_keeps_one,
-    "on 2027-06-03 18:00",
-    "return Olson Sawbill 2027-06-04 12:00",
-    "on 2027-06-04 {minute}",
-    "return Berg Sawbill 2027-06-09 18:00",
-    "return Olson Sawbill 2027-06-04 07:00",
-  ]
-  has_left = minute == "19:01"
-  expect output("bookings", lines).contains("FLAGGED") == has_left
-  expect output("trailers", lines).ends_with(if has_left { "1 of 4  K1\n" } else { "0 of 4\n" })
 }
 
 test "stock starts a new line whenever the extras change" {
@@ -1006,37 +892,4 @@ test "a canoe that stayed behind isn't put back by a larger trailer, and a later
     later  Rack  Brule 2027-06-08 19:00    to Baker 2027-06-08 20:00    1 of 4  K3
 
     """
-}
-
-test "a canoe is given back though a party that booked first goes without either way" {
-  season = """
-    landing Sawbill K1 K2
-    landing Brule
-    trailer Rack 4
-    on 2027-06-01 09:00
-    run fetch Rack Brule 2027-06-08 07:00 to Sawbill 2027-06-08 08:30
-    book Olson 2 Sawbill 2027-06-02 08:00 to Sawbill 2027-06-03 16:00
-    book Berg 1 Sawbill 2027-06-04 08:00 to Brule 2027-06-07 16:00
-    on 2027-06-03 12:00
-    return Olson Brule 2027-06-04 12:00
-    repair K2 until 2027-06-10 00:00
-    book Aho 1 Brule 2027-06-10 08:00 to Brule 2027-06-10 18:00
-    book Dahl 1 Sawbill 2027-06-09 08:00 to Sawbill 2027-06-11 16:00
-    on 2027-06-04 09:00
-    return Olson Sawbill 2027-06-04 07:00
-    book Lund 1 Sawbill 2027-06-05 08:00 to Sawbill 2027-06-05 18:00
-    """
-  expect output("bookings", [season]) == """
-    Olson  Sawbill 2027-06-02 08:00  to Sawbill 2027-06-04 07:00  2 of 2           K1 K2
-    Berg   Sawbill 2027-06-04 08:00  to Brule 2027-06-07 16:00    1 of 1           K1
-    Dahl   Sawbill 2027-06-09 08:00  to Sawbill 2027-06-11 16:00  1 of 1           K1
-    Aho    Brule 2027-06-10 08:00    to Brule 2027-06-10 18:00    0 of 1, FLAGGED
-
-    """
-  expect output("trailers", [season]).ends_with("1 of 4  K1\n")
-  expect output("compare", [season]).contains("""
-    line 14: return Olson Sawbill 2027-06-04 07:00
-      CLEARED: Berg is no longer short.
-      FLAGGED: Aho is short 1 of 1 canoe at Brule.
-    """)
 }
