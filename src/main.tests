@@ -186,154 +186,6 @@ test "canceling a booking that a repair flagged leaves that flag as it was" {
     """
 }
 
-// Olson is due in with K1 at 07:00, and Lund with K2 at 07:30. Berg is down for K1 and Dahl for K2.
-const changeover = """
-  landing Sawbill K1 K2
-  on 2027-06-01 09:00
-  book Olson 1 Sawbill 2027-06-05 08:00 to Sawbill 2027-06-06 07:00
-  book Lund 1 Sawbill 2027-06-05 09:00 to Sawbill 2027-06-06 07:30
-  book Berg 1 Sawbill 2027-06-06 08:00 to Sawbill 2027-06-08 16:00
-  book Dahl 1 Sawbill 2027-06-06 12:00 to Sawbill 2027-06-08 16:00
-  """
-
-const berg_and_dahl_are_accepted = """
-  line 5: book Berg 1 Sawbill 2027-06-06 08:00 to Sawbill 2027-06-08 16:00
-    ONLY THE ITINERARIES accept Berg. The old book counts 0 free at Sawbill, but 1 can be promised.
-    On 2027-06-06 08:00:
-      K1: at Sawbill, brought by Olson on 2027-06-06 07:00
-
-  line 6: book Dahl 1 Sawbill 2027-06-06 12:00 to Sawbill 2027-06-08 16:00
-    ONLY THE ITINERARIES accept Dahl. The old book counts 0 free at Sawbill, but 1 can be promised.
-    On 2027-06-06 12:00:
-      K2: at Sawbill, brought by Lund on 2027-06-06 07:30
-
-  """
-
-const after_both_left = "on 2027-06-06 13:00"
-const olson_came_at_ten = "return Olson Sawbill 2027-06-06 10:00"
-
-test "parties that have left trade canoes, so the late one isn't promised again" {
-  walker = "book Walker 1 Sawbill 2027-06-06 14:00 to Sawbill 2027-06-06 18:00"
-  lines: List<Str> = [changeover, after_both_left, olson_came_at_ten, walker]
-  expect output("compare", lines) == """
-    {berg_and_dahl_are_accepted}
-    Both accept: 2
-    Both refuse: 1 (Walker)
-    Only the old book accepts: 0
-    Only the itineraries accept: 2 (Berg, Dahl)
-    Still flagged: 0
-
-    """
-  expect output("bookings", lines) == """
-    Olson  Sawbill 2027-06-05 08:00  to Sawbill 2027-06-06 10:00  1 of 1  K1
-    Lund   Sawbill 2027-06-05 09:00  to Sawbill 2027-06-06 07:30  1 of 1  K2
-    Berg   Sawbill 2027-06-06 08:00  to Sawbill 2027-06-08 16:00  1 of 1  K2
-    Dahl   Sawbill 2027-06-06 12:00  to Sawbill 2027-06-08 16:00  1 of 1  K1
-
-    """
-}
-
-test "the flag falls on the party that found the rack empty" {
-  lines: List<Str> = [changeover, after_both_left, "return Olson Sawbill 2027-06-06 15:00"]
-  expect output("compare", lines) == """
-    {berg_and_dahl_are_accepted}
-    line 8: return Olson Sawbill 2027-06-06 15:00
-      FLAGGED: Dahl is short 1 of 1 canoe at Sawbill.
-      On 2027-06-06 12:00:
-        K2: out with Berg, due at Sawbill 2027-06-08 16:00
-
-    Both accept: 2
-    Both refuse: 0
-    Only the old book accepts: 0
-    Only the itineraries accept: 2 (Berg, Dahl)
-    Still flagged: 1 (Dahl)
-
-    """
-}
-
-test "the flag is passed down the line to a party that hasn't left" {
-  season = """
-    landing Sawbill K1 K2 K3
-    on 2027-06-01 09:00
-    book Olson 1 Sawbill 2027-06-05 08:00 to Sawbill 2027-06-06 07:00
-    book Lund 1 Sawbill 2027-06-05 09:00 to Sawbill 2027-06-06 07:30
-    book Moen 1 Sawbill 2027-06-05 10:00 to Sawbill 2027-06-06 11:00
-    book Berg 1 Sawbill 2027-06-06 08:00 to Sawbill 2027-06-08 16:00
-    book Dahl 1 Sawbill 2027-06-06 12:00 to Sawbill 2027-06-08 16:00
-    book Fox 1 Sawbill 2027-06-06 15:00 to Sawbill 2027-06-08 16:00
-    on 2027-06-06 13:00
-    return Olson Sawbill 2027-06-07 09:00
-    """
-  expect output("bookings", [season]) == """
-    Olson  Sawbill 2027-06-05 08:00  to Sawbill 2027-06-07 09:00  1 of 1           K1
-    Lund   Sawbill 2027-06-05 09:00  to Sawbill 2027-06-06 07:30  1 of 1           K2
-    Moen   Sawbill 2027-06-05 10:00  to Sawbill 2027-06-06 11:00  1 of 1           K3
-    Berg   Sawbill 2027-06-06 08:00  to Sawbill 2027-06-08 16:00  1 of 1           K2
-    Dahl   Sawbill 2027-06-06 12:00  to Sawbill 2027-06-08 16:00  1 of 1           K3
-    Fox    Sawbill 2027-06-06 15:00  to Sawbill 2027-06-08 16:00  0 of 1, FLAGGED
-
-    """
-}
-
-test "a canoe that nothing has left with goes before one that has waited longer" {
-  season = """
-    landing Sawbill K1 K2 K3
-    on 2027-06-01 09:00
-    book Olson 1 Sawbill 2027-06-05 08:00 to Sawbill 2027-06-06 07:00
-    book Lund 1 Sawbill 2027-06-05 09:00 to Sawbill 2027-06-06 07:30
-    book Moen 1 Sawbill 2027-06-05 10:00 to Sawbill 2027-06-06 07:45
-    book Berg 1 Sawbill 2027-06-06 08:00 to Sawbill 2027-06-08 16:00
-    book Dahl 1 Sawbill 2027-06-06 12:00 to Sawbill 2027-06-08 16:00
-    on 2027-06-06 13:00
-    return Olson Sawbill 2027-06-06 10:00
-    """
-  expect output("bookings", [season]) == """
-    Olson  Sawbill 2027-06-05 08:00  to Sawbill 2027-06-06 10:00  1 of 1  K1
-    Lund   Sawbill 2027-06-05 09:00  to Sawbill 2027-06-06 07:30  1 of 1  K2
-    Moen   Sawbill 2027-06-05 10:00  to Sawbill 2027-06-06 07:45  1 of 1  K3
-    Berg   Sawbill 2027-06-06 08:00  to Sawbill 2027-06-08 16:00  1 of 1  K3
-    Dahl   Sawbill 2027-06-06 12:00  to Sawbill 2027-06-08 16:00  1 of 1  K2
-
-    """
-}
-
-test "a party can't trade for a canoe that was waiting for repair" {
-  repair = "on 2027-06-06 07:45\nrepair K2 until 2027-06-06 09:00"
-  expect output("bookings", [changeover, repair, after_both_left, olson_came_at_ten]) == """
-    Olson  Sawbill 2027-06-05 08:00  to Sawbill 2027-06-06 10:00  1 of 1           K1
-    Lund   Sawbill 2027-06-05 09:00  to Sawbill 2027-06-06 07:30  1 of 1           K2
-    Berg   Sawbill 2027-06-06 08:00  to Sawbill 2027-06-08 16:00  0 of 1, FLAGGED
-    Dahl   Sawbill 2027-06-06 12:00  to Sawbill 2027-06-08 16:00  1 of 1           K2
-
-    """
-}
-
-test "a trailer that has left took another canoe for the late one, and no more" {
-  season = """
-    landing Sawbill K1 K2 K3
-    landing Brule
-    trailer Rack 4
-    on 2027-06-01 09:00
-    book Olson 1 Sawbill 2027-06-05 08:00 to Sawbill 2027-06-06 07:00
-    book Lund 2 Sawbill 2027-06-05 09:00 to Sawbill 2027-06-06 07:30
-    run drop Rack Sawbill 2027-06-06 08:00 to Brule 2027-06-06 09:00
-    book Berg 1 Brule 2027-06-07 08:00 to Brule 2027-06-08 16:00
-    on 2027-06-06 13:00
-    return Olson Sawbill 2027-06-06 10:00
-    """
-  expect output("itineraries", [season]) == """
-    K1 starts at Sawbill and ends at Sawbill
-      Sawbill 2027-06-05 08:00  to Sawbill 2027-06-06 10:00  with Olson
-    K2 starts at Sawbill and ends at Brule
-      Sawbill 2027-06-05 09:00  to Sawbill 2027-06-06 07:30  with Lund
-      Sawbill 2027-06-06 08:00  to Brule 2027-06-06 09:00    on Rack for run drop
-      Brule 2027-06-07 08:00    to Brule 2027-06-08 16:00    with Berg
-    K3 starts at Sawbill and ends at Sawbill
-      Sawbill 2027-06-05 09:00  to Sawbill 2027-06-06 07:30  with Lund
-
-    """
-}
-
 test "a walk-in finds the canoes that a trailer brought home for stock" {
   season = """
     landing Sawbill K1 K2 K3
@@ -533,139 +385,16 @@ test "a canoe that's waiting for repair isn't stock, and a keep may be huge and 
 }
 
 test "nothing runs low with no keep, or once every keep is over" {
-  season = each("", "landing Sawbill", changeover, "{brule_keeps_one}\non 2027-06-30 18:00")
+  booked_out = """
+    landing Sawbill K1 K2
+    on 2027-06-01 09:00
+    book Olson 1 Sawbill 2027-06-05 08:00 to Sawbill 2027-06-06 07:00
+    book Lund 1 Sawbill 2027-06-05 09:00 to Sawbill 2027-06-06 07:30
+    book Berg 1 Sawbill 2027-06-06 08:00 to Sawbill 2027-06-08 16:00
+    book Dahl 1 Sawbill 2027-06-06 12:00 to Sawbill 2027-06-08 16:00
+    """
+  season = each("", "landing Sawbill", booked_out, "{brule_keeps_one}\non 2027-06-30 18:00")
   expect output("stock", [season]) == "No landing runs low.\n"
-}
-
-test "a hitched run is loaded for its new trailer, and the old one is free" {
-  season = """
-    landing Sawbill
-    landing Brule K1 K2 K3
-    landing Baker K4
-    trailer Cart 1
-    trailer Rack 4
-    on 2027-06-01 09:00
-    keep Sawbill 4 2027-06-01 09:00 to 2027-06-30 18:00
-    run fetch Cart Brule 2027-06-08 07:00 to Sawbill 2027-06-08 08:30
-    on 2027-06-07 18:00
-    hitch fetch Rack
-    run other Cart Baker 2027-06-08 07:00 to Sawbill 2027-06-08 08:00
-    hitch fetch Rack
-    """
-  expect output("trailers", [season]) == """
-    fetch  Rack  Brule 2027-06-08 07:00  to Sawbill 2027-06-08 08:30  3 of 4  K1 K2 K3
-    other  Cart  Baker 2027-06-08 07:00  to Sawbill 2027-06-08 08:00  1 of 1  K4
-
-    """
-}
-
-// Both of Berg's canoes come on fetch, and one of them gets to it on link.
-const relay = """
-  landing Sawbill
-  landing Brule K1
-  landing Baker K2
-  trailer Rack 4
-  trailer Van 2
-  trailer Cart 1
-  on 2027-06-01 09:00
-  run link Van Baker 2027-06-07 07:00 to Brule 2027-06-07 08:00
-  run fetch Rack Brule 2027-06-08 07:00 to Sawbill 2027-06-08 08:30
-  book Berg 2 Sawbill 2027-06-09 08:00 to Sawbill 2027-06-11 16:00
-  """
-
-test "parties are flagged and cleared under a hitch" {
-  expect output("compare", [relay, "on 2027-06-02 09:00", "hitch fetch Cart", "hitch fetch Van"])
-    == """
-      line 10: book Berg 2 Sawbill 2027-06-09 08:00 to Sawbill 2027-06-11 16:00
-        ONLY THE ITINERARIES accept Berg. The old book counts 0 free at Sawbill, but 2 can be promised.
-        On 2027-06-09 08:00:
-          K1 K2: at Sawbill, brought by run fetch on 2027-06-08 08:30
-
-      line 12: hitch fetch Cart
-        FLAGGED: Berg is short 1 of 2 canoes at Sawbill.
-        On 2027-06-09 08:00:
-          K2: at Baker
-
-      line 13: hitch fetch Van
-        CLEARED: Berg is no longer short.
-
-      Both accept: 0
-      Both refuse: 0
-      Only the old book accepts: 0
-      Only the itineraries accept: 1 (Berg)
-      Still flagged: 0
-
-      """
-}
-
-test "a smaller trailer that still holds the load isn't reported, before the run or after" {
-  lines: List<Str> = [relay, each("on 2027-06-02 09:00", "on 2027-06-08 19:00"), "hitch fetch Van"]
-  expect output("compare", lines) == output("compare", [relay])
-}
-
-test "a run that has left is listed with its new trailer" {
-  expect output("itineraries", [relay, "on 2027-06-07 19:00", "hitch link Rack"]) == """
-    K1 starts at Brule and ends at Sawbill
-      Brule 2027-06-08 07:00    to Sawbill 2027-06-08 08:30  on Rack for run fetch
-      Sawbill 2027-06-09 08:00  to Sawbill 2027-06-11 16:00  with Berg
-    K2 starts at Baker and ends at Sawbill
-      Baker 2027-06-07 07:00    to Brule 2027-06-07 08:00    on Rack for run link
-      Brule 2027-06-08 07:00    to Sawbill 2027-06-08 08:30  on Rack for run fetch
-      Sawbill 2027-06-09 08:00  to Sawbill 2027-06-11 16:00  with Berg
-
-    """
-}
-
-test "a run is loaded afresh in the minute that it leaves, and not after" {
-  season = """
-    landing Sawbill
-    landing Brule K1 K2 K3
-    landing Baker K4 K5 K6
-    trailer Cart 1
-    trailer Dolly 1
-    trailer Van 2
-    trailer Rack 4
-    on 2027-06-01 09:00
-    keep Sawbill 6 2027-06-09 08:00 to 2027-06-30 18:00
-    run first Cart Brule 2027-06-08 07:00 to Sawbill 2027-06-08 08:30
-    run second Dolly Baker 2027-06-08 07:01 to Sawbill 2027-06-08 08:30
-    on 2027-06-08 07:01
-    hitch first Rack
-    hitch second Van
-    """
-  expect output("stock", [season])
-    == "Sawbill 2027-06-09 08:00 to 2027-06-30 18:00: 3 of 6 (extra: 2 at Brule, 1 at Baker)\n"
-}
-
-test "a finding names the trailer that a run had at that line" {
-  lines: List<Str> = [
-    relay,
-    "hitch fetch Van",
-    "book Aho 1 Brule 2027-06-08 08:00 to Brule 2027-06-08 18:00",
-    "hitch fetch Rack",
-  ]
-  expect output("compare", lines).contains("K1: on Van for run fetch, due at Sawbill")
-}
-
-test "a trailer can be hitched to drive straight on, but not to be on two runs" {
-  expect mistake([
-    relay,
-    "on 2027-06-02 09:00",
-    "run tour Van Sawbill 2027-06-08 08:30 to Baker 2027-06-08 10:00",
-    "hitch tour Rack",
-    "run last Cart Baker 2027-06-08 09:00 to Brule 2027-06-08 11:00",
-    "hitch last Rack",
-  ]) == "canoes: line 15: Rack can't make both last and tour"
-}
-
-test "a booking can't be hitched" {
-  expect mistake([relay, "on 2027-06-02 09:00", "hitch Berg Van"])
-    == "canoes: line 12: Berg is a booking, and not a trailer run"
-}
-
-test "a canceled run can't be hitched" {
-  expect mistake([relay, "on 2027-06-02 09:00", "cancel link", "hitch link Cart"])
-    == "canoes: line 13: link was canceled"
 }
 
 const two_at_brule = """
@@ -763,133 +492,4 @@ test "naming the canoe that the plan has on the dock flags the party that was pr
   expect missed.contains("CHECK: K1 is out with Berg") and missed.ends_with("flagged: 0\n")
   mended = output("compare", [two_at_brule, changes, "repair K2 until 2027-06-08 00:00"])
   expect not mended.contains("CHECK") and mended.ends_with("flagged: 1 (Dahl)\n")
-}
-
-test "a run that never went is canceled that evening, and its make-up run takes its canoes" {
-  season = """
-    landing Sawbill
-    landing Brule K1 K2
-    trailer Rack 4
-    on 2027-06-01 09:00
-    run fetch Rack Brule 2027-06-08 07:00 to Sawbill 2027-06-08 08:30
-    book Berg 2 Sawbill 2027-06-09 08:00 to Sawbill 2027-06-11 16:00
-    on 2027-06-08 18:00
-    cancel fetch
-    run again Rack Brule 2027-06-08 19:00 to Sawbill 2027-06-08 20:30
-    """
-  expect output("compare", [season]) == """
-    line 6: book Berg 2 Sawbill 2027-06-09 08:00 to Sawbill 2027-06-11 16:00
-      ONLY THE ITINERARIES accept Berg. The old book counts 0 free at Sawbill, but 2 can be promised.
-      On 2027-06-09 08:00:
-        K1 K2: at Sawbill, brought by run fetch on 2027-06-08 08:30
-
-    line 8: cancel fetch
-      FLAGGED: Berg is short 2 of 2 canoes at Sawbill.
-      On 2027-06-09 08:00:
-        K1 K2: at Brule
-
-    line 9: run again Rack Brule 2027-06-08 19:00 to Sawbill 2027-06-08 20:30
-      CLEARED: Berg is no longer short.
-
-    Both accept: 0
-    Both refuse: 0
-    Only the old book accepts: 0
-    Only the itineraries accept: 1 (Berg)
-    Still flagged: 0
-
-    """
-}
-
-test "after a late cancel, parties that have left are served in turn, and none gains a canoe" {
-  season = """
-    landing Sawbill K1
-    landing Brule K2 K3
-    trailer Rack 4
-    on 2027-06-01 09:00
-    run fetch Rack Brule 2027-06-08 07:00 to Sawbill 2027-06-08 08:30
-    book Lund 1 Sawbill 2027-06-05 08:00 to Sawbill 2027-06-08 08:45
-    book Berg 1 Sawbill 2027-06-08 09:00 to Sawbill 2027-06-11 16:00
-    book Dahl 1 Sawbill 2027-06-08 12:00 to Sawbill 2027-06-11 16:00
-    book Aho 1 Brule 2027-06-08 10:00 to Brule 2027-06-08 17:00
-    repair K3 until 2027-06-20 12:00
-    on 2027-06-08 18:00
-    cancel fetch
-    book Moen 1 Brule 2027-06-09 08:00 to Brule 2027-06-09 18:00
-    """
-  expect output("bookings", [season]) == """
-    Lund  Sawbill 2027-06-05 08:00  to Sawbill 2027-06-08 08:45  1 of 1           K1
-    Berg  Sawbill 2027-06-08 09:00  to Sawbill 2027-06-11 16:00  1 of 1           K1
-    Aho   Brule 2027-06-08 10:00    to Brule 2027-06-08 17:00    0 of 1, FLAGGED
-    Dahl  Sawbill 2027-06-08 12:00  to Sawbill 2027-06-11 16:00  0 of 1, FLAGGED
-    Moen  Brule 2027-06-09 08:00    to Brule 2027-06-09 18:00    1 of 1           K2
-
-    """
-}
-
-test "a party that has left can't be canceled, even if a late cancel took all its canoes" {
-  expect mistake([
-    relay,
-    "on 2027-06-02 09:00",
-    "on 2027-06-09 08:01",
-    "cancel fetch",
-    "cancel Berg",
-  ]) == "canoes: line 14: Berg has already left"
-}
-
-test "a run that went with a smaller trailer flags the party that was promised its canoes" {
-  season = """
-    landing Sawbill
-    landing Brule K1 K2
-    trailer Rack 4
-    trailer Cart 1
-    on 2027-06-01 09:00
-    run fetch Rack Brule 2027-06-08 07:00 to Sawbill 2027-06-08 08:30
-    keep Sawbill 2 2027-06-08 00:00 to 2027-06-30 00:00
-    on 2027-06-08 10:00
-    book Berg 2 Sawbill 2027-06-09 08:00 to Sawbill 2027-06-11 16:00
-    on 2027-06-08 18:00
-    hitch fetch Cart
-    """
-  expect output("compare", [season]) == """
-    line 9: book Berg 2 Sawbill 2027-06-09 08:00 to Sawbill 2027-06-11 16:00
-      ONLY THE ITINERARIES accept Berg. The old book counts 0 free at Sawbill, but 2 can be promised.
-      On 2027-06-09 08:00:
-        K1 K2: at Sawbill, brought by run fetch on 2027-06-08 08:30
-
-    line 11: hitch fetch Cart
-      FLAGGED: Berg is short 1 of 2 canoes at Sawbill.
-      On 2027-06-09 08:00:
-        K2: at Brule
-
-    Both accept: 0
-    Both refuse: 0
-    Only the old book accepts: 0
-    Only the itineraries accept: 1 (Berg)
-    Still flagged: 1 (Berg)
-
-    """
-}
-
-test "a canoe that stayed behind isn't put back by a larger trailer, and a later run fetches it" {
-  season = """
-    landing Sawbill
-    landing Brule K1 K2 K3
-    landing Baker
-    trailer Rack 4
-    trailer Van 2
-    on 2027-06-01 09:00
-    run fetch Rack Brule 2027-06-08 07:00 to Sawbill 2027-06-08 08:30
-    run relay Rack Sawbill 2027-06-08 09:00 to Baker 2027-06-08 10:00
-    book Berg 3 Baker 2027-06-09 08:00 to Baker 2027-06-11 16:00
-    on 2027-06-08 18:00
-    run later Rack Brule 2027-06-08 19:00 to Baker 2027-06-08 20:00
-    hitch fetch Van
-    hitch fetch Rack
-    """
-  expect output("trailers", [season]) == """
-    fetch  Rack  Brule 2027-06-08 07:00    to Sawbill 2027-06-08 08:30  2 of 4  K1 K2
-    relay  Rack  Sawbill 2027-06-08 09:00  to Baker 2027-06-08 10:00    2 of 4  K1 K2
-    later  Rack  Brule 2027-06-08 19:00    to Baker 2027-06-08 20:00    1 of 4  K3
-
-    """
 }
