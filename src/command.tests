@@ -2,6 +2,9 @@
 import system { FakeDisk, FakeEnv, FakeLog, FakeStdout }
 import ./main
 
+const week_file: Str = embed "../samples/week.txt"
+pub const week = week_file.trim_end()
+
 pub data Exit { code: u8, printed: Text, logged: List<Text> }
 
 // Runs main with these arguments, and with these lines in a file named "season".
