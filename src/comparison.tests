@@ -57,6 +57,44 @@ test "compare says who a canoe at the right landing is needed for" {
   )
 }
 
+test "canoes with different stories each get a line" {
+  season = """
+    landing Sawbill K1 K2 K3 K4
+    landing Brule
+    trailer Rack 2
+    on 2027-06-01 09:00
+    repair K4 until 2027-06-20 12:00
+    book Olson 1 Sawbill 2027-06-02 08:00 to Brule 2027-06-03 16:00
+    run drop Rack Sawbill 2027-06-08 07:00 to Brule 2027-06-08 08:30
+    book Lund 2 Brule 2027-06-09 08:00 to Brule 2027-06-11 16:00
+    book Berg 1 Sawbill 2027-06-10 08:00 to Sawbill 2027-06-11 16:00
+    on 2027-06-08 07:30
+    book Dahl 1 Sawbill 2027-06-08 08:00 to Brule 2027-06-09 16:00
+    """
+  expect output("compare", [season]) == """
+    line 8: book Lund 2 Brule 2027-06-09 08:00 to Brule 2027-06-11 16:00
+      ONLY THE ITINERARIES accept Lund. The old book counts 0 free at Brule, but 2 can be promised.
+      On 2027-06-09 08:00:
+        K1: at Brule, brought by Olson on 2027-06-03 16:00
+        K2: at Brule, brought by run drop on 2027-06-08 08:30
+
+    line 11: book Dahl 1 Sawbill 2027-06-08 08:00 to Brule 2027-06-09 16:00
+      ONLY THE OLD BOOK accepts Dahl. It counts 3 free at Sawbill, but 0 can be promised.
+      On 2027-06-08 08:00:
+        K1: at Brule, brought by Olson on 2027-06-03 16:00
+        K2: on Rack for run drop, due at Brule 2027-06-08 08:30
+        K3: at Sawbill, needed for Berg on 2027-06-10 08:00
+        K4: at Sawbill, in repair until 2027-06-20 12:00
+
+    Both accept: 2
+    Both refuse: 0
+    Only the old book accepts: 1 (Dahl)
+    Only the itineraries accept: 1 (Lund)
+    Still flagged: 0
+
+    """
+}
+
 test "canceling a booking that a late return flagged leaves that flag as it was" {
   season = """
     landing Sawbill K1 K2

@@ -171,6 +171,51 @@ test "a canoe is given back though a party that booked first goes without either
     """)
 }
 
+test "a party that a given-back canoe reaches keeps it, though another left short before then" {
+  season = """
+    landing Sawbill K1
+    landing Brule
+    landing Baker
+    on 2027-06-01 09:00
+    book Olson 1 Sawbill 2027-06-02 08:00 to Sawbill 2027-06-03 16:00
+    book Berg 1 Sawbill 2027-06-04 08:00 to Brule 2027-06-04 12:00
+    book Moen 1 Brule 2027-06-04 13:00 to Baker 2027-06-08 16:00
+    on 2027-06-03 12:00
+    return Olson Brule 2027-06-04 18:00
+    book Aho 1 Brule 2027-06-05 08:00 to Brule 2027-06-05 18:00
+    on 2027-06-04 19:00
+    return Olson Sawbill 2027-06-04 07:00
+    """
+  expect output("bookings", [season]) == """
+    Olson  Sawbill 2027-06-02 08:00  to Sawbill 2027-06-04 07:00  1 of 1           K1
+    Berg   Sawbill 2027-06-04 08:00  to Brule 2027-06-04 12:00    1 of 1           K1
+    Moen   Brule 2027-06-04 13:00    to Baker 2027-06-08 16:00    0 of 1, FLAGGED
+    Aho    Brule 2027-06-05 08:00    to Brule 2027-06-05 18:00    1 of 1           K1
+
+    """
+}
+
+test "canoes that were held for a later party aren't given back once it cancels" {
+  season = """
+    landing Brule K1 K2
+    on 2027-06-01 09:00
+    book Olson 2 Brule 2027-06-02 08:00 to Brule 2027-06-03 16:00
+    book Berg 2 Brule 2027-06-04 08:00 to Brule 2027-06-08 16:00
+    on 2027-06-03 12:00
+    return Olson Brule 2027-06-04 12:00
+    book Dahl 2 Brule 2027-06-05 08:00 to Brule 2027-06-05 18:00
+    on 2027-06-04 09:00
+    return Olson Brule 2027-06-04 07:00
+    cancel Dahl
+    return Olson Brule 2027-06-04 07:00
+    """
+  expect output("bookings", [season]) == """
+    Olson  Brule 2027-06-02 08:00  to Brule 2027-06-04 07:00  2 of 2           K1 K2
+    Berg   Brule 2027-06-04 08:00  to Brule 2027-06-08 16:00  0 of 2, FLAGGED
+
+    """
+}
+
 // Olson has all the canoes, and is due back at Sawbill at hour 2.
 fn with_olson(canoes: Count) -> Plan {
   var plan = at_sawbill(canoes)

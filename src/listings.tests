@@ -60,3 +60,28 @@ test "a repair starts at once at a landing, and isn't listed if it's over before
 
     """
 }
+
+test "a repair is listed where the canoe lands, and a second one changes when it ends" {
+  season = """
+    landing Sawbill K1 K2 K3
+    landing Brule
+    on 2027-06-01 09:00
+    book Olson 2 Sawbill 2027-06-02 08:00 to Brule 2027-06-04 16:00
+    on 2027-06-03 09:00
+    repair K1 until 2027-06-06 12:00
+    repair K2 until 2027-06-04 16:00
+    repair K3 until 2027-06-09 12:00
+    on 2027-06-05 09:00
+    repair K3 until 2027-06-05 10:00
+    """
+  expect output("itineraries", [season]) == """
+    K1 starts at Sawbill and ends at Brule
+      Sawbill 2027-06-02 08:00  to Brule 2027-06-04 16:00  with Olson
+      Brule 2027-06-04 16:00    to Brule 2027-06-06 12:00  in repair
+    K2 starts at Sawbill and ends at Brule
+      Sawbill 2027-06-02 08:00  to Brule 2027-06-04 16:00  with Olson
+    K3 starts at Sawbill and ends at Sawbill
+      Sawbill 2027-06-03 09:00  to Sawbill 2027-06-05 10:00  in repair
+
+    """
+}

@@ -122,6 +122,40 @@ test "a trailer can be hitched to drive straight on, but not to be on two runs" 
   ]) == "canoes: line 15: Rack can't make both last and tour"
 }
 
+test "a trailer can't leave another landing in the minute that it arrives" {
+  season = """
+    landing Sawbill
+    landing Brule K1
+    landing Baker
+    trailer Rack 4
+    on 2027-06-01 09:00
+    run fetch Rack Brule 2027-06-08 07:00 to Sawbill 2027-06-08 08:30
+    run jump Rack Baker 2027-06-08 08:30 to Sawbill 2027-06-08 09:00
+    """
+  expect mistake([season]) == "canoes: line 7: Rack can't make both jump and fetch"
+}
+
+test "two runs that overlap swap trailers by way of a third" {
+  season = """
+    landing Sawbill
+    landing Brule K1 K2
+    trailer Rack 4
+    trailer Cart 1
+    trailer Spare 1
+    on 2027-06-01 09:00
+    run early Rack Brule 2027-06-08 07:00 to Sawbill 2027-06-08 08:30
+    run late Cart Brule 2027-06-08 07:30 to Sawbill 2027-06-08 09:00
+    hitch early Spare
+    hitch late Rack
+    hitch early Cart
+    """
+  expect output("trailers", [season]) == """
+    early  Cart  Brule 2027-06-08 07:00  to Sawbill 2027-06-08 08:30  0 of 1
+    late   Rack  Brule 2027-06-08 07:30  to Sawbill 2027-06-08 09:00  0 of 4
+
+    """
+}
+
 test "a booking can't be hitched" {
   expect mistake([relay, "on 2027-06-02 09:00", "hitch Berg Van"])
     == "canoes: line 12: Berg is a booking, and not a trailer run"

@@ -1,3 +1,5 @@
+import ./command { output }
+
 const opening = """
   landing Sawbill K1 K2  # the base
   landing Brule
@@ -38,6 +40,23 @@ test "every kind of line is read" {
 test "a file from Windows, or an empty one, is read" {
   expect parse("\u{feff}{opening.replace("\n", "\r\n")}") == parse(opening)
   expect parse("") == Season {}
+}
+
+test "the second word of a landing's name is read as a canoe" {
+  lines: List<Str> = [
+    "# The fleet\r",
+    "landing Sawbill K1\u{a0}K2 # K9 was sold\r",
+    "\r",
+    "landing Baker Lake K3\r",
+    "on 2027-06-01 09:00#opening day\r\n",
+  ]
+  expect output("itineraries", lines) == """
+    K1 starts at Sawbill and ends at Sawbill
+    K2 starts at Sawbill and ends at Sawbill
+    Lake starts at Baker and ends at Baker
+    K3 starts at Baker and ends at Baker
+
+    """
 }
 
 fn mistake_in(file: [u8]) -> Text {
