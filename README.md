@@ -117,7 +117,7 @@ After a `return`, a party that left short may be given canoes that turn out to h
 - The command panics if a run that has left would gain one.
 
 ## What's only tested
-- That a booking that hasn't left is refused or flagged only when it has to be, that trailers haul as little as they can, and that mending the flag of a party that hasn't left costs nobody a canoe. Also that after a `return`, or a late `cancel` or `hitch`, each party and trailer that has left gets just the canoes that NOTES.md gives it, that a canoe is given back whenever there's a way for that to cost nobody, and that no `book`, `run` or `repair` line adds a canoe to what has left. Random small seasons, with hitches too, are compared with a search of every possible plan (`src/search.tests`).
+- That a booking that hasn't left is refused or flagged only when it has to be, that trailers haul as little as they can, and that mending the flag of a party that hasn't left costs nobody a canoe. Also that after a `return`, or a late `cancel` or `hitch`, each party and trailer that has left gets just the canoes that NOTES.md gives it, that a canoe is given back whenever there's a way for that to cost nobody, and that no `book`, `run` or `repair` line adds a canoe to what has left. Random small seasons, with hitches too, are compared with a search of every possible plan (`src/search/`).
 - That no party is refused or left short for stock that has yet to be hauled, and that the landings then lack as little as they can, with the fewest rides. The same search checks that. On made-up summers, `test/stock.py` checks that no rerouting would do better, and that until a run has left, parties get the same answers without the `keep` lines.
 - What `stock` prints. `test/stock.py` recounts every half hour from the itineraries, and limits the time.
 - That what `compare` reports for a line stays the same, whatever valid lines follow it. Random seasons are reported again after each line (`src/comparison.tests`).
