@@ -6,10 +6,10 @@ import tempfile
 
 sys.dont_write_bytecode = True
 sys.path.insert(0, os.path.join(os.path.dirname(os.path.abspath(__file__)), "..", "test"))
-from audit import audit
-from stock import check_stock, until
-from summers import stocked, summer, with_breakdowns, with_flats, written_up_late
-from whereabouts import look_back
+from support.audit import audit
+from support.stock import check_stock
+from support.summers import stocked, summer, until, with_breakdowns, with_flats, written_up_late
+from support.whereabouts import look_back
 
 with tempfile.TemporaryDirectory() as folder:
     os.chdir(folder)

@@ -3,10 +3,12 @@
 import sys
 
 sys.dont_write_bytecode = True
-from audit import Season, audit, follow_canoes, read_report
-from stock import check_stock, until
-from summers import stocked, summer, with_breakdowns, written_up_late
-from whereabouts import look_back
+from support.audit import audit
+from support.reports import follow_canoes, read_report
+from support.season_file import Season
+from support.stock import check_stock
+from support.summers import stocked, summer, until, with_breakdowns, written_up_late
+from support.whereabouts import look_back
 
 
 def check_unloading(lines):

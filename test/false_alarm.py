@@ -1,7 +1,9 @@
 #!/usr/bin/env python3
 """Runs the built program on one return that has 300 parties to give canoes back to."""
-import os
-import subprocess
+import sys
+
+sys.dont_write_bytecode = True
+from support.program import output
 
 COUNT = 300
 lines = ["landing Sawbill " + " ".join(f"K{n}" for n in range(COUNT)), "landing Brule", "on 2027-06-01 09:00"]
@@ -16,10 +18,8 @@ lines += [
     "on 2027-06-08 09:00",
     "return Olson Sawbill 2027-06-04 07:00",
 ]
-with open("season", "w") as file:
-    file.write("\n".join(lines))
 
 # Dahl needs every canoe at Sawbill, so only the parties that came back there can have had one.
-report = subprocess.run([os.environ["PROGRAM"], "compare", "season"], stdout=subprocess.PIPE, check=True, timeout=60)
+report = output("compare", lines, max_seconds=60)
 one_way = ", ".join(f"P{n}" for n in range(1, COUNT, 2))
-assert report.stdout.decode().endswith(f"Still flagged: {COUNT // 2} ({one_way})\n")
+assert report.endswith(f"Still flagged: {COUNT // 2} ({one_way})\n")

@@ -3,22 +3,18 @@
 import sys
 
 sys.dont_write_bytecode = True
-from audit import Season, audit, follow_canoes, read_report
-from stock import check_stock, until
-from summers import stocked, summer, with_flats
-from whereabouts import look_back
+from support.audit import audit
+from support.reports import read_report, settled
+from support.season_file import Season
+from support.stock import check_stock
+from support.summers import stocked, summer, until, with_flats
+from support.whereabouts import look_back
 
 
 def check_what_has_left_stays(lines):
     """Every run that has left is hitched to its large spare, and no party or past run notices."""
-
-    def settled(file):
-        season = Season(file)
-        aboard = follow_canoes(season, file)[1]
-        return {job: aboard[job] for job in gone}, [len(aboard[party]) for party in season.parties]
-
     season = Season(lines)
-    gone = [job for job, route in season.routes.items() if route[1] < season.now and job not in season.canceled]
+    gone = [job for job in season.jobs_gone() if job not in season.canceled]
     hitches = [f"hitch {run} Large{run.split('-')[0]}" for run in gone if run in season.trailers]
     assert hitches and settled(lines) == settled(lines + hitches)
 

@@ -62,6 +62,22 @@ def summer(seed, landings, canoes, trailers, bookings):
     return lines
 
 
+def lines_of(keyword, lines):
+    """Maps the index of each line of this kind to its words after the keyword."""
+    return {index: words for index, (first, *words) in enumerate(map(str.split, lines)) if first == keyword}
+
+
+def spliced(lines, added):
+    """Puts each `(index, line)` in `added` below the line at that index, keeping their order."""
+    return [line for _, line in sorted([*enumerate(lines), *added], key=lambda pair: pair[0])]
+
+
+def until(lines, day):
+    """The file as it stood on this day of the summer."""
+    clock = f"on {when(OPENING + timedelta(days=day))}"
+    return lines[: next(index for index in lines_of("on", lines) if lines[index] > clock)] + [clock]
+
+
 def written_up_late(lines):
     """The same summer, with no return entered until its end."""
     return sorted(lines, key=lambda line: line.startswith("return "))
@@ -70,51 +86,50 @@ def written_up_late(lines):
 def stocked(lines, seed, more=0):
     """The same summer, with a keep at every landing from its first day, and `more` as it goes on."""
     rng = random.Random(seed)
-    fleet = {words[1]: len(words) - 2 for words in map(str.split, lines) if words[0] == "landing"}
-    clocks = [index for index, line in enumerate(lines) if line.startswith("on ")]
+    fleet = {place: len(canoes) for place, *canoes in lines_of("landing", lines).values()}
+    clocks = list(lines_of("on", lines))
     whole_summer = f"{when(OPENING)} to {when(OPENING + timedelta(days=DAYS))}"
-    keeps = {clocks[0]: [f"keep {place} {rng.randint(1, canoes)} {whole_summer}" for place, canoes in fleet.items()]}
+    added = [(clocks[0], f"keep {place} {rng.randint(1, canoes)} {whole_summer}") for place, canoes in fleet.items()]
     for index in rng.choices(clocks, k=more):
         place = rng.choice(list(fleet))
         start = max(OPENING, datetime.fromisoformat(lines[index][3:])) + timedelta(hours=rng.randint(0, 1000))
         span = f"{when(start)} to {when(start + timedelta(hours=rng.randint(1, 500)))}"
-        keeps.setdefault(index, []).append(f"keep {place} {rng.randint(0, 2 * fleet[place])} {span}")
-    return [each for index, line in enumerate(lines) for each in [line, *keeps.get(index, [])]]
+        added.append((index, f"keep {place} {rng.randint(0, 2 * fleet[place])} {span}"))
+    return spliced(lines, added)
+
+
+def spare_trailers(lines, prefix, capacity):
+    """A spare for each trailer, to be spliced in below it."""
+    return [(index, f"trailer {prefix}{name} {capacity}") for index, (name, _) in lines_of("trailer", lines).items()]
 
 
 def with_flats(lines, seed, flats):
     """The same summer, with `flats` hitch lines. Each trailer gets a small spare and a large one."""
     rng = random.Random(seed)
-    clocks = [index for index, line in enumerate(lines) if line.startswith("on ")]
-    split = [line.split() for line in lines]
-    canceled = {words[1] for words in split if words[0] == "cancel"}
-    runs = [(index, words) for index, words in enumerate(split) if words[0] == "run" and words[1] not in canceled]
-    added = {
-        index: [f"trailer Small{words[1]} 1", f"trailer Large{words[1]} 12"]
-        for index, words in enumerate(split)
-        if words[0] == "trailer"
-    }
-    for entered, (_, run, trailer, _, day, time, *_) in rng.choices(runs, k=flats):
+    clocks = list(lines_of("on", lines))
+    canceled = {words[0] for words in lines_of("cancel", lines).values()}
+    runs = [(index, words) for index, words in lines_of("run", lines).items() if words[0] not in canceled]
+    added = spare_trailers(lines, "Small", 1) + spare_trailers(lines, "Large", 12)
+    for entered, (run, trailer, _, day, time, *_) in rng.choices(runs, k=flats):
         start = datetime.fromisoformat(f"{day} {time}")
         heard = f"on {when(start + timedelta(hours=rng.randint(-300, 48)))}"
         clock = max(index for index in clocks if lines[index] <= heard)
         # What has already left stays as it was. `with_breakdowns` upsets it.
         has_left = lines[clock] > f"on {when(start)}"
         spare = "Large" if has_left else rng.choice(["Small", "Small", "Large", ""])
-        added.setdefault(max(clock, entered), []).append(f"hitch {run} {spare}{trailer}")
-    return [each for index, line in enumerate(lines) for each in [line, *added.get(index, [])]]
+        added.append((max(clock, entered), f"hitch {run} {spare}{trailer}"))
+    return spliced(lines, added)
 
 
 def with_breakdowns(lines, seed, count):
     """The same summer, but `count` runs turn out not to have gone, or to have gone with a cart."""
     rng = random.Random(seed)
-    clocks = [index for index, line in enumerate(lines) if line.startswith("on ")]
-    split = [line.split() for line in lines]
-    changed = {words[1] for words in split if words[0] in ("cancel", "hitch")}
-    runs = [words for words in split if words[0] == "run" and words[1] not in changed]
-    added = {index: [f"trailer Cart{words[1]} 1"] for index, words in enumerate(split) if words[0] == "trailer"}
-    for _, run, trailer, _, day, time, *_ in rng.sample(runs, count):
+    clocks = list(lines_of("on", lines))
+    changed = {words[0] for keyword in ("cancel", "hitch") for words in lines_of(keyword, lines).values()}
+    runs = [words for words in lines_of("run", lines).values() if words[0] not in changed]
+    added = spare_trailers(lines, "Cart", 1)
+    for run, trailer, _, day, time, *_ in rng.sample(runs, count):
         heard = datetime.fromisoformat(f"{day} {time}") + timedelta(hours=rng.choice([1, 12, 12, 400]))
         clock = next((index for index in clocks if lines[index] >= f"on {when(heard)}"), clocks[-1])
-        added.setdefault(clock, []).append(rng.choice([f"cancel {run}", f"hitch {run} Cart{trailer}"]))
-    return [each for index, line in enumerate(lines) for each in [line, *added.get(index, [])]]
+        added.append((clock, rng.choice([f"cancel {run}", f"hitch {run} Cart{trailer}"])))
+    return spliced(lines, added)
