@@ -171,6 +171,34 @@ test "a canoe is given back though a party that booked first goes without either
     """)
 }
 
+// Serving what's owed first would load these runs another way that's just as good.
+test "a gift leaves the runs loaded in the usual way, if that costs nobody" {
+  season = """
+    landing Sawbill K1 K2 K3
+    landing Brule
+    landing Baker
+    trailer Cart 1
+    trailer Rack 3
+    on 2027-06-01 09:00
+    book Olson 3 Sawbill 2027-06-02 08:00 to Sawbill 2027-06-03 08:00
+    book Berg 2 Sawbill 2027-06-03 08:00 to Baker 2027-06-03 16:00
+    on 2027-06-03 08:00
+    return Olson Brule 2027-06-04 09:00
+    on 2027-06-04 09:00
+    run late Cart Baker 2027-06-07 08:00 to Brule 2027-06-07 09:00
+    run early Rack Baker 2027-06-05 08:00 to Brule 2027-06-05 09:00
+    book Aho 1 Brule 2027-06-08 08:00 to Baker 2027-06-12 16:00
+    book Dahl 1 Brule 2027-06-07 08:00 to Sawbill 2027-06-09 16:00
+    book Lund 1 Brule 2027-06-06 08:00 to Brule 2027-06-07 08:00
+    return Olson Sawbill 2027-06-03 08:00
+    """
+  expect output("trailers", [season]) == """
+    early  Rack  Baker 2027-06-05 08:00  to Brule 2027-06-05 09:00  1 of 3  K1
+    late   Cart  Baker 2027-06-07 08:00  to Brule 2027-06-07 09:00  1 of 1  K2
+
+    """
+}
+
 test "a party that a given-back canoe reaches keeps it, though another left short before then" {
   season = """
     landing Sawbill K1

@@ -36,7 +36,7 @@ test "the party that booked first is served first, unless it was already short" 
   expect loads(timetable, [0, 2]) == [1, 2]
 }
 
-// K3 could as well ride jun12. A file is replayed whole, so its answers mustn't shift.
+// K2 could as well ride jun10. A file is replayed whole, so its answers mustn't shift.
 test "with nothing kept, a tie between two runs falls as it always has" {
   season = """
     landing Sawbill K1 K2
