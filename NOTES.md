@@ -13,47 +13,58 @@
 10. What `compare` reports for a line stays the same, whatever valid lines follow it. Only the totals change.
 
 ## Other rules
+These are the ones that neither SPEC.md nor README.md gives.
+
+### The file
 - Times are the outfitter's wall clock, with no time zones or clock changes.
-- Any canoe will do for any booking. Which ones a party gets can change with any line of the file until it leaves, and after that only with a `return`, or a run's late `cancel` or `hitch`.
-- Trips and runs are taken to keep to their times until a `return` or a `cancel` says otherwise. Something can still be booked in the minute that it leaves, and a party can still be canceled then. Canceling a party any later is a mistake in the file.
-- A canoe needs no time between trips. One that lands at 10:00 can leave at 10:00, so allow for washing and loading in the times that you enter.
+- A booking's or a run's name can't be used again, even after it's refused or canceled.
+- Any kind of space parts two words, a no-break space included. A word that can't be seen, such as a zero-width space, is a mistake.
+- A party or run hasn't left until its minute is over. In that minute it can still be booked or canceled, and a hitched run is loaded for its new trailer. Canceling a party any later is a mistake.
+- A trailer's runs can't overlap, and it needs some time to get to another landing. A `run` or a `hitch` that breaks this is a mistake. Runs that are over count too.
+- A `hitch` is a mistake if it names a booking, a canceled run, or a run or a trailer that's unknown. A run may be hitched any number of times, even to the trailer that it has.
+- A `keep` is a mistake if it starts before its `on` line's time, or doesn't end after it starts. Its number may be 0, or more than the fleet, up to the 2^63 - 1 that any number in the file can be.
+
+### Bookings and repairs
+- Any canoe will do for any booking. Which ones a party gets can change with any line until it leaves.
 - A booking is all or nothing. It may rely on trailer runs, and on other parties' one-way trips.
-- The outfitter plans the trailer runs. The command chooses what each run carries, but never adds a run, and takes its driving times on trust.
-- After each change, the runs that haven't left are loaded by these aims, in order. Other ties are the command's choice.
-  - Parties are accepted, served, flagged and cleared as if nothing were kept. A booking may take any canoe that's being kept, or that was to be hauled for stock.
-  - The lack, added up over all landings and all minutes from now on, is as small as it can be. A canoe may ride several runs, and may leave a landing that lacks canoes if that lowers the total.
-  - There are as few canoe rides as possible. So with no `keep`, a trailer hauls only what accepted bookings need.
-- A landing's lack in a minute is what it keeps less what's lying there, or 0 if it has enough. A canoe is lying there from the minute that it lands, but not in the minute that it leaves, or while it's waiting for repair. It counts even if it's booked for later.
-- Where two `keep` lines cover the same landing and minute, the one entered later stands. Where none does, the landing keeps 0.
-- A `keep` is a mistake in the file if it starts before its `on` line's time, or doesn't end after it starts. Its number may be 0, or more than the fleet, up to the 2^63 - 1 that any number in the file can be.
-- Once a run has left with stock, those canoes have gone, even if a party wants them. After a `return`, it's served again like any other run, so its canoes aren't given back to a party that left before it. Giving canoes back comes before all stock that's on a rack or has yet to be hauled.
-- A trailer's runs can't overlap, and it needs some time to get to another landing. A `run` or a `hitch` that breaks this is a mistake in the file. Runs that are over count too.
-- After a `hitch`, the run is the new trailer's, and the old one is free at those times. The run keeps its name and its place in the order of entry. It may be hitched any number of times, even to the trailer that it has.
-- A `hitch` is a mistake in the file if it names a booking, a canceled run, or a run or a trailer that's unknown.
-- A run that's hitched by the minute that it leaves is loaded for its new trailer. One that has left keeps as many of its canoes as the new trailer holds, those first in the file, and the rest stayed behind. A larger trailer gains it none.
-- A run that's canceled after its time never went. Its canoes stayed where they were, and its trailer is free at those times.
-- When a `cancel` or a `hitch` takes canoes off a run that has left, the parties and runs that have left since are served again, as after a `return`. No canoe is given back, so a party that had left short gains nothing, even if those canoes were lying at its landing.
-- When there aren't enough canoes for the parties that haven't left, the one that booked last goes without, but never because a canoe was given back.
+- Trips and runs are taken to keep to their times until a `return` or a `cancel` says otherwise.
+- A canoe needs no time between trips. One that lands at 10:00 can leave at 10:00, so allow for washing and loading in the times that you enter.
+- When there aren't enough canoes for the parties that haven't left, the one that booked last goes without.
 - A party that's short of canoes is projected to leave with those that it has, and later bookings may count on their arriving. If it stays home, cancel it, which flags those bookings.
-- A flagged booking stays in the book. It gets canoes back when that costs no other party one, and each change in its shortfall is reported. Once it has left, only a `return` can give it any, so it gains nothing from a `cancel`.
+- A flagged booking stays in the book. Until it leaves, it gets canoes as soon as that costs no other party one.
 - A party brings all of its canoes back together. For one that never showed up, enter a `return` to its put-in just after it was due to leave.
-- A `return` can be entered after the fact. The parties and runs that have left since its party had been due back are then served again, in the order that they left, and on a tie, in the order that they were entered:
-  - Each gets as many canoes as it had before that line, if that many were lying at its landing and not waiting for repair in the minute that it left. Otherwise it gets all that were.
-  - It keeps those of its own that were still there. Then it takes canoes that nothing has left with since, and then those that were down for something that left later, even if they could no longer have got to it. Among either kind, the canoe that had waited longest goes first, and then the first in the file. One that has never been out has waited longest.
-  - Whatever has left comes before a party that hasn't, so the flag may fall on a later party, whether it has left or not.
-  - A party whose canoes change, but not their number, gets no flag and no CLEARED line.
-- A `return` may put canoes at a landing sooner than they were expected there, or where they weren't expected at all. Once what has left has been served again, a party that has left that landing short gets them, up to what it booked, if all of this is true:
+- Another `repair` before a canoe is ready changes that time.
+
+### Runs and stock
+- The command never adds a run, and takes the driving times on trust.
+- After each change, the runs that haven't left are loaded by these aims, in order. Other ties are the command's choice.
+  - Parties are accepted, served, flagged and cleared as if nothing were kept.
+  - The lack, added up over all landings and all minutes from now on, is as small as it can be. A canoe may ride several runs, and may leave a landing that lacks canoes if that lowers the total.
+  - There are as few canoe rides as possible.
+- A landing's lack in a minute is what it keeps less what's lying there, or 0 if it has enough. With no `keep`, it keeps 0. A canoe is lying there from the minute that it lands, but not in the minute that it leaves, or while it's waiting for repair. It counts even if it's booked for later.
+
+### Serving again
+- Parties and runs are served again in the order that they left, and on a tie, in the order that they were entered.
+- Each gets as many canoes as it had before that line, if that many were lying at its landing and not waiting for repair in the minute that it left. Otherwise it gets all that were.
+- It keeps those of its own that were still there. Then it takes canoes that nothing has left with since, and then those that were down for something that left later, even if they could no longer have got to it. Among either kind, the canoe that had waited longest goes first, and then the first in the file. One that has never been out has waited longest.
+- Whatever has left comes before a party that hasn't, so the flag may fall on a later party, whether it has left or not.
+- A run that has left with stock is served like any other, so its canoes aren't given back to a party that left before it.
+
+### Giving canoes back
+- After a `return`, a party that has left a landing short gets canoes, up to what it booked, if all of this is true:
   - They weren't expected there by the minute that it left, and now they were there by that minute. Canoes that were due there by then count as expected, even if they were to have gone on again, so it gains nothing from a late canoe that missed its trailer. This is asked of each canoe, so one that came in another's place can be unexpected.
   - They weren't waiting for repair at that minute, and have gone on nothing else since.
   - It costs nobody, which means that there's some way to leave every party the number that it had and would otherwise keep. A party that hasn't left, and that was flagged already or that this line leaves short anyway, gets what's left over, even if it booked first.
-- Such parties are served in the order that they left, and on a tie, in the order that they booked. A canoe can go on from one to the next. The cost is judged for one canoe at a time, and counts on those later parties if they'd bring it to where it's needed. Each party gets the canoes that had waited longest, among those that cost nobody one. If such a canoe then reaches a party or trailer that has lost one to this line, that takes it, and the cost is judged with it gone.
-- Each gift is judged with the earlier ones made. So if a `return` takes Aho's canoe before he leaves, and one that's given back then reaches him, he keeps it. It doesn't go on to another party that left short, at his cost.
-- A damaged canoe finishes the leg that it's on, and is mended where it lands. Another `repair` before it's ready changes that time. The old book takes it off the count at its home.
-- If the plan has a canoe leaving before a `repair` line's minute and landing after it, `compare` prints a CHECK under that line, before any flags. It gives the party or the trailer and run, and where and when it's due, as they stood at that line. The plan is the same with or without it.
-- The old book believes that a one-way trip's canoes are back where they started the morning after. It has no page for trailers, so runs go only to the itineraries, and so do `keep` and `hitch` lines.
+- Such parties are served in the order that they left, and on a tie, in the order that they booked. Each gets the canoes that had waited longest, among those that cost nobody one. They come before all stock that's on a rack or has yet to be hauled.
+- A canoe can go on from one such party to the next, and its cost counts on those later parties if they'd bring it to where it's needed. If it reaches a party or run that has lost one to this line, that takes it, and the cost is judged with it gone.
+- The cost is judged for one canoe at a time, with the earlier gifts made. So if a `return` takes Aho's canoe before he leaves, and one that's given back then reaches him, he keeps it. It doesn't go on to another party that left short, at his cost.
+
+### The old book
+- It believes that a one-way trip's canoes are back where they started the morning after. It takes a damaged canoe off the count at its home. It never hears of `run`, `hitch` or `keep` lines.
 - Each side goes on from its own answers, so one disagreement can cause later ones. A change to a booking goes only to a side that accepted it.
+
+### The reports
+- For a booking that only the old book accepts, `compare` shows the canoes whose home is its put-in, and any others that would be lying there. For one that only the itineraries accept, it shows the canoes that it gets. For a flag, it shows those that the party was going to get and now won't. Each is as the plan stood after that line, so a canoe on a run is shown on the trailer that the run had then.
+- A CHECK comes before its line's flags. It gives the party, or the trailer and run, and where and when that's due.
 - The totals name the parties that both sides refuse, in the file's order, even those that are canceled later.
-- For a booking that only the old book accepts, the report shows the canoes whose home is its put-in, and any others that would be lying there. For one that only the itineraries accept, it shows the canoes that it gets. For a flag, it shows those that the party was going to get and now won't. Each is as the plan stood after that line, so a canoe on a run is shown on the trailer that the run had then.
-- `stock` starts at the last `on` line's time, even if no change follows it. A line's stretch ends just when anything that it says changes. Landings come in the file's order, both down the page and in the brackets, and a landing's lines in order of time.
-- A booking's or a run's name can't be used again, even after it's refused or canceled.
-- Any kind of space parts two words, a no-break space included. A word that can't be seen, such as a zero-width space, is a mistake in the file.
+- In `stock`, a line's stretch ends just when anything that it says changes. Landings come in the file's order, both down the page and in the brackets, and a landing's lines in order of time.
